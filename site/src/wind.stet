@@ -1,0 +1,74 @@
+// The wind, the waves that it raises, and the chain that it calls for.
+import ./clock { hour_count }
+
+// The point of the compass that a wind blows from.
+pub table Point | label: Str | adjective: Str {
+  n             | "N"        | "north"
+  nne           | "NNE"      | "north-northeast"
+  ne            | "NE"       | "northeast"
+  ene           | "ENE"      | "east-northeast"
+  e             | "E"        | "east"
+  ese           | "ESE"      | "east-southeast"
+  se            | "SE"       | "southeast"
+  sse           | "SSE"      | "south-southeast"
+  s             | "S"        | "south"
+  ssw           | "SSW"      | "south-southwest"
+  sw            | "SW"       | "southwest"
+  wsw           | "WSW"      | "west-southwest"
+  w             | "W"        | "west"
+  wnw           | "WNW"      | "west-northwest"
+  nw            | "NW"       | "northwest"
+  nnw           | "NNW"      | "north-northwest"
+}
+
+pub const point_count = 16
+
+// Clockwise from north.
+pub fn Point.degrees(self) -> F64 { F64(Int(self)) * 22.5 }
+
+pub const max_knots = 50
+pub type Knots = Int where 0 <= it <= max_knots, "The wind has to be from 0 to 50 knots."
+
+pub data Wind { from: Point, knots: Knots }
+
+pub fn Wind.text(self) -> Text { "{@from.label} {@knots} kn" }
+
+// A wind for each hour of the night.
+pub type Forecast = List<Wind> where it.size == hour_count
+
+// Metres of open water upwind. The open sea counts as the most that there can be.
+pub const open_sea = 20_000
+pub type Fetch = Int where 0 <= it <= open_sea
+
+pub type Centimetres = Int where 0 <= it <= 200
+
+// The height of the waves that build up over a fetch. This is the JONSWAP formula,
+// 0.0016 × speed × √(fetch / g), in knots and centimetres, and rounded up.
+pub fn wave_height(knots: Knots, fetch: Fetch) -> Centimetres {
+  (knots * fetch.isqrt()).ceil_div(38)
+}
+
+pub type Scope = Int where 3 <= it <= 8
+
+// How many metres of chain to let out for each metre from the bow down to the seabed.
+pub table scope_for(knots: Knots) -> Scope {
+  0..=10  => 3
+  11..=20 => 4
+  21..=30 => 5
+  31..=40 => 7
+  else    => 8
+}
+
+test "waves are within 2 cm of the formula in its own units" (knots: Knots, fetch: Fetch) {
+  metres = 0.0016 * F64(knots) * 0.5144 * (F64(fetch) / 9.81).sqrt()
+  expect F64(wave_height(knots, fetch)).is_near(metres * 100.0, 2.0)
+}
+
+test "a stronger wind never calls for less chain" {
+  knots = each(0..max_knots)
+  expect scope_for(knots) <= scope_for(knots + 1)
+}
+
+expect wave_height(20, 10_000) == 53
+expect wave_height(0, open_sea) == 0
+expect [10, 11, 20, 21, 30, 31, 40, 41].map(knots => scope_for(knots)) == [3, 4, 4, 5, 5, 7, 7, 8]
