@@ -1,0 +1,152 @@
+// Whether a boat can lie at one anchorage all night. Lengths here are in centimetres.
+import ./clock { Hour }
+import ./night { Night }
+import ./tide { Height }
+import ./wind { Fetch, Point }
+
+pub type Draft = Int where 30 <= it <= 400
+pub type ChainMetres = Int where 5 <= it <= 150
+pub type LengthMetres = Int where 5 <= it <= 20
+
+pub data Boat { draft: Draft, chain: ChainMetres, length: LengthMetres }
+
+// The chain leaves the boat this far above the water.
+pub const bow_height = 100
+
+// Even with no safety margin, the keel has to clear the bottom by this much.
+pub const least_clearance = 30
+
+pub type Percent = Int where 0 <= it <= 100
+pub type WaveLimit = Int where 10 <= it <= 100
+
+// How careful the crew want to be.
+pub data Caution { margin: Percent, wave_limit: WaveLimit }
+
+pub type Depth = Int where 10 <= it <= 3000
+pub type Distance = Int where 0 <= it <= 100_000
+
+// The place where the anchor goes down. The seabed is level at `depth` below chart datum for half
+// of the way to the nearest shore, and then rises evenly to datum.
+pub data Site { depth: Depth, shore: Distance, fetches: List<Fetch> }
+  where fetches.size == wind.point_count
+
+pub fn Site.fetch(self, from: Point) -> Fetch { @fetches[Int(from)] }
+
+// How far from the anchor the water stays as deep as `needed`.
+pub fn Site.room(self, tide_height: Height, needed: Amount) -> Int {
+  claim 0 <= result <= @shore
+
+  spare = @depth + tide_height - needed
+  if spare < 0 { return 0 }
+  @shore * (@depth + min(spare, @depth)) / (2 * @depth)
+}
+
+pub type Amount = Int where 0 <= it <= 100_000
+
+// An amount with the safety margin added, rounded up.
+pub fn padded(amount: Int, margin: Percent) -> Amount {
+  require 0 <= amount <= 50_000
+  claim amount * (100 + margin) <= result * 100 < amount * (100 + margin) + 100
+
+  (amount * (100 + margin)).ceil_div(100)
+}
+
+// How far over the ground a taut chain reaches from a bow that's `drop` above it, rounded up.
+pub fn reach(chain: Amount, drop: Amount) -> Int {
+  claim 0 <= result <= chain + 1
+  claim result * result + drop * drop > chain * chain
+
+  max(chain * chain - drop * drop, 0).isqrt() + 1
+}
+
+// The checks, in the order that they're made in each hour.
+pub type Check = depth | chain | swing | shelter
+
+// What a check compares.
+pub data Measure { need: Int, have: Int }
+
+pub fn Measure.is_met(self) -> Bool { @need <= @have }
+
+// Everything that bears on whether a boat can lie at a site.
+pub data Berth { site: Site, boat: Boat, night: Night, caution: Caution }
+
+pub fn Berth.depth_needed(self) -> Amount { padded(@boat.draft + least_clearance, @caution.margin) }
+
+// The chain is set once, on arrival, so its scope has to suit the night's strongest wind.
+pub fn Berth.scope(self) -> wind.Scope { wind.scope_for(@night.strongest()) }
+
+pub fn Berth.chain_needed(self, tide_height: Height) -> Amount {
+  padded(@scope() * (@site.depth + tide_height + bow_height), @caution.margin)
+}
+
+// What the highest water calls for, or all that's aboard if that's less.
+pub fn Berth.chain_out(self) -> Amount { min(@chain_needed(@night.highest()), @boat.chain * 100) }
+
+// The radius of the circle that the stern can sweep, which grows as the tide falls.
+pub fn Berth.swing(self, tide_height: Height) -> Int {
+  reach(@chain_out(), @site.depth + tide_height + bow_height) + @boat.length * 100
+}
+
+pub fn Berth.waves(self, hour: Hour) -> wind.Centimetres {
+  blowing = @night.winds[hour]
+  wind.wave_height(blowing.knots, @site.fetch(blowing.from))
+}
+
+pub fn Berth.measure(self, check: Check, hour: Hour) -> Measure {
+  water = @night.waters[hour]
+  match check {
+    :depth => Measure { need: @depth_needed(), have: @site.depth + water.low }
+    :chain => Measure { need: @chain_needed(water.high), have: @boat.chain * 100 }
+    :swing => Measure { need: @swing(water.low), have: @site.room(water.low, @depth_needed()) }
+    :shelter => Measure { need: padded(@waves(hour), @caution.margin), have: @caution.wave_limit }
+  }
+}
+
+pub fn Berth.passes(self, check: Check, hour: Hour) -> Bool { @measure(check, hour).is_met() }
+
+// The first check that fails in this hour.
+pub fn Berth.failure_in(self, hour: Hour) -> Check? {
+  claim (result is none) == every check: Check { @passes(check, hour) }
+  claim if result is some(check) { not @passes(check, hour) }
+
+  Check.all.first_where(check => not @passes(check, hour))
+}
+
+pub spec fn Berth.holds(self) -> Bool {
+  every hour in @night.stay.arrive..@night.stay.leave {
+    every check: Check { @passes(check, hour) }
+  }
+}
+
+pub data Fault { hour: Hour, check: Check }
+
+// The first thing that goes wrong, or none if the boat can stay all night.
+pub fn Berth.first_fault(self) -> Fault? {
+  claim (result is none) == @holds()
+  claim if result is some(fault) {
+    @night.stay.has(fault.hour) and not @passes(fault.check, fault.hour)
+  }
+
+  claim if result is some(fault) {
+    every hour in @night.stay.arrive..fault.hour {
+      every check: Check { @passes(check, hour) }
+    }
+  }
+
+  for hour in @night.stay.arrive..@night.stay.leave {
+    if @failure_in(hour) is some(check) { return Fault { hour, check } }
+  }
+
+  none
+}
+
+// The most uncomfortable hour has the highest waves. Of several such hours it has the strongest
+// wind, and of several of those it's the first.
+pub fn Berth.worst_hour(self) -> Hour {
+  claim @night.stay.has(result)
+  claim every hour in @night.stay.arrive..@night.stay.leave { @waves(hour) <= @waves(result) }
+
+  discomfort =
+    List.filled_by(clock.hour_count, hour => @waves(hour) * 100 + @night.winds[hour].knots)
+  night.peak_hour(@night.stay, discomfort)
+}

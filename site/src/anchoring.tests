@@ -1,0 +1,94 @@
+import ./clock { Stay }
+import ./tide { Tide }
+import ./wind { Wind }
+
+// High water is at 17:30 and 05:55, and low water at 23:42.
+const springs = Tide { high_at: 90, low: 40, high: 440 }
+
+fn breeze() -> wind.Forecast { List.filled(clock.hour_count, Wind { from: :w, knots: 15 }) }
+
+// A cove that's open only to the north, from 20:00 to 08:00.
+fn snug(winds: wind.Forecast = breeze()) -> Berth {
+  Berth {
+    site: Site {
+      depth: 300,
+      shore: 20_000,
+      fetches: Point.all.map(p => if p == :n { 10_000 } else { 100 }),
+    },
+    boat: Boat { draft: 170, chain: 50, length: 10 },
+    night: Night(Stay { arrive: 4, leave: 16 }, springs, winds),
+    caution: Caution { margin: 0, wave_limit: 40 },
+  }
+}
+
+test "each check compares the figures that a skipper would work out" {
+  var berth = snug()
+  berth.caution.margin = 25
+  expect berth.first_fault() is none
+
+  // The depth needed is (1.7 + 0.3) × 1.25, and there's 3.0 + 0.4 at low water.
+  expect berth.measure(:depth, 7) == Measure { need: 250, have: 340 }
+
+  // The chain is 4 × (3.0 + 4.4 + 1.0) × 1.25.
+  expect berth.measure(:chain, 13) == Measure { need: 4200, have: 5000 }
+
+  // The swing is √(42² − 4.4²) + 10, and 0.9 m to spare is three tenths of a 100 m slope.
+  expect berth.measure(:swing, 7) == Measure { need: 5177, have: 13_000 }
+
+  // The waves are 15 × √100 / 38, or 4 cm, and the margin makes that 5.
+  expect berth.measure(:shelter, 7) == Measure { need: 5, have: 40 }
+}
+
+test "one centimetre too little, for a few minutes at low water, rules a cove out" {
+  var berth = snug()
+  berth.site.depth = 160
+  expect berth.first_fault() is none
+  berth.site.depth = 159
+  expect berth.first_fault() == Fault { hour: 7, check: :depth }
+}
+
+test "chain that's enough on arrival is found short as the tide rises" {
+  var berth = snug()
+  berth.boat.chain = 34
+  expect berth.first_fault() is none
+  berth.boat.chain = 33
+  expect berth.first_fault() == Fault { hour: 13, check: :chain }
+
+  // This runs short once the tide is above 4.0 m, which is at 04:39.
+  berth.boat.chain = 32
+  expect berth.first_fault() == Fault { hour: 12, check: :chain }
+}
+
+test "the swinging circle meets the shallows as the tide falls" {
+  var berth = snug()
+
+  // The swing is 43.3 m, and the room is less once the tide is below 0.64 m, which is at 22:43.
+  berth.site.shore = 5_600
+  expect berth.first_fault() == Fault { hour: 6, check: :swing }
+}
+
+test "a wind that blows in for just one hour rules a cove out, if the boat is there" {
+  hour = each(0..clock.hour_count)
+  var winds = breeze()
+  winds[hour] = Wind { from: :n, knots: 16 }
+  expect snug(winds).first_fault()
+    == if 4 <= hour < 16 { Fault { hour, check: :shelter } } else { none }
+}
+
+test "a cove with too little chain isn't blamed for the swing of chain that isn't aboard" {
+  var berth = snug()
+  berth.boat.chain = 30
+  expect berth.chain_out() == 3000
+}
+
+test "the worst hour has the highest waves, and then the strongest wind, and then comes first" {
+  var winds = breeze()
+  expect snug(winds).worst_hour() == 4
+  winds[9] = Wind { from: :w, knots: 13 }
+  winds[4] = Wind { from: :w, knots: 12 }
+  expect snug(winds).worst_hour() == 5
+  winds[10] = Wind { from: :n, knots: 5 }
+  winds[11] = Wind { from: :w, knots: 30 }
+  winds[17] = Wind { from: :n, knots: 30 }
+  expect snug(winds).worst_hour() == 10
+}
