@@ -1,0 +1,64 @@
+import ./wind { Point }
+
+// A slow way to find land, which shares nothing with the survey: a place is inside an outline if an
+// odd number of its sides pass to the east of it.
+fn is_land(place: Place) -> Bool {
+  var is_inside = false
+  for outline in islands.outlines {
+    for i, a in outline {
+      b = outline[(i + 1) % outline.size]
+      if (a.y > place.y) == (b.y > place.y) { continue }
+      if place.x < a.x + (place.y - a.y) * (b.x - a.x) / (b.y - a.y) { is_inside = not is_inside }
+    }
+  }
+
+  is_inside
+}
+
+test "every route stays on the water" {
+  route = each(Cove.all).route()
+  for leg in 1..route.size {
+    (from, to) = (route[leg - 1], route[leg])
+    for step in 0..=40 { expect not is_land(from + (to - from) * (F64(step) / 40.0)) }
+  }
+}
+
+test "every ray crosses only water, and ends at land or the open sea" {
+  cove = each(Cove.all)
+  for ray in measured[Int(cove)].rays {
+    length = F64(ray.metres) / islands.metres_per_unit
+    for step in 1..8 {
+      expect not is_land(cove.anchor().toward(ray.bearing, length * F64(step) / 8.0))
+    }
+
+    // A ray is rounded to the metre, so land begins within half a metre of its end.
+    expect ray.metres == wind.open_sea or is_land(cove.anchor().toward(ray.bearing, length + 0.06))
+  }
+}
+
+test "there's water all round as far as the nearest shore, and land just beyond it" {
+  cove = each(Cove.all)
+  radius = F64(cove.site().shore) / 100.0 / islands.metres_per_unit
+  bearings = List.filled_by(120, i => F64(i) * 3.0)
+
+  // The radius itself can end exactly on the coastline, so this looks one centimetre short of it.
+  expect not bearings.any(bearing => is_land(cove.anchor().toward(bearing, radius - 0.001)))
+  expect bearings.any(bearing => is_land(cove.anchor().toward(bearing, radius + 0.2)))
+}
+
+test "a cove is open on the side that its mouth faces" {
+  (cove, mouth, land) = each(
+    (Cove.seal_haven, Point.w, Point.e),
+    (Cove.north_wick, Point.n, Point.s),
+    (Cove.lantern_bay, Point.e, Point.w),
+    (Cove.monks_bay, Point.s, Point.n),
+  )
+  expect cove.site().fetch(mouth) > 10_000 and cove.site().fetch(land) < 300
+}
+
+// Kettle Pool is √(1500² + 300²) = 1530 m away.
+expect Cove.kettle_pool.distance() == 8
+
+// Seal Haven is 3 km as the gull flies, but its legs are 1938 + 379 + 1213 + 525 + 754 + 457 + 120
+// m.
+expect Cove.seal_haven.distance() == 29
