@@ -25,6 +25,11 @@ pub fn Stay.nearest(self, hour: Int) -> Hour { hour.clamp(@arrive, @leave - 1) }
 // What a clock's hour hand says when this hour starts, from 0 to 23.
 pub fn on_the_clock(hour: Int) -> Int { (opening_hour + hour) % 24 }
 
+// The reverse of `on_the_clock`, or none if that time isn't in the night.
+pub fn hour_at(clock_hour: Int) -> Hour? {
+  if 0 <= clock_hour < 24 { Hour.of((clock_hour - opening_hour).floor_mod(24)) } else { none }
+}
+
 pub fn hour_text(hour: Int) -> Text { minute_text(hour * 60) }
 
 pub fn minute_text(minute: Int) -> Text {

@@ -1,0 +1,31 @@
+fn winds(text: Str, from: Int, to: Int) -> List<Text> { parse(text)[from..to].map(w => w.text()) }
+
+test "the hours between two readings are blended, and those outside them are held" {
+  expect winds("21:00 W 18\n\n17 sw 10kn", 0, 7)
+    == ["SW 10 kn", "SW 10 kn", "WSW 12 kn", "WSW 14 kn", "W 16 kn", "W 18 kn", "W 18 kn"]
+}
+
+test "the wind turns the short way, through north and past midnight" {
+  expect winds("23 NNW 9\n1 NNE 5", 7, 10) == ["NNW 9 kn", "N 7 kn", "NNE 5 kn"]
+  expect winds("23 NNE 5\n1 NNW 5", 7, 10) == ["NNE 5 kn", "N 5 kn", "NNW 5 kn"]
+}
+
+test "a mistake is named with its line" {
+  expect parse(" \n") fails :empty
+  expect parse("18 SW 12\n\n19 SWW 12") fails :unreadable(3)
+  expect parse(each("18:30 SW 12", "18 SW", "18 SW -3", "18 SW 12 20")) fails :unreadable(1)
+  expect parse(each("10 SW 12", "15 SW 12", "42 SW 12")) fails :outside_night(1)
+  expect parse("18 SW 51") fails :too_strong(1)
+  expect parse("18 SW 12\n18:00 N 30") fails :repeated(2)
+}
+
+test "a forecast reads back as it was written" (blowing: [Wind; 18]) {
+  forecast: Forecast = blowing.map(it => it)
+  expect parse(write(forecast)) == forecast
+}
+
+test "no text makes the reader panic" (text: Text) {
+  _ = parse(text) catch _ { return }
+}
+
+expect each(Sample.all).forecast().size == clock.hour_count
