@@ -10,8 +10,8 @@
 227,252 224,246 222,234 210,215 198,213 188,217 184,213 180,211 164,217 154,236 143,242 131,260
 125,286 115,298
 
-544,156 544,160 547,166 548,178 543,194 544,199 556,203 578,196 584,190 588,190 593,194 594,198
-592,202 582,203 566,214 576,231 586,240 592,254 601,264 610,270 622,270 624,271 627,282 635,290
+544,156 544,160 547,166 548,178 543,194 544,199 556,203 574,196 582,187 588,187 595,193 597,199
+594,205 579,206 566,214 576,231 586,240 592,254 601,264 610,270 622,270 624,271 627,282 635,290
 638,297 646,308 656,308 664,304 669,304 690,309 694,317 696,314 697,308 694,290 678,282 672,274
 671,264 678,253 686,249 694,249 698,250 710,264 708,280 721,290 730,303 736,304 744,298 756,301
 760,301 768,294 774,286 780,284 781,282 782,278 780,270 781,264 782,260 792,252 791,242 795,226

@@ -23,7 +23,7 @@ pub table Cove   | title: Str        | depth: Depth | course: Str {
   heron_creek    | "Heron Creek"     | 60           | "306,192 136,156 118,96"
   smugglers_hole | "Smuggler's Hole" | 260          | "558,210 588,196"
   north_wick     | "North Wick"      | 360          | "512,202 534,130 648,58 690,78 688,113"
-  priests_deep   | "Priest's Deep"   | 620          | "716,332 690,268"
+  priests_deep   | "Priest's Deep"   | 460          | "716,332 690,268"
   lantern_bay    | "Lantern Bay"     | 280          | "724,332 786,296 810,238 802,208 763,200"
   oyster_lagoon  | "Oyster Lagoon"   | 170          | "574,394 600,452"
   far_sands      | "Far Sands"       | 250          | "760,408 804,482 798,508 745,494"

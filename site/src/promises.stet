@@ -2,6 +2,9 @@
 // the boat, and not of the checks, and is proved for every cove and every night.
 import ./anchoring { Amount, Berth, Caution, Check, Percent, Site, padded, reach }
 import ./clock { Hour, Minute }
+import ./coves { Cove }
+import ./plan { Plan }
+import ./shortlist { narrow }
 import ./tide { Height }
 import ./wind
 
@@ -60,12 +63,28 @@ pub proof fn boat_swings_clear(berth: Berth, minute: Minute, bow_distance: Int) 
   room_is_deep(berth.site, low, berth.depth_needed(), to_shore, lacking)
 }
 
-pub spec fn with_margin(berth: Berth, margin: Percent) -> Berth {
+// Asking for a larger safety margin never adds a cove to the list.
+pub proof fn larger_margin_adds_no_cove(plan: Plan, larger: Percent, cove: Cove) {
+  require larger >= plan.caution.margin
+
+  spec cautious = Plan { ..plan, caution: Caution { ..plan.caution, margin: larger } }
+  claim if narrow(cautious).kept.has(cove) { narrow(plan).kept.has(cove) }
+
+  if narrow(cautious).kept.has(cove) {
+    prove every hour in plan.stay.arrive..plan.stay.leave {
+      every check: Check { plan.berth(cove).passes(check, hour) }
+    } by {
+      smaller_margin_passes(cautious.berth(cove), plan.caution.margin, check, hour)
+    }
+  }
+}
+
+spec fn with_margin(berth: Berth, margin: Percent) -> Berth {
   Berth { ..berth, caution: Caution { ..berth.caution, margin } }
 }
 
 // A check that passes with some margin also passes with any smaller one.
-pub proof fn smaller_margin_passes(berth: Berth, smaller: Percent, check: Check, hour: Hour) {
+proof fn smaller_margin_passes(berth: Berth, smaller: Percent, check: Check, hour: Hour) {
   require smaller <= berth.caution.margin and berth.passes(check, hour)
   claim with_margin(berth, smaller).passes(check, hour)
 

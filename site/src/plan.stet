@@ -1,0 +1,39 @@
+// Everything that the crew enter.
+import ./anchoring { Berth, Boat, Caution }
+import ./clock { Stay }
+import ./coves { Cove }
+import ./crew { Crew, Friend }
+import ./night { Night }
+import ./tide { Tide }
+import ./weather
+import ./wind { Forecast }
+
+pub data Plan {
+  boat: Boat,
+  caution: Caution,
+  stay: Stay,
+  tide: Tide,
+  forecast: Forecast,
+  crew: Crew,
+}
+
+// What the page opens with: a ten-metre sloop, a big tide, and a front on its way.
+pub const example = Plan {
+  boat: Boat { draft: 170, chain: 55, length: 10 },
+  caution: Caution { margin: 20, wave_limit: 35 },
+  stay: Stay { arrive: 2, leave: 16 },
+  tide: Tide { high_at: 30, low: 50, high: 380 },
+  forecast: weather.Sample.cold_front.forecast(),
+  crew: [
+    Friend { name: "Ines", furthest: 30 },
+    Friend { name: "Theo", furthest: 30 },
+    Friend { name: "Maya", furthest: 30, wants: [:walk] },
+    Friend { name: "Joss", furthest: 30 },
+  ],
+}
+
+pub fn Plan.night(self) -> Night { Night(@stay, @tide, @forecast) }
+
+pub fn Plan.berth(self, cove: Cove) -> Berth {
+  Berth { site: cove.site(), boat: @boat, night: @night(), caution: @caution }
+}

@@ -1,0 +1,105 @@
+// Sorts the coves into those that will do and those that won't.
+import ./anchoring { Check }
+import ./clock { Hour }
+import ./coves { Cove }
+import ./crew { Objection }
+import ./plan { Plan }
+import ./wind { Centimetres }
+
+pub type Reason = unwanted(Objection) | unsafe(Check)
+
+// There's no way to turn a cove down without an hour and a reason.
+pub data Rejection { key cove: Cove, hour: Hour, reason: Reason }
+
+pub spec fn is_acceptable(plan: Plan, cove: Cove) -> Bool {
+  crew.suits(plan.crew, cove) and plan.berth(cove).holds()
+}
+
+// What the crew have against a cove counts from the hour that they'd arrive.
+pub spec fn Rejection.is_true(self, plan: Plan) -> Bool {
+  plan.stay.has(@hour) and match @reason {
+    :unwanted(objection) => @hour == plan.stay.arrive and objection.is_true(plan.crew, @cove)
+    :unsafe(check) => not plan.berth(@cove).passes(check, @hour)
+  }
+}
+
+pub fn rejection_of(plan: Plan, cove: Cove) -> Rejection? {
+  claim (result is none) == is_acceptable(plan, cove)
+  claim if result is some(rejection) { rejection.cove == cove and rejection.is_true(plan) }
+
+  // Nothing had gone wrong before the hour that's named.
+  claim if result is some(rejection) {
+    every hour in plan.stay.arrive..rejection.hour {
+      every check: Check { plan.berth(cove).passes(check, hour) }
+    }
+  }
+
+  if crew.objection_to(plan.crew, cove) is some(objection) {
+    return Rejection { cove, hour: plan.stay.arrive, reason: :unwanted(objection) }
+  }
+
+  fault = try plan.berth(cove).first_fault()
+  Rejection { cove, hour: fault.hour, reason: :unsafe(fault.check) }
+}
+
+pub data Shortlist { kept: List<Cove>, rejected: List<Rejection> }
+
+// The calmest cove comes first, or the nearer of two. Rejections are in the order of their hours.
+pub fn narrow(plan: Plan) -> Shortlist {
+  claim every cove: Cove { result.kept.has(cove) == is_acceptable(plan, cove) }
+  claim every cove: Cove {
+    result.kept.has(cove) != result.rejected.any(it => it.cove == cove)
+  }
+
+  claim result.kept.size + result.rejected.size == Cove.all.size
+  claim every rejection in result.rejected { rejection_of(plan, rejection.cove) == rejection }
+
+  var kept = List<Cove>(), rejected = List<Rejection>()
+  for at, cove in Cove.all {
+    invariant every other: Cove {
+      kept.has(other) == (Int(other) < at and is_acceptable(plan, other))
+    }
+
+    invariant every other: Cove {
+      rejected.any(it => it.cove == other) == (Int(other) < at and not is_acceptable(plan, other))
+    }
+
+    match rejection_of(plan, cove) {
+      some(rejection) => rejected.push(rejection)
+      none => kept.push(cove)
+    }
+  }
+
+  kept.sort_by(cove => (worst_waves(plan, cove), cove.distance()))
+  rejected.sort_by(rejection => rejection.hour)
+  Shortlist { kept, rejected }
+}
+
+fn worst_waves(plan: Plan, cove: Cove) -> Centimetres {
+  berth = plan.berth(cove)
+  berth.waves(berth.worst_hour())
+}
+
+// How many coves have passed every hour up to and including this one.
+pub fn Shortlist.left_after(self, hour: Int) -> Int {
+  @kept.size + @rejected.count(rejection => rejection.hour > hour)
+}
+
+pub fn Shortlist.rejection(self, cove: Cove) -> Rejection? {
+  @rejected.first_where(rejection => rejection.cove == cove)
+}
+
+// The first cove that passes and has everyone's vote. Votes can't save a cove that fails.
+pub fn agreed(plan: Plan) -> Cove? {
+  claim if result is some(cove) {
+    is_acceptable(plan, cove) and every friend in plan.crew { friend.votes.has(cove) }
+  }
+
+  claim if result is none {
+    every cove: Cove {
+      not is_acceptable(plan, cove) or any friend in plan.crew { not friend.votes.has(cove) }
+    }
+  }
+
+  narrow(plan).kept.first_where(cove => plan.crew.all(friend => friend.votes.has(cove)))
+}
