@@ -5,12 +5,12 @@ import ./islands
 import ./survey { Ray }
 import ./wind
 
-pub table Comfort | label: Str {
-  inn             | "pub"
-  shop            | "shop"
-  showers         | "showers"
-  beach           | "beach"
-  walk            | "walk"
+pub table Comfort | label: Str | phrase: Str {
+  inn             | "pub"      | "a pub"
+  shop            | "shop"     | "a shop"
+  showers         | "showers"  | "showers"
+  beach           | "beach"    | "a beach"
+  walk            | "walk"     | "a walk"
 }
 
 // The depth is in centimetres below chart datum. The course ends where the anchor goes down.

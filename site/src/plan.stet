@@ -1,4 +1,5 @@
 // Everything that the crew enter.
+import json { Json }
 import ./anchoring { Berth, Boat, Caution }
 import ./clock { Stay }
 import ./coves { Cove }
@@ -16,6 +17,8 @@ pub data Plan {
   forecast: Forecast,
   crew: Crew,
 }
+
+pub Plan is Json
 
 // What the page opens with: a ten-metre sloop, a big tide, and a front on its way.
 pub const example = Plan {

@@ -1,0 +1,52 @@
+// The coves that pass, and then those that don't, in the order that they dropped out.
+import ./clock { hour_text }
+import ./comforts { Ashore }
+import ./coves { Cove }
+import ./planner
+import ./shortlist { Rejection }
+import ./strip { Strip }
+import ./wording
+
+pub view CoveList() {
+  <section aria-labelledby="kept-title">
+    <h2 id="kept-title">"Good all night " <small>"calmest first"</small></h2>
+    if planner.list.kept.is_empty() {
+      <p class="nowhere">
+        "No cove passes every hour. The reasons below show which came closest, and what it would take."
+      </p>
+    }
+    <ol class="kept">
+      for cove in planner.list.kept { <KeptCove cove={cove}/> }
+    </ol>
+  </section>
+  if not planner.list.rejected.is_empty() {
+    <section aria-labelledby="rejected-title">
+      <h2 id="rejected-title">"Ruled out " <small>"by the first hour that fails"</small></h2>
+      <ol class="rejected">
+        for rejection in planner.list.rejected { <RejectedCove rejection={rejection}/> }
+      </ol>
+    </section>
+  }
+}
+
+view KeptCove(cove: Cove) {
+  <li data-cove={cove}>
+    <header>
+      <h3>{cove.title}</h3>
+      <Ashore cove={cove}/>
+      <span class="distance">{wording.miles(cove.distance())}</span>
+    </header>
+    <Strip berth={planner.current.berth(cove)}/>
+  </li>
+}
+
+view RejectedCove(rejection: Rejection) {
+  <li data-cove={rejection.cove}>
+    <time>{hour_text(rejection.hour)}</time>
+    <header>
+      <h3>{rejection.cove.title}</h3>
+      <strong class="reason">{wording.headline(rejection.reason)}</strong>
+    </header>
+    <p>{wording.explanation(planner.current, rejection)}</p>
+  </li>
+}

@@ -1,0 +1,46 @@
+import test_tabs { css, open_tab }
+
+with test_tabs
+
+test "the coves that pass are listed, calmest first, each with its worst hour" {
+  tab = open_tab("/")
+  expect tab.texts(css(".verdict")) == ["4 of 12 coves will do from 18:00 to 08:00"]
+  expect tab.texts(css(".kept h3")) == ["Kettle Pool", "Port Ellery", "Lantern Bay", "Curlew Bight"]
+  expect tab.texts(css(".distance")) == ["0.8 nm", "1.6 nm", "2.6 nm", "1.7 nm"]
+
+  // The fetches in these hours are 165, 217, 207 and 1,145 m.
+  expect tab.texts(css(".kept figcaption")) == [
+    "Worst at 01:00: 8 cm waves in W 24 kn",
+    "Worst at 01:00: 9 cm waves in W 24 kn",
+    "Worst at 01:00: 9 cm waves in W 24 kn",
+    "Worst at 04:00: 19 cm waves in NW 21 kn",
+  ]
+}
+
+test "a strip has a bar for each hour of the stay, measured against the wave limit" {
+  tab = open_tab("/")
+  expect tab.texts(css("[data-cove=curlew_bight] .hour")).join(" ")
+    == "18 19 20 21 22 23 00 01 02 03 04 05 06 07"
+  expect tab.texts(css("[data-cove=curlew_bight] .worst")) == ["04"]
+  expect tab.attribute(css("[data-cove=curlew_bight] .worst .bar"), "style") == "height: 54%;"
+}
+
+test "every rejection names its hour and its reason, with the figures behind it" {
+  tab = open_tab("/")
+  expect tab.texts(css(".rejected time"))
+    == ["18:00", "18:00", "19:00", "20:00", "20:00", "21:00", "03:00", "04:00"]
+  expect tab.texts(css(".rejected .reason")) == [
+    "Too exposed", "No walk", "Too exposed", "Too shallow", "No room to swing", "Too shallow",
+    "Not enough chain", "Too exposed",
+  ]
+  expect tab.texts(css(".rejected p")) == [
+    "SSW 12 kn over 9.0 km of open water raises waves of 30 cm, or 36 cm with the margin. Your limit is 35 cm.",
+    "Maya wants a walk on arrival.",
+    "SW 14 kn over 13.4 km of open water raises waves of 43 cm, or 52 cm with the margin. Your limit is 35 cm.",
+    "The water is down to 1.67 m in this hour, and 1.10 m at the night's lowest. You need 2.40 m.",
+    "The boat swings 54.2 m from its anchor, and it's deep enough for 50.5 m.",
+    "The water is down to 2.30 m in this hour, and 2.20 m at the night's lowest. You need 2.40 m.",
+    "This hour takes 55.4 m of chain, and 56.4 m at the night's highest water. You carry 55 m.",
+    "NW 21 kn over 4.6 km of open water raises waves of 38 cm, or 46 cm with the margin. Your limit is 35 cm.",
+  ]
+}

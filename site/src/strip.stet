@@ -1,0 +1,27 @@
+// A cove's night at a glance: a bar for the waves in each hour, with the worst one picked out.
+import ./anchoring { Berth }
+import ./clock { hour_text }
+
+pub view Strip(berth: Berth) {
+  live stay = berth.night.stay
+  live worst = berth.worst_hour()
+
+  <figure class="strip">
+    <div class="bars" aria-hidden="true">
+      for hour in @stay.arrive..@stay.leave {
+        waves = berth.waves(hour)
+        <div class="hour" class.worst={hour == @worst} data-tip="{hour_text(hour)}: {waves} cm">
+          // A bar that fills its place is at the crew's limit.
+          <div class="well">
+            <div class="bar" style.height="{waves * 100 / berth.caution.wave_limit}%"></div>
+          </div>
+          <span>{clock.on_the_clock(hour).zero_pad(2)}</span>
+        </div>
+      }
+    </div>
+    <figcaption>
+      <strong>"Worst at {hour_text(@worst)}"</strong>
+      ": {berth.waves(@worst)} cm waves in {berth.night.winds[@worst].text()}"
+    </figcaption>
+  </figure>
+}

@@ -1,0 +1,96 @@
+// Puts figures and rejections into words.
+import ./anchoring { Berth, Check, Measure }
+import ./clock { Hour }
+import ./coves { Tenths }
+import ./crew
+import ./plan { Plan }
+import ./shortlist { Reason, Rejection }
+import ./wind { Fetch }
+
+fn tenths(count: Int) -> Text { "{count / 10}.{count % 10}" }
+
+pub fn metres(centimetres: Int) -> Text {
+  "{centimetres / 100}.{(centimetres % 100).zero_pad(2)} m"
+}
+
+// The abbreviation is for nautical miles.
+pub fn miles(distance: Tenths) -> Text { "{tenths(distance)} nm" }
+
+pub fn open_water(fetch: Fetch) -> Text {
+  if fetch < 1000 { "{fetch} m" } else { "{tenths((fetch + 50) / 100)} km" }
+}
+
+// A measure in tenths of its metres. Rounding never makes a miss look like a pass, or the reverse.
+fn in_tenths(measure: Measure) -> Measure {
+  claim result.is_met() == measure.is_met()
+
+  need = measure.need.ceil_div(10)
+  have = measure.have.floor_div(10)
+  Measure { need, have: if measure.is_met() { max(have, need) } else { have } }
+}
+
+pub data Figures { need: Text, have: Text }
+
+pub fn figures(berth: Berth, check: Check, hour: Hour) -> Figures {
+  exact = berth.measure(check, hour)
+  rough = in_tenths(exact)
+  match check {
+    :depth => Figures { need: metres(exact.need), have: metres(exact.have) }
+    :chain => Figures { need: "{tenths(rough.need)} m", have: "{berth.boat.chain} m" }
+    :swing => Figures { need: "{tenths(rough.need)} m", have: "{tenths(rough.have)} m" }
+    :shelter => Figures { need: "{exact.need} cm", have: "{exact.have} cm" }
+  }
+}
+
+pub fn headline(reason: Reason) -> Text {
+  match reason {
+    :unwanted(:too_far(_)) => "Too far"
+    :unwanted(:lacks(_, comfort)) => "No {comfort.label}"
+    :unsafe(:depth) => "Too shallow"
+    :unsafe(:chain) => "Not enough chain"
+    :unsafe(:swing) => "No room to swing"
+    :unsafe(:shelter) => "Too exposed"
+  }
+}
+
+pub fn explanation(given: Plan, rejection: Rejection) -> Text {
+  match rejection.reason {
+    :unwanted(:too_far(seat)) => {
+      limit = miles(given.crew[seat].furthest)
+      "It's {miles(rejection.cove.distance())} away, and {crew.name_of(given.crew, seat)} will sail {limit}."
+    }
+    :unwanted(:lacks(seat, comfort)) =>
+      "{crew.name_of(given.crew, seat)} wants {comfort.phrase} on arrival."
+    :unsafe(check) => finding(given.berth(rejection.cove), check, rejection.hour)
+  }
+}
+
+// What a check finds in some hour, whether or not it passes.
+pub fn finding(berth: Berth, check: Check, hour: Hour) -> Text {
+  Figures { need, have } = figures(berth, check, hour)
+  match check {
+    :depth => {
+      lowest = figures(berth, check, berth.night.low_hour).have
+      aside = if lowest == have { "" } else { ", and {lowest} at the night's lowest" }
+      "The water is down to {have} in this hour{aside}. You need {need}."
+    }
+    :chain => {
+      most = figures(berth, check, berth.night.high_hour).need
+      aside = if most == need { "" } else { ", and {most} at the night's highest water" }
+      "This hour takes {need} of chain{aside}. You carry {have}."
+    }
+    :swing => "The boat swings {need} from its anchor, and it's deep enough for {have}."
+    :shelter => {
+      blowing = berth.night.winds[hour]
+      fetch = open_water(berth.site.fetch(blowing.from))
+      waves = "{berth.waves(hour)} cm"
+      aside = if waves == need { "" } else { ", or {need} with the margin" }
+      "{blowing.text()} over {fetch} of open water raises waves of {waves}{aside}. Your limit is {have}."
+    }
+  }
+}
+
+expect in_tenths(Measure { need: 5412, have: 5411 }) == Measure { need: 542, have: 541 }
+expect in_tenths(Measure { need: 5412, have: 5413 }) == Measure { need: 542, have: 542 }
+expect metres(205) == "2.05 m"
+expect [999, 1000, 4650].map(fetch => open_water(fetch)) == ["999 m", "1.0 km", "4.7 km"]
