@@ -34,7 +34,7 @@ h2 small { margin-left: 0.3rem; font-size: 0.75rem; font-weight: 400; letter-spa
 .verdict strong { color: #ffd98a; }
 
 .desk { display: grid; gap: 1.25rem; align-items: start; max-width: 112rem; margin: 0 auto; padding: 1rem 1.25rem; }
-.results { display: grid; gap: 1.25rem; }
+.settings, .results { display: grid; gap: 1.25rem; }
 .ashore { display: inline-flex; gap: 0.25rem; color: var(--muted-foreground); }
 .ashore > span { display: inline-flex; }
 

@@ -5,8 +5,8 @@ import ./tide { Height }
 import ./wind { Fetch, Point }
 
 pub type Draft = Int where 30 <= it <= 400
-pub type ChainMetres = Int where 5 <= it <= 150
-pub type LengthMetres = Int where 5 <= it <= 20
+pub type ChainMetres = Int where 5 <= it <= 150, "The chain has to be from 5 to 150 m."
+pub type LengthMetres = Int where 5 <= it <= 20, "The length has to be from 5 to 20 m."
 
 pub data Boat { draft: Draft, chain: ChainMetres, length: LengthMetres }
 

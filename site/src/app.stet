@@ -5,11 +5,13 @@ import ./clock { hour_text }
 import ./cove_list { CoveList }
 import ./coves { Cove }
 import ./planner
+import ./settings { BoatSettings, CautionSettings, StaySettings }
 
 view Page() {
   <div class="app">
     <Masthead/>
     <main class="desk">
+      <div class="settings" id="settings"><BoatSettings/><CautionSettings/><StaySettings/></div>
       <div class="results"><CoveList/></div>
     </main>
     <footer>"The islands are made up and the sums are simplified. Not for navigation."</footer>

@@ -1,9 +1,17 @@
 // The plan, which is kept in the browser, and all that follows from it.
 import storage
+import ./anchoring { Boat, Caution }
+import ./clock { Stay }
 import ./plan { Plan }
 import ./shortlist
+import ./tide { Tide }
 
 live saved = storage.slot("anchorage-plan", plan.example)
 
 pub live current: Plan = @saved.value
 pub live list = shortlist.narrow(@current)
+
+pub fn set_boat(boat: Boat) { @saved.change(it => it.boat = boat) }
+pub fn set_caution(caution: Caution) { @saved.change(it => it.caution = caution) }
+pub fn set_stay(stay: Stay) { @saved.change(it => it.stay = stay) }
+pub fn set_tide(tide: Tide) { @saved.change(it => it.tide = tide) }

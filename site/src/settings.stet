@@ -1,0 +1,150 @@
+// The fields for the boat, the safety margin, the stay and the tide.
+import widgets/range_slider { Range }
+import ./anchoring { Boat, Caution }
+import ./clock { Stay, hour_text, minute_text }
+import ./planner
+import ./tide { Tide }
+import ./wording { metres }
+
+type Metres = Decimal(2)
+type DraftMetres = Metres where 0.30 <= it <= 4.00, "The draft has to be from 0.3 to 4 m."
+
+pub view BoatSettings() {
+  live boat = planner.current.boat
+  live draft: DraftMetres = Metres.units(@boat.draft)
+
+  <section aria-labelledby="boat-title">
+    <h2 id="boat-title">"The boat " <small>"in metres"</small></h2>
+    <div class="fields">
+      <label data-tip="How deep the keel reaches below the water">
+        "Draft"
+        <input
+          type="number"
+          min="0.3"
+          max="4"
+          step="0.01"
+          value={@draft}
+          on.change={planner.set_boat(Boat { ..@boat, draft: value.units })}
+        />
+      </label>
+      <label data-tip="All the anchor chain that's aboard">
+        "Chain"
+        <input
+          type="number"
+          min="5"
+          max="150"
+          value={@boat.chain}
+          on.change={planner.set_boat(Boat { ..@boat, chain: value })}
+        />
+      </label>
+      <label data-tip="From bow to stern">
+        "Length"
+        <input
+          type="number"
+          min="5"
+          max="20"
+          value={@boat.length}
+          on.change={planner.set_boat(Boat { ..@boat, length: value })}
+        />
+      </label>
+    </div>
+  </section>
+}
+
+pub view CautionSettings() {
+  live caution = planner.current.caution
+
+  <section aria-labelledby="caution-title">
+    <h2 id="caution-title">"How careful"</h2>
+    <Slider
+      label="Safety margin"
+      shown="{@caution.margin}%"
+      min="0"
+      max="100"
+      step="5"
+      at={@caution.margin}
+      on.slide={planner.set_caution(Caution { ..@caution, margin: value })}
+    />
+    <small>"Added to the depth you need, the chain you let out, and the waves."</small>
+    <Slider
+      label="Wave limit"
+      shown="{@caution.wave_limit} cm"
+      min="10"
+      max="100"
+      step="5"
+      at={@caution.wave_limit}
+      on.slide={planner.set_caution(Caution { ..@caution, wave_limit: value })}
+    />
+  </section>
+}
+
+pub view StaySettings() {
+  live stay = planner.current.stay
+
+  <section aria-labelledby="stay-title">
+    <h2 id="stay-title">"Stay and tide"</h2>
+    <div class="fields">
+      <label>
+        "Arrive"
+        <select value={@stay.arrive} on.change={planner.set_stay(Stay { ..@stay, arrive: value })}>
+          for hour in 0..=clock.last_arrival { <option value={hour}>{hour_text(hour)}</option> }
+        </select>
+      </label>
+      <label>
+        "Leave"
+        <select value={@stay.leave} on.change={planner.set_stay(Stay { ..@stay, leave: value })}>
+          for hour in clock.last_arrival + 1..=clock.hour_count {
+            <option value={hour}>{hour_text(hour)}</option>
+          }
+        </select>
+      </label>
+    </div>
+    <TideSliders water={planner.current.tide}/>
+  </section>
+}
+
+view TideSliders(water: Tide) {
+  // The two-thumbed slider has to be tied to a var. Its steps are tenths of a metre.
+  var levels = Range { low: water.low / 10, high: water.high / 10 }
+
+  task follow_plan {
+    restart on water
+
+    @levels = Range { low: water.low / 10, high: water.high / 10 }
+  }
+
+  <Slider
+    label="High water at"
+    shown={minute_text(water.high_at)}
+    min="0"
+    max={tide.period - 5}
+    step="5"
+    at={water.high_at}
+    on.slide={planner.set_tide(Tide { ..water, high_at: value })}
+  />
+  <div>
+    <div class="caption">"Tide" <output>"{metres(water.low)} to {metres(water.high)}"</output></div>
+    <range_slider.Slider
+      aria-label="Height of tide, in tenths of a metre"
+      low_label="Low water"
+      high_label="High water"
+      max={tide.max_height / 10}
+      value={edit @levels}
+      on.input={planner.set_tide(Tide { ..water, low: @levels.low * 10, high: @levels.high * 10 })}
+    />
+  </div>
+}
+
+view Slider(label: Str, shown: Str, at: Int, on.slide: Int, ...input) {
+  <div>
+    <div class="caption" aria-hidden="true">{label} <output>{shown}</output></div>
+    <input
+      type="range"
+      aria-label={label}
+      aria-valuetext={shown}
+      ...
+      value={at}
+      on.input={on.slide(value)}
+    />
+  </div>
+}

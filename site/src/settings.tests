@@ -1,0 +1,100 @@
+import test_tabs { BrowserTab, css, open_tab }
+
+with test_tabs
+
+fn enter(tab: BrowserTab, field: Str, text: Str) {
+  tab.type(field, text)
+  tab.press("enter")
+}
+
+fn kept(tab: BrowserTab) -> List<Text> { tab.texts(css(".kept h3")) }
+
+test "a shallower draft lets the boat into the lagoon, to the centimetre" {
+  // The lagoon has 2.20 m at low water, and (1.53 + 0.30) × 1.2 is 2.196.
+  tab = open_tab("/")
+  enter(tab, "Draft", "1.53")
+  expect kept(tab).has("Oyster Lagoon")
+  enter(tab, "Draft", "1.54")
+  expect not kept(tab).has("Oyster Lagoon")
+}
+
+test "more chain lets the boat into the deep cove" {
+  tab = open_tab("/")
+  enter(tab, "Chain", "56")
+  expect not kept(tab).has("Priest's Deep")
+  enter(tab, "Chain", "57")
+  expect kept(tab).has("Priest's Deep")
+}
+
+test "a longer boat swings wider" {
+  tab = open_tab("/")
+  enter(tab, "Length", "12")
+  expect tab.has_text(css("[data-cove=smugglers_hole] p"), "swings 56.2 m")
+}
+
+test "an entry that's blank or out of range changes nothing, and the field goes back" {
+  (field, before) = each(("Draft", "1.70"), ("Chain", "55"), ("Length", "10"))
+  tab = open_tab("/")
+  enter(tab, field, each("", "0", "-2", "999"))
+  tab.focus("Safety margin")
+  expect tab.value(field) == before and kept(tab).size == 4
+}
+
+test "sliding the margin up only takes coves away, until none is left" {
+  tab = open_tab("/")
+  tab.type("Safety margin", "0")
+  var before = kept(tab)
+  expect before.size == 8
+  for margin in 5..=100 by 5 {
+    tab.type("Safety margin", "{margin}")
+    expect kept(tab).all(cove => before.has(cove))
+    before = kept(tab)
+  }
+
+  expect tab.texts(css(".verdict strong")) == ["None of 12 coves"]
+  expect tab.count(css(".nowhere")) == 1 and tab.count(css(".rejected time")) == 12
+}
+
+test "a lower wave limit rules out the liveliest cove" {
+  tab = open_tab("/")
+  tab.type("Wave limit", "20")
+  expect kept(tab) == ["Kettle Pool", "Port Ellery", "Lantern Bay"]
+}
+
+test "leaving before the wind veers, or arriving after low water, saves a cove" {
+  tab = open_tab("/")
+  tab.type("Leave", "04:00")
+  expect kept(tab).has("North Wick") and not kept(tab).has("Oyster Lagoon")
+  tab.type("Arrive", "00:00")
+  expect kept(tab).has("Oyster Lagoon")
+  expect tab.has_text(css(".verdict"), "from 00:00 to 04:00")
+}
+
+test "a later tide moves a rejection, and a smaller one removes it" {
+  tab = open_tab("/")
+  tab.type("High water at", "150")
+  expect tab.texts(css("[data-cove=oyster_lagoon] time")) == ["23:00"]
+  tab.type("Low water", "7")
+  tab.type("High water", "35")
+  expect kept(tab).has("Oyster Lagoon") and kept(tab).has("Priest's Deep")
+  expect tab.texts(css(".caption output")) == ["20%", "35 cm", "18:30", "0.70 m to 3.50 m"]
+}
+
+test "the plan outlasts a reload, and two tabs keep each other's changes" {
+  (first, second) = (open_tab("/"), open_tab("/"))
+  enter(first, "Chain", "70")
+  first.type("Low water", "9")
+  enter(second, "Length", "8")
+  expect second.value("Low water") == "9"
+  first.reload()
+  expect (first.value("Chain"), first.value("Length")) == ("70", "8")
+}
+
+test "a damaged save gives the example" {
+  tab = open_tab("/")
+  enter(tab, "Chain", "70")
+  saved = tab.stored(:local, "anchorage-plan") else panic("nothing was saved")
+  tab.store(:local, "anchorage-plan", saved.replace(`"draft":170`, `"draft":-1`))
+  tab.reload()
+  expect tab.value("Chain") == "55"
+}
