@@ -33,9 +33,19 @@ h2 small { margin-left: 0.3rem; font-size: 0.75rem; font-weight: 400; letter-spa
 .verdict { margin: 0 auto 0 0; color: #c3d6dd; }
 .verdict strong { color: #ffd98a; }
 
-.desk { display: grid; gap: 1.25rem; align-items: start; max-width: 112rem; margin: 0 auto; padding: 1rem 1.25rem; }
+.desk { display: grid; grid-template-columns: minmax(0, 1fr); gap: 1.25rem; align-items: start; max-width: 112rem; margin: 0 auto; padding: 1rem 1.25rem; }
 .settings, .results { display: grid; gap: 1.25rem; }
+.middle { display: grid; grid-template-columns: minmax(0, 1fr); gap: 0.75rem; }
+.panel { overflow: hidden; border: 1px solid var(--border); border-radius: var(--radius); background: var(--card); }
 .ashore { display: inline-flex; gap: 0.25rem; color: var(--muted-foreground); }
 .ashore > span { display: inline-flex; }
 
-.app > footer { padding: 1rem 1.25rem 1.5rem; text-align: center; font-size: 0.8125rem; color: var(--muted-foreground); }
+.app > footer { padding: 0.3rem 1.25rem; text-align: center; font-size: 0.8125rem; color: var(--muted-foreground); }
+
+@media (min-width: 75rem) {
+  /* Each column scrolls by itself, so the chart stays in sight of whatever is being changed. */
+  .app { display: grid; grid-template-rows: auto minmax(0, 1fr) auto; height: 100dvh; }
+  .desk { grid-template: minmax(0, 1fr) / 18.5rem minmax(0, 1fr) 24rem; gap: 0; width: 100%; padding: 0; }
+  .desk > * { position: relative; align-content: start; grid-auto-rows: max-content; height: 100%; overflow-y: auto; padding: 0.9rem 1rem; scrollbar-width: thin; }
+  .desk > .middle { padding-inline: 0.25rem; }
+}

@@ -1,6 +1,7 @@
 // A page that narrows twelve coves down to those where a boat can spend the night.
 import icons { Icon }
 import widgets/tooltips
+import ./chart { Chart }
 import ./clock { hour_text }
 import ./cove_list { CoveList }
 import ./coves { Cove }
@@ -12,6 +13,7 @@ view Page() {
     <Masthead/>
     <main class="desk">
       <div class="settings" id="settings"><BoatSettings/><CautionSettings/><StaySettings/></div>
+      <div class="middle"><div class="panel"><Chart/></div></div>
       <div class="results"><CoveList/></div>
     </main>
     <footer>"The islands are made up and the sums are simplified. Not for navigation."</footer>

@@ -13,3 +13,11 @@ h3 { margin: 0 auto 0 0; font: 600 1.05rem/1.3 var(--font-heading); }
 .rejected p { grid-column: 2; margin: 0; font-size: 0.8125rem; line-height: 1.4; color: var(--muted-foreground); }
 time, .reason { align-self: center; font-size: 0.8125rem; font-weight: 700; color: var(--out); }
 time { font-variant-numeric: tabular-nums; }
+
+/* A cove's name is a button that covers its whole row. */
+h3 button { position: static; padding: 0; font: inherit; text-align: start; }
+h3 button::after { content: ""; position: absolute; inset: 0; cursor: pointer; }
+.kept li:hover { border-color: var(--muted-foreground); }
+.kept li.chosen { border-color: var(--chosen); box-shadow: 0 0 0 1px var(--chosen); }
+.rejected li:hover, .rejected li.chosen { background: var(--card); }
+.rejected li.chosen { box-shadow: inset 3px 0 0 var(--chosen); }

@@ -4,6 +4,7 @@ import ./comforts { Ashore }
 import ./coves { Cove }
 import ./planner
 import ./shortlist { Rejection }
+import ./spotlight
 import ./strip { Strip }
 import ./wording
 
@@ -30,9 +31,9 @@ pub view CoveList() {
 }
 
 view KeptCove(cove: Cove) {
-  <li data-cove={cove}>
+  <li data-cove={cove} class.chosen={cove == spotlight.cove}>
     <header>
-      <h3>{cove.title}</h3>
+      <CoveName cove={cove}/>
       <Ashore cove={cove}/>
       <span class="distance">{wording.miles(cove.distance())}</span>
     </header>
@@ -41,12 +42,20 @@ view KeptCove(cove: Cove) {
 }
 
 view RejectedCove(rejection: Rejection) {
-  <li data-cove={rejection.cove}>
+  <li data-cove={rejection.cove} class.chosen={rejection.cove == spotlight.cove}>
     <time>{hour_text(rejection.hour)}</time>
     <header>
-      <h3>{rejection.cove.title}</h3>
+      <CoveName cove={rejection.cove}/>
       <strong class="reason">{wording.headline(rejection.reason)}</strong>
     </header>
     <p>{wording.explanation(planner.current, rejection)}</p>
   </li>
+}
+
+view CoveName(cove: Cove) {
+  <h3>
+    <button class="plain" aria-current={cove == spotlight.cove} on.click={spotlight.inspect(cove)}>
+      {cove.title}
+    </button>
+  </h3>
 }

@@ -53,6 +53,11 @@ pub fn headline(reason: Reason) -> Text {
   }
 }
 
+pub fn outcome(rejection: Rejection?) -> Text {
+  found = rejection else return "Good all night"
+  "{headline(found.reason)} at {clock.hour_text(found.hour)}"
+}
+
 pub fn explanation(given: Plan, rejection: Rejection) -> Text {
   match rejection.reason {
     :unwanted(:too_far(seat)) => {

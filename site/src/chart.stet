@@ -1,0 +1,132 @@
+// The chart of the islands in one hour of the night.
+import extra/zoomable { Zoomable }
+import ./clock { hour_text }
+import ./coves { Cove }
+import ./geometry { points_text }
+import ./islands { height, width }
+import ./planner
+import ./scenery { Fan, Land, WindArrow }
+import ./spotlight
+import ./wind { Wind }
+import ./wording
+
+pub view Chart() {
+  <Zoomable label="Chart of the islands" most={4.0}>
+    <svg class="chart" viewBox="0 0 {width} {height}" role="group" aria-label="The coves">
+      <Breeze blowing={spotlight.blowing}/>
+      <Land shading={15.0}/>
+      <Lettering/>
+      for cove in Cove.all {
+        <Fan
+          cove={cove}
+          from={spotlight.blowing.from}
+          is_rough={not planner.current.berth(cove).passes(:shelter, spotlight.hour)}
+          is_faint={cove != spotlight.cove}
+        />
+      }
+      <polyline class="route" points={points_text(spotlight.cove.route())}/>
+      <Sloop/>
+      for cove in Cove.all { <Marker cove={cove}/> }
+      <Rose blowing={spotlight.blowing}/>
+    </svg>
+  </Zoomable>
+  <ul class="legend">
+    <li><i class="key good"></i>"Good all night"</li>
+    <li><i class="key"></i>"Fails later"</li>
+    <li><i class="key out"></i>"Out by {hour_text(spotlight.hour)}"</li>
+    <li><i class="key wedge"></i>"Open water upwind"</li>
+  </ul>
+}
+
+// Where a cove's name goes, from its anchor, so that no two names overlap.
+table name_offset(cove: Cove) -> (Int, Int) {
+  :kettle_pool    => (-62, 5)
+  :seal_haven     => (52, 26)
+  :monks_bay      => (0, -40)
+  :curlew_bight   => (-50, 32)
+  :port_ellery    => (0, -40)
+  :heron_creek    => (0, -34)
+  :smugglers_hole => (74, 4)
+  :north_wick     => (-44, 38)
+  :priests_deep   => (-6, -38)
+  :lantern_bay    => (62, -22)
+  :oyster_lagoon  => (0, 44)
+  :far_sands      => (-34, -36)
+}
+
+view Marker(cove: Cove) {
+  live rejection = planner.list.rejection(cove)
+  live is_out = @rejection is some(found) and found.hour <= spotlight.hour
+  live outcome = wording.outcome(@rejection)
+  live offset = name_offset(cove)
+
+  <g
+    class="marker"
+    class.good={@rejection is none}
+    class.out={@is_out}
+    transform="translate({cove.anchor().x} {cove.anchor().y})"
+    role="button"
+    tabindex="0"
+    aria-label="{cove.title}: {@outcome}"
+    aria-pressed={cove == spotlight.cove}
+    data-tip={@outcome}
+    data-marker={cove}
+    on.click={spotlight.pick_cove(cove)}
+    on.keydown.enter={spotlight.pick_cove(cove)}
+    on.keydown.space.prevent={spotlight.pick_cove(cove)}
+  >
+    <circle class="halo" r="17"/>
+    <circle class="dot" r="9"/>
+    if @rejection is none { <path d="M-4 0 l3 3.2 l5.2 -6.4"/> }
+    if @is_out { <path d="M-3.4 -3.4 l6.8 6.8 m0 -6.8 l-6.8 6.8"/> }
+    <text class="name" x={@offset.0} y={@offset.1}>{cove.title}</text>
+    if @is_out and @rejection is some(found) {
+      <text class="why" x={@offset.0} y={@offset.1 + 15}>
+        "{hour_text(found.hour)} {wording.headline(found.reason).lower_ascii()}"
+      </text>
+    }
+  </g>
+}
+
+// Streaks that drift downwind, faster in a stronger wind.
+view Breeze(blowing: Wind) {
+  if blowing.knots > 0 {
+    <g
+      class="breeze"
+      transform="translate({width / 2.0} {height / 2.0}) rotate({blowing.from.degrees()})"
+    >
+      for lane in -12..=12 {
+        <path
+          d="M{lane * 44} {-760 + (lane * 67).floor_mod(160)} v1400"
+          stroke-dasharray="{8 + blowing.knots} {152 - blowing.knots}"
+          style.animation-duration="{60_000 / blowing.knots}ms"
+        />
+      }
+    </g>
+  }
+}
+
+view Lettering() {
+  <g class="lettering" aria-hidden="true">
+    <text x="455" y="405">"Orrin Sound"</text>
+    <text x="130" y="560">"Open sea"</text>
+    <path d="M520 582 v6 h185.2 v-6"/>
+    <text class="scale" x="612" y="582">"1 nautical mile"</text>
+  </g>
+}
+
+view Sloop() {
+  <g class="sloop" transform="translate({islands.start.x} {islands.start.y})">
+    <path d="M-11 0 h22 l-4 6 h-15 Z M1 -2 v-21 l10 21 Z M-1 -2 v-17 l-9 17 Z"/>
+    <text y="22">"You"</text>
+  </g>
+}
+
+view Rose(blowing: Wind) {
+  <g class="rose" transform="translate({width - 58.0} 56)">
+    <circle r="32"/>
+    <text y="-37">"N"</text>
+    <g transform="scale(2.1)"><WindArrow from={blowing.from}/></g>
+    <text class="reading" y="52">{blowing.text()}</text>
+  </g>
+}

@@ -1,0 +1,42 @@
+import test_tabs { css, open_tab }
+
+with test_tabs
+
+test "on arrival the chart ticks the coves that pass, and crosses those that are out already" {
+  tab = open_tab("/")
+  expect tab.texts(css(".marker.good .name"))
+    == ["Kettle Pool", "Curlew Bight", "Port Ellery", "Lantern Bay"]
+  expect tab.texts(css(".marker.out .name")) == ["Monk's Bay", "Far Sands"]
+  expect tab.texts(css(".marker .why")) == ["18:00 too exposed", "18:00 no walk"]
+  expect tab.texts(css(".rose .reading")) == ["SSW 12 kn"]
+}
+
+test "choosing a rejection shows its cove in the hour that it fails" {
+  tab = open_tab("/")
+  tab.click("North Wick")
+  expect tab.texts(css(".marker[aria-pressed=true] .name")) == ["North Wick"]
+  expect tab.count(css(".marker.out")) == 8
+  expect tab.texts(css(".rose .reading")) == ["NW 21 kn"]
+  expect tab.attribute(css(".rose .wind-arrow"), "transform") == "rotate(315)"
+  expect tab.attribute(css(".fan.rough:not(.faint)"), "data-fan") == "north_wick"
+}
+
+test "a fan reaches upwind from the anchor, as far as the first land" {
+  tab = open_tab("/")
+  tab.click("Curlew Bight")
+  middle = tab.attribute(css("[data-fan=curlew_bight] polyline:nth-of-type(5)"), "points") else ""
+  [anchor, end] = geometry.places(middle) else panic("a ray has two ends")
+
+  // The wind is northwest, and that line runs up Heron Creek to its far bank, at 104,100.
+  expect anchor == Cove.curlew_bight.anchor()
+  expect end.x.is_near(104.0, 1.0) and end.y.is_near(100.0, 1.0)
+}
+
+test "a marker picks its cove by pointer or by key, and its route is drawn" {
+  tab = open_tab("/")
+  tab.click(css("[data-marker=oyster_lagoon] .dot"))
+  expect tab.texts(css("li.chosen h3")) == ["Oyster Lagoon"]
+  expect tab.attribute(css(".route"), "points") == "450,330 574,394 600,452"
+  tab.press_in("Port Ellery: Good all night", "enter")
+  expect tab.texts(css("li.chosen h3")) == ["Port Ellery"]
+}
