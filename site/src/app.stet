@@ -7,13 +7,14 @@ import ./cove_list { CoveList }
 import ./coves { Cove }
 import ./planner
 import ./settings { BoatSettings, CautionSettings, StaySettings }
+import ./timeline { Timeline }
 
 view Page() {
   <div class="app">
     <Masthead/>
     <main class="desk">
       <div class="settings" id="settings"><BoatSettings/><CautionSettings/><StaySettings/></div>
-      <div class="middle"><div class="panel"><Chart/></div></div>
+      <div class="middle"><div class="panel"><Chart/></div><Timeline/></div>
       <div class="results"><CoveList/></div>
     </main>
     <footer>"The islands are made up and the sums are simplified. Not for navigation."</footer>

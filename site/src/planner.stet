@@ -1,17 +1,21 @@
 // The plan, which is kept in the browser, and all that follows from it.
 import storage
 import ./anchoring { Boat, Caution }
-import ./clock { Stay }
+import ./clock { Hour, Stay }
 import ./plan { Plan }
 import ./shortlist
 import ./tide { Tide }
+import ./wind { Wind }
 
 live saved = storage.slot("anchorage-plan", plan.example)
 
 pub live current: Plan = @saved.value
 pub live list = shortlist.narrow(@current)
+pub live night = @current.night()
 
 pub fn set_boat(boat: Boat) { @saved.change(it => it.boat = boat) }
 pub fn set_caution(caution: Caution) { @saved.change(it => it.caution = caution) }
 pub fn set_stay(stay: Stay) { @saved.change(it => it.stay = stay) }
 pub fn set_tide(tide: Tide) { @saved.change(it => it.tide = tide) }
+
+pub fn set_wind(hour: Hour, blowing: Wind) { @saved.change(it => it.forecast[hour] = blowing) }

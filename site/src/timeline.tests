@@ -1,0 +1,69 @@
+import test_tabs { BrowserTab, css, open_tab, wait }
+
+with test_tabs
+
+fn shown_hour(tab: BrowserTab) -> Text { tab.texts(css(".now .clock")).join("") }
+
+test "the count of coves falls through the stay, to the number in the list" {
+  tab = open_tab("/")
+  expect tab.texts(css(".left")).join(" ") == "10 9 7 6 6 6 6 6 6 5 4 4 4 4"
+  expect tab.texts(css(".left.fewer")).join(" ") == "10 9 7 6 5 4"
+}
+
+test "the bars and the curve are drawn from the forecast and the tide" {
+  tab = open_tab("/")
+  expect tab.value("Knots at 01:00") == "24" and tab.value("Wind direction at 01:00") == "w"
+  expect tab.attribute(css(".speeds i:nth-of-type(10)"), "style") == "height: 48%;"
+  expect tab.texts(css(".mark")) == ["Lowest 0.50 m", "Highest 3.80 m"]
+
+  // High water is 30 minutes in, and 120 cm below the top. Low water is 372 minutes later.
+  curve = tab.attribute(css(".tide polyline"), "points") else ""
+  expect curve.contains(" 30,120 ") and curve.contains(" 400,450 ")
+}
+
+test "one hour of east wind rules out the cove that faces east, in that hour" {
+  tab = open_tab("/")
+  tab.type("Wind direction at 06:00", "E")
+  expect tab.texts(css("[data-cove=lantern_bay] time")) == ["06:00"]
+  tab.type("Knots at 06:00", "7")
+  tab.press("enter")
+  expect tab.texts(css("[data-cove=lantern_bay] figcaption"))
+    == ["Worst at 06:00: 26 cm waves in E 7 kn"]
+}
+
+test "a speed that can't be used leaves the forecast as it was" {
+  tab = open_tab("/")
+  tab.type("Knots at 01:00", each("", "51", "-1"))
+  tab.focus("Knots at 02:00")
+  expect tab.value("Knots at 01:00") == "24"
+}
+
+test "an hour can be picked only within the stay, and follows the stay if that shrinks" {
+  tab = open_tab("/")
+  expect tab.is_disabled("Show 17:00") and tab.is_disabled("Show 08:00")
+  tab.click("Show 07:00")
+  expect shown_hour(tab) == "07"
+  tab.type("Leave", "03:00")
+  expect shown_hour(tab) == "02"
+}
+
+test "the night plays to its end and stops, and then plays again from the start" {
+  tab = open_tab("/")
+  tab.click("Play the night")
+  wait(1700ms)
+  expect shown_hour(tab) == "20" and tab.count(css(".marker.out")) == 5
+  wait(20s)
+  expect shown_hour(tab) == "07"
+  tab.click("Play the night")
+  expect shown_hour(tab) == "18"
+}
+
+test "pausing, or picking an hour, stops the night where it is" {
+  (button, hour) = each(("Pause", "19"), ("Show 02:00", "02"))
+  tab = open_tab("/")
+  tab.click("Play the night")
+  wait(1s)
+  tab.click(button)
+  wait(5s)
+  expect shown_hour(tab) == hour and tab.is_visible("Play the night")
+}
