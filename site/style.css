@@ -7,6 +7,7 @@
   --font-size: 15px;
   --font-heading: "Iowan Old Style", "Palatino Linotype", Palatino, Georgia, "Liberation Serif", serif;
   --radius: 8px;
+  --stage-height: 40rem;
   --paper: light-dark(#f6f1e5, #10181f);
   --navy: light-dark(#12303f, #0a1117);
   --ink: light-dark(#1d3846, #dbe7ec);
@@ -40,11 +41,11 @@ h2 small { margin-left: 0.3rem; font-size: 0.75rem; font-weight: 400; letter-spa
 .ashore { display: inline-flex; gap: 0.25rem; color: var(--muted-foreground); }
 .ashore > span { display: inline-flex; }
 
-.app > footer { padding: 0.3rem 1.25rem; text-align: center; font-size: 0.8125rem; color: var(--muted-foreground); }
+.caveat { margin: 0; font-size: 0.75rem; color: var(--muted-foreground); }
 
 @media (min-width: 75rem) {
   /* Each column scrolls by itself, so the chart stays in sight of whatever is being changed. */
-  .app { display: grid; grid-template-rows: auto minmax(0, 1fr) auto; height: 100dvh; }
+  .app { display: grid; grid-template-rows: auto minmax(0, 1fr); height: 100dvh; --stage-height: max(24rem, min(100dvh - 25.2rem, (min(100vw, 112rem) - 43rem) / 1.5 + 1.8rem)); }
   .desk { grid-template: minmax(0, 1fr) / 18.5rem minmax(0, 1fr) 24rem; gap: 0; width: 100%; padding: 0; }
   .desk > * { position: relative; align-content: start; grid-auto-rows: max-content; height: 100%; overflow-y: auto; padding: 0.9rem 1rem; scrollbar-width: thin; }
   .desk > .middle { padding-inline: 0.25rem; }

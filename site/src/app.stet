@@ -1,23 +1,29 @@
 // A page that narrows twelve coves down to those where a boat can spend the night.
 import icons { Icon }
 import widgets/tooltips
-import ./chart { Chart }
 import ./clock { hour_text }
 import ./cove_list { CoveList }
 import ./coves { Cove }
 import ./planner
 import ./settings { BoatSettings, CautionSettings, StaySettings }
+import ./stage { Stage }
 import ./timeline { Timeline }
 
 view Page() {
   <div class="app">
     <Masthead/>
     <main class="desk">
-      <div class="settings" id="settings"><BoatSettings/><CautionSettings/><StaySettings/></div>
-      <div class="middle"><div class="panel"><Chart/></div><Timeline/></div>
+      <div class="settings" id="settings">
+        <BoatSettings/>
+        <CautionSettings/>
+        <StaySettings/>
+        <p class="caveat">
+          "The islands are made up and the sums are simplified. Not for navigation."
+        </p>
+      </div>
+      <div class="middle"><Stage/><Timeline/></div>
       <div class="results"><CoveList/></div>
     </main>
-    <footer>"The islands are made up and the sums are simplified. Not for navigation."</footer>
     <tooltips.Tooltips/>
   </div>
 }

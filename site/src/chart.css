@@ -1,4 +1,4 @@
-.chart { display: block; width: 100%; background: var(--sea); color: var(--ink); user-select: none; }
+.chart { display: block; width: 100%; max-height: calc(var(--stage-height) - 1.9rem); background: var(--sea); color: var(--ink); user-select: none; }
 text { fill: currentColor; text-anchor: middle; font-size: 13px; }
 
 .breeze path { fill: none; stroke: var(--wave); stroke-width: 1.3; stroke-linecap: round; opacity: 0.4; animation: drift linear infinite; }

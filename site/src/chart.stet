@@ -41,14 +41,14 @@ pub view Chart() {
 // Where a cove's name goes, from its anchor, so that no two names overlap.
 table name_offset(cove: Cove) -> (Int, Int) {
   :kettle_pool    => (-62, 5)
-  :seal_haven     => (52, 26)
+  :seal_haven     => (72, 16)
   :monks_bay      => (0, -40)
   :curlew_bight   => (-50, 32)
   :port_ellery    => (0, -40)
   :heron_creek    => (0, -34)
-  :smugglers_hole => (74, 4)
+  :smugglers_hole => (80, 10)
   :north_wick     => (-44, 38)
-  :priests_deep   => (-6, -38)
+  :priests_deep   => (-78, 44)
   :lantern_bay    => (62, -22)
   :oyster_lagoon  => (0, 44)
   :far_sands      => (-34, -36)
@@ -95,9 +95,9 @@ view Breeze(blowing: Wind) {
       class="breeze"
       transform="translate({width / 2.0} {height / 2.0}) rotate({blowing.from.degrees()})"
     >
-      for lane in -12..=12 {
+      for lane in -18..=18 {
         <path
-          d="M{lane * 44} {-760 + (lane * 67).floor_mod(160)} v1400"
+          d="M{lane * 44} {-960 + (lane * 67).floor_mod(160)} v1800"
           stroke-dasharray="{8 + blowing.knots} {152 - blowing.knots}"
           style.animation-duration="{60_000 / blowing.knots}ms"
         />

@@ -30,8 +30,9 @@
 616,471 612,473 606,474 592,471 584,471 575,460 575,454 585,434 583,430 575,424 574,416 568,402
 569,396 566,395 561,396 548,406 541,420 526,427 517,438
 
--24,-26 -26,-24 -25,140 -24,146 -18,145 -6,154 -2,155 2,154 8,149 16,138 26,133 30,134 34,140 44,144
-50,151 54,153 57,152 60,148 62,136 64,138 65,144 68,146 84,149 92,153 96,152 108,142 120,138 121,134
+-24,-26 -420,-26 -404,14 -360,22 -338,52 -290,48 -262,80 -214,76 -190,104 -150,92 -128,120 -92,112
+-70,138 -44,134 -24,146 -18,145 -6,154 -2,155 2,154 8,149 16,138 26,133 30,134 34,140 44,144 50,151
+54,153 57,152 60,148 62,136 64,138 65,144 68,146 84,149 92,153 96,152 108,142 120,138 121,134
 117,124 115,112 105,104 103,98 109,84 114,80 123,82 129,90 130,98 127,108 136,130 148,138 156,140
 162,145 166,145 192,141 200,136 213,132 224,133 238,120 250,115 278,114 297,110 298,102 296,96
 286,92 276,84 275,74 278,66 286,59 294,55 306,55 315,62 317,66 321,86 330,97 334,98 346,94 368,75

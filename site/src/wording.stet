@@ -53,6 +53,13 @@ pub fn headline(reason: Reason) -> Text {
   }
 }
 
+pub table praise(check: Check) -> Str {
+  :depth   => "Deep enough"
+  :chain   => "Enough chain"
+  :swing   => "Room to swing"
+  :shelter => "Sheltered"
+}
+
 pub fn outcome(rejection: Rejection?) -> Text {
   found = rejection else return "Good all night"
   "{headline(found.reason)} at {clock.hour_text(found.hour)}"
@@ -84,7 +91,7 @@ pub fn finding(berth: Berth, check: Check, hour: Hour) -> Text {
       aside = if most == need { "" } else { ", and {most} at the night's highest water" }
       "This hour takes {need} of chain{aside}. You carry {have}."
     }
-    :swing => "The boat swings {need} from its anchor, and it's deep enough for {have}."
+    :swing => "The boat swings {need} from its anchor, and the shallows begin at {have}."
     :shelter => {
       blowing = berth.night.winds[hour]
       fetch = open_water(berth.site.fetch(blowing.from))

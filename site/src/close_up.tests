@@ -1,0 +1,52 @@
+import test_tabs { BrowserTab, css, open_tab }
+
+with test_tabs
+
+fn look_at(cove: Str) -> BrowserTab {
+  tab = open_tab("/")
+  tab.click("At anchor")
+  tab.type("Cove", cove)
+  tab
+}
+
+fn radius(tab: BrowserTab, circle: Str) -> F64 {
+  (tab.attribute(css("circle.{circle}"), "r") else "").to_float() else panic("there's no circle")
+}
+
+test "a cove that passes opens at its worst hour, with each check's figures" {
+  tab = look_at("Curlew Bight")
+  expect tab.texts(css(".close-up h2")) == ["Curlew Bight at 04:00"]
+  expect tab.texts(css(".outcome")) == ["Good all night"]
+  expect tab.texts(css("dt")) == ["Deep enough", "Enough chain", "Room to swing", "Sheltered"]
+
+  // The cove is 2.90 m deep, and the tide is from 3.62 to 3.80 m in this hour.
+  expect tab.texts(css("dd")) == [
+    "The water is down to 6.52 m in this hour, and 3.40 m at the night's lowest. You need 2.40 m.",
+    "This hour takes 46.2 m of chain. You carry 55 m.",
+    "The boat swings 55.6 m from its anchor, and the shallows begin at 172.2 m.",
+    "NW 21 kn over 1.1 km of open water raises waves of 19 cm, or 23 cm with the margin. Your limit is 35 cm.",
+  ]
+  expect tab.texts(css(".note")) == ["47 m of chain out", "4.82 m under the keel"]
+  expect tab.texts(css(".tide-label")) == ["Highest 6.70 m", "Lowest 3.40 m"]
+}
+
+test "the swinging circle outgrows the deep water as the tide falls" {
+  tab = look_at("Smuggler's Hole")
+  expect tab.texts(css(".out dt")) == ["No room to swing"]
+  expect radius(tab, "swing").is_near(5.42, 0.01) and radius(tab, "room").is_near(5.05, 0.01)
+  expect tab.attribute(css(".lying"), "transform") == "rotate(225)"
+  tab.click("Show 18:00")
+  expect radius(tab, "swing") < radius(tab, "room") and tab.count(css(".out dt")) == 0
+  expect tab.texts(css(".outcome")) == ["No room to swing at 20:00"]
+}
+
+test "the side view's water follows the tide, and a boat that runs out of it is aground" {
+  tab = look_at("Heron Creek")
+  tab.click("Show 19:00")
+  expect tab.texts(css(".note.end")) == ["0.72 m under the keel"]
+
+  // The picture has 4.40 + 2.60 m in 280 units, so 1.10 m of water is 44 of them.
+  tab.click("Show 22:00")
+  expect tab.attribute(css(".water"), "y") == "236"
+  expect tab.texts(css(".note.end.out")) == ["Aground"]
+}

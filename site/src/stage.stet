@@ -1,0 +1,38 @@
+// The middle of the page, which shows all the coves or just one.
+import widgets/tabs
+import ./chart { Chart }
+import ./close_up { CloseUp }
+import ./coves { Cove }
+import ./spotlight
+
+table Scene | title: Str {
+  chart     | "Chart"
+  close_up  | "At anchor"
+}
+
+pub view Stage() {
+  var scene = Scene.chart
+
+  <section class="panel stage" id="stage" aria-label="The coves">
+    <header>
+      <tabs.Tabs
+        id="scenes"
+        aria-label="Views"
+        items={Scene.all}
+        selected={@scene}
+        on.select={@scene = value}
+      >
+        view label(choice) { {choice.title} }
+      </tabs.Tabs>
+      <select aria-label="Cove" value={spotlight.cove} on.change={spotlight.inspect(value)}>
+        for cove in Cove.all { <option value={cove.name}>{cove.title}</option> }
+      </select>
+    </header>
+    <tabs.Panel id="scenes" class="scene">
+      match @scene {
+        :chart => <Chart/>
+        :close_up => <CloseUp/>
+      }
+    </tabs.Panel>
+  </section>
+}
