@@ -3,11 +3,13 @@ import widgets/tabs
 import ./chart { Chart }
 import ./close_up { CloseUp }
 import ./coves { Cove }
+import ./hour_table { HourTable }
 import ./spotlight
 
 table Scene | title: Str {
   chart     | "Chart"
   close_up  | "At anchor"
+  hours     | "Hour by hour"
 }
 
 pub view Stage() {
@@ -32,6 +34,7 @@ pub view Stage() {
       match @scene {
         :chart => <Chart/>
         :close_up => <CloseUp/>
+        :hours => <HourTable/>
       }
     </tabs.Panel>
   </section>
