@@ -4,6 +4,7 @@ import widgets/tooltips
 import ./clock { hour_text }
 import ./cove_list { CoveList }
 import ./coves { Cove }
+import ./crew_views { Agreement, CrewSettings }
 import ./planner
 import ./settings { BoatSettings, CautionSettings, StaySettings }
 import ./stage { Stage }
@@ -16,13 +17,13 @@ view Page() {
       <div class="settings" id="settings">
         <BoatSettings/>
         <CautionSettings/>
-        <StaySettings/>
+        <StaySettings/><CrewSettings/>
         <p class="caveat">
           "The islands are made up and the sums are simplified. Not for navigation."
         </p>
       </div>
       <div class="middle"><Stage/><Timeline/></div>
-      <div class="results"><CoveList/></div>
+      <div class="results"><Agreement/><CoveList/></div>
     </main>
     <tooltips.Tooltips/>
   </div>

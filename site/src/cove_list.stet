@@ -2,6 +2,7 @@
 import ./clock { hour_text }
 import ./comforts { Ashore }
 import ./coves { Cove }
+import ./crew_views { Votes }
 import ./planner
 import ./shortlist { Rejection }
 import ./spotlight
@@ -13,7 +14,7 @@ pub view CoveList() {
     <h2 id="kept-title">"Good all night " <small>"calmest first"</small></h2>
     if planner.list.kept.is_empty() {
       <p class="nowhere">
-        "No cove passes every hour. The reasons below show which came closest, and what it would take."
+        "None tonight. The coves at the bottom of the list lasted longest, and each says what it would take."
       </p>
     }
     <ol class="kept">
@@ -38,6 +39,7 @@ view KeptCove(cove: Cove) {
       <span class="distance">{wording.miles(cove.distance())}</span>
     </header>
     <Strip berth={planner.current.berth(cove)}/>
+    <Votes cove={cove}/>
   </li>
 }
 

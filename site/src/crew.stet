@@ -54,8 +54,6 @@ pub fn objection_to(crew: Crew, cove: Cove) -> Objection? {
   none
 }
 
-pub fn votes_for(crew: Crew, cove: Cove) -> Int { crew.count(friend => friend.votes.has(cove)) }
-
 // Adds an item to a friend's wants or votes, or takes it away if it's there.
 pub fn toggle<T: Equal + Copy + Owned>(edit items: List<T>, item: T) {
   if items.has(item) { items.retain(other => other != item) } else { items.push(item) }

@@ -2,6 +2,8 @@
 import storage
 import ./anchoring { Boat, Caution }
 import ./clock { Hour, Stay }
+import ./coves { Comfort, Cove, Tenths }
+import ./crew { Seat }
 import ./plan { Plan }
 import ./shortlist
 import ./tide { Tide }
@@ -11,6 +13,7 @@ live saved = storage.slot("anchorage-plan", plan.example)
 
 pub live current: Plan = @saved.value
 pub live list = shortlist.narrow(@current)
+pub live agreed = shortlist.agreed(@current)
 pub live night = @current.night()
 
 pub fn set_boat(boat: Boat) { @saved.change(it => it.boat = boat) }
@@ -19,3 +22,17 @@ pub fn set_stay(stay: Stay) { @saved.change(it => it.stay = stay) }
 pub fn set_tide(tide: Tide) { @saved.change(it => it.tide = tide) }
 
 pub fn set_wind(hour: Hour, blowing: Wind) { @saved.change(it => it.forecast[hour] = blowing) }
+
+pub fn rename(seat: Seat, name: Str) { @saved.change(it => it.crew[seat].name = name) }
+
+pub fn set_furthest(seat: Seat, distance: Tenths) {
+  @saved.change(it => it.crew[seat].furthest = distance)
+}
+
+pub fn toggle_want(seat: Seat, comfort: Comfort) {
+  @saved.change(it => crew.toggle(edit it.crew[seat].wants, comfort))
+}
+
+pub fn toggle_vote(seat: Seat, cove: Cove) {
+  @saved.change(it => crew.toggle(edit it.crew[seat].votes, cove))
+}

@@ -32,7 +32,7 @@ pub view SideView(berth: Berth, hour: Hour) {
       <path class="anchor" d="M48 {seabed - 3.0} l-22 -3 m5 -9 q-11 10 3 20"/>
       <Boat waterline={@waterline} scale={@scale} draft={F64(berth.boat.draft)}/>
       <text class="note" class.out={not berth.passes(:chain, hour)} x="12" y="308">
-        "{berth.chain_out().ceil_div(100)} m of chain out"
+        "{wording.chain_out(berth)} of chain out"
       </text>
       <text class="note end" class.out={not berth.passes(:depth, hour)} x="388" y="308">
         if @under_keel > 0 { "{metres(@under_keel)} under the keel" } else { "Aground" }

@@ -16,6 +16,9 @@ pub fn metres(centimetres: Int) -> Text {
 // The abbreviation is for nautical miles.
 pub fn miles(distance: Tenths) -> Text { "{tenths(distance)} nm" }
 
+// Chain is let out by the whole metre, so this rounds up.
+pub fn chain_out(berth: Berth) -> Text { "{berth.chain_out().ceil_div(100)} m" }
+
 pub fn open_water(fetch: Fetch) -> Text {
   if fetch < 1000 { "{fetch} m" } else { "{tenths((fetch + 50) / 100)} km" }
 }

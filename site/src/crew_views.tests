@@ -1,0 +1,68 @@
+import test_tabs { BrowserTab, css, open_tab }
+
+with test_tabs
+
+fn all_vote(tab: BrowserTab, cove: Str) {
+  for name in ["Ines", "Theo", "Maya", "Joss"] { tab.click("{name} votes for {cove}") }
+}
+
+fn standing(tab: BrowserTab) -> Text { tab.texts(css(".agreement strong")).join("") }
+
+test "each friend's wishes narrow the list, and the rejection says whose they were" {
+  tab = open_tab("/")
+  tab.click("Theo wants a pub")
+  expect tab.texts(css(".kept h3")) == ["Port Ellery", "Lantern Bay"]
+  expect tab.texts(css("[data-cove=kettle_pool] p")) == ["Theo wants a pub on arrival."]
+  tab.type("How far Joss will sail", "Within 2.0 nm")
+  expect tab.texts(css(".kept h3")) == ["Port Ellery"]
+  expect tab.texts(css("[data-cove=lantern_bay] :is(time, .reason, p)"))
+    == ["18:00", "Too far", "It's 2.6 nm away, and Joss will sail 2.0 nm."]
+  tab.click("Theo wants a pub")
+  expect tab.texts(css(".kept h3")) == ["Kettle Pool", "Port Ellery", "Curlew Bight"]
+}
+
+test "a friend who's renamed keeps their wishes, and one with no name gets a number" {
+  tab = open_tab("/")
+  tab.type("Friend 3's name", "Zoë ")
+  expect tab.texts(css("[data-cove=far_sands] p")) == ["Zoë wants a walk on arrival."]
+  tab.type("Friend 3's name", "")
+  expect tab.texts(css("[data-cove=far_sands] p")) == ["Friend 3 wants a walk on arrival."]
+}
+
+test "it takes all four votes to agree, and one can be taken back" {
+  tab = open_tab("/")
+  all_vote(tab, "Lantern Bay")
+
+  // The chain is 5 × (2.8 + 3.8 + 1.0) × 1.2, or 45.6 m.
+  expect standing(tab) == "Agreed: Lantern Bay"
+  expect tab.has_text(css(".agreement"), "Anchor at 18:00 on 46 m of chain.")
+  tab.click("Maya votes for Lantern Bay")
+  expect standing(tab) == "Not agreed yet"
+}
+
+test "a change in the forecast undoes an agreement, for as long as the cove fails" {
+  tab = open_tab("/")
+  all_vote(tab, "Lantern Bay")
+  tab.type("Wind direction at 01:00", "E")
+  expect standing(tab) == "Not agreed yet"
+  tab.type("Wind direction at 01:00", "W")
+  expect standing(tab) == "Agreed: Lantern Bay"
+  tab.type("Safety margin", "100")
+  expect standing(tab) == "Nothing to vote on"
+}
+
+test "of two coves that everyone would take, the calmer is agreed" {
+  tab = open_tab("/")
+  all_vote(tab, "Curlew Bight")
+  all_vote(tab, "Port Ellery")
+  expect standing(tab) == "Agreed: Port Ellery"
+}
+
+test "votes from two tabs add up" {
+  (first, second) = (open_tab("/"), open_tab("/"))
+  first.click("Ines votes for Kettle Pool")
+  second.click("Theo votes for Kettle Pool")
+  first.click("Maya votes for Kettle Pool")
+  second.click("Joss votes for Kettle Pool")
+  expect standing(first) == "Agreed: Kettle Pool"
+}
