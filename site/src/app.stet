@@ -1,5 +1,6 @@
 // A page that narrows twelve coves down to those where a boat can spend the night.
 import icons { Icon }
+import widgets/toasts
 import widgets/tooltips
 import ./clock { hour_text }
 import ./cove_list { CoveList }
@@ -25,6 +26,7 @@ view Page() {
       <div class="middle"><Stage/><Timeline/></div>
       <div class="results"><Agreement/><CoveList/></div>
     </main>
+    <toasts.ToastList/>
     <tooltips.Tooltips/>
   </div>
 }

@@ -1,5 +1,6 @@
 // The plan, which is kept in the browser, and all that follows from it.
 import storage
+import widgets/toasts
 import ./anchoring { Boat, Caution }
 import ./clock { Hour, Stay }
 import ./coves { Comfort, Cove, Tenths }
@@ -7,7 +8,7 @@ import ./crew { Seat }
 import ./plan { Plan }
 import ./shortlist
 import ./tide { Tide }
-import ./wind { Wind }
+import ./wind { Forecast, Wind }
 
 live saved = storage.slot("anchorage-plan", plan.example)
 
@@ -22,6 +23,17 @@ pub fn set_stay(stay: Stay) { @saved.change(it => it.stay = stay) }
 pub fn set_tide(tide: Tide) { @saved.change(it => it.tide = tide) }
 
 pub fn set_wind(hour: Hour, blowing: Wind) { @saved.change(it => it.forecast[hour] = blowing) }
+
+fn set_forecast(winds: Forecast) { @saved.change(it => it.forecast = winds) }
+
+// Only the latest replacement can be undone.
+pub action replace_forecast(winds: Forecast, notice: Text) {
+  restart if running
+
+  before = @current.forecast
+  set_forecast(winds)
+  if await toasts.show_with_button(notice, "Undo") { set_forecast(before) }
+}
 
 pub fn rename(seat: Seat, name: Str) { @saved.change(it => it.crew[seat].name = name) }
 

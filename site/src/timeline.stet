@@ -1,6 +1,7 @@
 // The night from left to right: the coves that are left, the wind to enter, and the tide.
 import icons { Icon }
 import ./clock { Hour, hour_count, hour_text }
+import ./forecast_entry { ForecastButtons }
 import ./geometry { Place, points_text }
 import ./planner
 import ./scenery { WindArrow }
@@ -16,6 +17,7 @@ pub view Timeline() {
         <Icon name={if spotlight.is_playing { icons.pause } else { icons.play }}/>
         if spotlight.is_playing { "Pause" } else { "Play the night" }
       </button>
+      <ForecastButtons/>
     </header>
     <div class="scroller">
       <div class="timeline">

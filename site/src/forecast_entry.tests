@@ -1,0 +1,46 @@
+import test_tabs { BrowserTab, css, open_tab, role }
+
+with test_tabs
+
+fn type_forecast(tab: BrowserTab, text: Str) {
+  tab.click("Type a forecast")
+  tab.type("Readings", text)
+  tab.click("Use this forecast")
+}
+
+fn pick_sample(tab: BrowserTab, title: Str) {
+  tab.click("Sample winds")
+  tab.click(title)
+}
+
+test "two typed lines make a forecast for the whole night" {
+  tab = open_tab("/")
+  type_forecast(tab, "20 NE 10\n04 SE 18")
+  expect tab.count(css("dialog")) == 0
+  expect ["16:00", "00:00", "09:00"].map(hour => tab.value("Knots at {hour}")) == ["10", "14", "18"]
+  expect tab.value("Wind direction at 00:00") == "e"
+  expect tab.texts(css(".kept h3")).has("Seal Haven")
+  expect tab.texts(css("[data-cove=lantern_bay] .reason")) == ["Too exposed"]
+}
+
+test "a mistake keeps the dialog open and changes nothing, and a canceled draft is dropped" {
+  tab = open_tab("/")
+  type_forecast(tab, "01 N 5\n12 N 5")
+  expect tab.texts(css("dialog .alert"))
+    == ["Line 2 isn't tonight. The hours run from 16:00 to 09:00."]
+  expect tab.value("Readings") == "01 N 5\n12 N 5"
+  tab.click("Cancel")
+  expect tab.value("Knots at 01:00") == "24"
+  tab.click("Type a forecast")
+  expect tab.value("Readings").starts_with("16:00 SSW 10 kn\n17:00 SSW 11 kn\n")
+}
+
+test "Undo brings back the forecast before the last sample, and leaves the rest of the plan" {
+  tab = open_tab("/")
+  pick_sample(tab, "Settled night")
+  pick_sample(tab, "Rising gale")
+  expect tab.value("Knots at 03:00") == "38"
+  tab.type("Wave limit", "50")
+  tab.click(role(:button, "Undo"))
+  expect tab.value("Knots at 03:00") == "5" and tab.value("Wave limit") == "50"
+}
