@@ -8,6 +8,7 @@ import ./coves { Cove }
 import ./crew_views { Agreement, CrewSettings }
 import ./planner
 import ./settings { BoatSettings, CautionSettings, StaySettings }
+import ./sharing { PlanButtons }
 import ./stage { Stage }
 import ./timeline { Timeline }
 
@@ -43,5 +44,6 @@ view Masthead() {
       </strong>
       " will do from {hour_text(@stay.arrive)} to {hour_text(@stay.leave)}"
     </p>
+    <PlanButtons/>
   </header>
 }

@@ -1,4 +1,5 @@
 // Everything that the crew enter.
+import codec
 import json { Json }
 import ./anchoring { Berth, Boat, Caution }
 import ./clock { Stay }
@@ -39,4 +40,17 @@ pub fn Plan.night(self) -> Night { Night(@stay, @tide, @forecast) }
 
 pub fn Plan.berth(self, cove: Cove) -> Berth {
   Berth { site: cove.site(), boat: @boat, night: @night(), caution: @caution }
+}
+
+// The plan as text that's safe in a link.
+pub fn Plan.to_code(self) -> Text { codec.base64_url(json.encode(self)) }
+
+// This is none if the code was cut short, or has a figure that's out of range.
+pub fn from_code(code: Str) -> Plan? {
+  bytes = try codec.from_base64_exact(code, codec.base64_url_safe)
+  json.try_decode<Plan>(try bytes.utf8())
+}
+
+test "any plan comes back from its code" (given: Plan) {
+  expect from_code(given.to_code()) == given
 }

@@ -30,9 +30,19 @@ fn set_forecast(winds: Forecast) { @saved.change(it => it.forecast = winds) }
 pub action replace_forecast(winds: Forecast, notice: Text) {
   restart if running
 
+  replace_plan.stop()
   before = @current.forecast
   set_forecast(winds)
   if await toasts.show_with_button(notice, "Undo") { set_forecast(before) }
+}
+
+pub action replace_plan(replacement: Plan, notice: Text) {
+  restart if running
+
+  replace_forecast.stop()
+  before = @current
+  @saved.set(replacement)
+  if await toasts.show_with_button(notice, "Undo") { @saved.set(before) }
 }
 
 pub fn rename(seat: Seat, name: Str) { @saved.change(it => it.crew[seat].name = name) }

@@ -1,0 +1,47 @@
+// Passing the plan to a friend in a link, and starting over.
+import browser
+import icons { Icon }
+import router
+import widgets/toasts
+import ./plan
+import ./planner
+
+// The plan goes after the #, so it's never sent to whoever hosts the page.
+const prefix = "plan="
+
+task open_link {
+  restart on router.url
+
+  fragment = router.fragment()
+  code = fragment.strip_prefix(prefix) else return
+  if plan.from_code(code) is some(shared) {
+    planner.replace_plan(shared, "This is the plan from the link.")
+  } else {
+    toasts.show("That link is damaged, so your own plan is still here.", kind: :error, duration: 0s)
+  }
+
+  // If the plan stayed in the address, a reload would wipe out later changes.
+  router.replace("/")
+}
+
+fn copy_link() {
+  if await Clipboard.write("{window.origin}/#{prefix}{planner.current.to_code()}") {
+    toasts.show("Copied a link to the plan as it is now, with the votes.", kind: :success)
+  } else {
+    toasts.show("This browser wouldn't copy the link.", kind: :error)
+  }
+}
+
+pub view PlanButtons() {
+  <div class="plan-buttons">
+    <a class="button small" href="#settings"><Icon name={icons.sailboat}/>"Boat and crew"</a>
+    <button class="small" on.click={await copy_link()}><Icon name={icons.link}/>"Copy link"</button>
+    <button
+      class="small"
+      disabled={planner.current == plan.example}
+      on.click={planner.replace_plan(plan.example, "Back to the example night.")}
+    >
+      <Icon name={icons.rotate_ccw}/>"Start over"
+    </button>
+  </div>
+}

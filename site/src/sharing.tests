@@ -1,0 +1,52 @@
+import test_tabs { BrowserTab, css, open_tab, role }
+
+with test_tabs
+
+fn shared_address(tab: BrowserTab) -> Text {
+  tab.click("Copy link")
+  link = tab.copied() else panic("nothing was copied")
+  (_, some(fragment)) = link.cut('#') else panic("the link has no plan")
+  "/#{fragment}"
+}
+
+test "a link carries the plan and its votes to a friend, who can then change it for good" {
+  mine = open_tab("/")
+  mine.type("Safety margin", "5")
+  mine.type("Friend 1's name", "Zoë")
+  mine.click("Zoë votes for Oyster Lagoon")
+  theirs = open_tab(shared_address(mine), browser: "phone")
+  expect theirs.texts(css(".kept h3")) == mine.texts(css(".kept h3"))
+  expect theirs.attribute("Zoë votes for Oyster Lagoon", "aria-pressed") == "true"
+  theirs.type("Safety margin", "10")
+  theirs.reload()
+  expect theirs.value("Safety margin") == "10" and mine.value("Safety margin") == "5"
+}
+
+test "opening a link can be undone" {
+  tab = open_tab("/")
+  address = shared_address(tab)
+  tab.type("Safety margin", "45")
+  tab.visit(address)
+  expect tab.value("Safety margin") == "20"
+  tab.click(role(:button, "Undo"))
+  expect tab.value("Safety margin") == "45"
+}
+
+test "a link that's been cut short says so, and leaves the plan alone" {
+  tab = open_tab("/")
+  address = shared_address(tab)
+  tab.type("Safety margin", "45")
+  tab.visit(address.first_bytes(200))
+  expect tab.is_visible("That link is damaged, so your own plan is still here.")
+  expect tab.value("Safety margin") == "45"
+}
+
+test "starting over puts back every field, and can be undone" {
+  tab = open_tab("/")
+  expect tab.is_disabled("Start over")
+  tab.type("Low water", "12")
+  tab.click("Start over")
+  expect tab.value("Low water") == "5"
+  tab.click(role(:button, "Undo"))
+  expect tab.value("Low water") == "12"
+}
