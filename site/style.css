@@ -1,6 +1,6 @@
 @import "stet/look";
 
-@palette { color: #17566e; gray: warm }
+@palette { color: #17566e; gray: cool }
 
 /* The colors are those of a paper chart: buff land, blue shallows, and magenta for what matters. */
 :root {
@@ -34,14 +34,35 @@ h2 small { margin-left: 0.3rem; font-size: 0.75rem; font-weight: 400; letter-spa
 .verdict { margin: 0 auto 0 0; color: #c3d6dd; }
 .verdict strong { color: #ffd98a; }
 
-.desk { display: grid; grid-template-columns: minmax(0, 1fr); gap: 1.25rem; align-items: start; max-width: 112rem; margin: 0 auto; padding: 1rem 1.25rem; }
-.settings, .results { display: grid; gap: 1.25rem; }
+.desk { display: grid; grid-template-columns: minmax(0, 1fr); gap: 1.25rem; align-items: start; max-width: 112rem; margin: 0 auto; padding: 0.75rem; }
+.settings, .results { display: grid; grid-template-columns: minmax(0, 1fr); gap: 1rem; }
 .middle { display: grid; grid-template-columns: minmax(0, 1fr); gap: 0.75rem; }
 .panel { overflow: hidden; border: 1px solid var(--border); border-radius: var(--radius); background: var(--card); }
-.ashore { display: inline-flex; gap: 0.25rem; color: var(--muted-foreground); }
+.ashore { position: relative; display: inline-flex; gap: 0.25rem; color: var(--muted-foreground); }
 .ashore > span { display: inline-flex; }
 
 .caveat { margin: 0; font-size: 0.75rem; color: var(--muted-foreground); }
+
+/* Where the page scrolls, the count of coves stays in sight of the settings that change it. */
+@media (width < 75rem) {
+  :root { scroll-padding-top: 5.5rem; }
+  .masthead { position: sticky; top: 0; z-index: 5; }
+  .middle { order: -1; grid-column: 1 / -1; }
+}
+
+@media (width < 66rem) {
+  .masthead { justify-content: space-between; gap: 0 0.25rem; padding: 0.4rem 0.75rem; }
+  .masthead h1 { font-size: 1.15rem; }
+  .verdict { order: 1; width: 100%; max-width: none; font-size: 0.875rem; }
+}
+
+@media (width < 44rem) {
+  .settings { order: 1; }
+}
+
+@media (44rem <= width < 75rem) {
+  .desk { grid-template-columns: minmax(17rem, 2fr) 3fr; }
+}
 
 @media (min-width: 75rem) {
   /* Each column scrolls by itself, so the chart stays in sight of whatever is being changed. */

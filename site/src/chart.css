@@ -8,6 +8,7 @@ text { fill: currentColor; text-anchor: middle; font-size: 13px; }
 .lettering text { font: italic 19px var(--font-heading); letter-spacing: 0.18em; opacity: 0.45; }
 .lettering .scale { font: 13px var(--font-sans); letter-spacing: 0; opacity: 0.8; }
 .lettering path { fill: none; stroke: currentColor; }
+.time { font: 700 28px var(--font-heading); text-anchor: start; }
 .route { fill: none; stroke: var(--chosen); stroke-width: 2; stroke-dasharray: 1 6; stroke-linecap: round; }
 .sloop path { fill: currentColor; }
 .rose circle { fill: var(--card); stroke: currentColor; stroke-width: 0.8; }
@@ -15,7 +16,7 @@ text { fill: currentColor; text-anchor: middle; font-size: 13px; }
 .rose .reading { font-size: 16px; }
 
 .marker { cursor: pointer; outline: none; }
-.marker text { paint-order: stroke; stroke: var(--land); stroke-width: 3.5; stroke-linejoin: round; }
+.marker text { paint-order: stroke; stroke: color-mix(in srgb, var(--land), var(--sea)); stroke-opacity: 0.5; stroke-width: 3; stroke-linejoin: round; }
 .marker path { fill: none; stroke: var(--card); stroke-width: 2; stroke-linecap: round; }
 .halo { fill: transparent; stroke: transparent; stroke-width: 2.5; }
 .marker[aria-pressed="true"] .halo { stroke: var(--chosen); }
@@ -36,6 +37,8 @@ text { fill: currentColor; text-anchor: middle; font-size: 13px; }
 
 /* On a phone the chart is small, so the names grow and the reasons are left to the list. */
 @media (max-width: 36rem) {
+  .frame :global(.zoomable-buttons) { inset: auto auto 0.25rem 0.25rem; scale: 0.8; transform-origin: bottom left; }
+  .dot, .marker path { scale: 1.35; }
   .name { font-size: 21px; }
-  .why { display: none; }
+  .why, .lettering text:not(.scale) { display: none; }
 }

@@ -11,7 +11,7 @@ import ./wind { Wind }
 import ./wording
 
 pub view Chart() {
-  <Zoomable label="Chart of the islands" most={4.0}>
+  <Zoomable class="frame" label="Chart of the islands" most={4.0}>
     <svg class="chart" viewBox="0 0 {width} {height}" role="group" aria-label="The coves">
       <Breeze blowing={spotlight.blowing}/>
       <Land shading={15.0}/>
@@ -27,6 +27,7 @@ pub view Chart() {
       <polyline class="route" points={points_text(spotlight.cove.route())}/>
       <Sloop/>
       for cove in Cove.all { <Marker cove={cove}/> }
+      <text class="time" x="18" y="38">{hour_text(spotlight.hour)}</text>
       <Rose blowing={spotlight.blowing}/>
     </svg>
   </Zoomable>
@@ -40,8 +41,8 @@ pub view Chart() {
 
 // Where a cove's name goes, from its anchor, so that no two names overlap.
 table name_offset(cove: Cove) -> (Int, Int) {
-  :kettle_pool    => (-62, 5)
-  :seal_haven     => (72, 16)
+  :kettle_pool    => (78, -32)
+  :seal_haven     => (80, 4)
   :monks_bay      => (0, -40)
   :curlew_bight   => (-50, 32)
   :port_ellery    => (0, -40)
@@ -49,7 +50,7 @@ table name_offset(cove: Cove) -> (Int, Int) {
   :smugglers_hole => (80, 10)
   :north_wick     => (-44, 38)
   :priests_deep   => (-78, 44)
-  :lantern_bay    => (62, -22)
+  :lantern_bay    => (64, -36)
   :oyster_lagoon  => (0, 44)
   :far_sands      => (-34, -36)
 }
@@ -108,7 +109,7 @@ view Breeze(blowing: Wind) {
 
 view Lettering() {
   <g class="lettering" aria-hidden="true">
-    <text x="455" y="405">"Orrin Sound"</text>
+    <text x="440" y="405">"Orrin Sound"</text>
     <text x="130" y="560">"Open sea"</text>
     <path d="M520 582 v6 h185.2 v-6"/>
     <text class="scale" x="612" y="582">"1 nautical mile"</text>

@@ -22,7 +22,7 @@ test "a cove that passes opens at its worst hour, with each check's figures" {
   // The cove is 2.90 m deep, and the tide is from 3.62 to 3.80 m in this hour.
   expect tab.texts(css("dd")) == [
     "The water is down to 6.52 m in this hour, and 3.40 m at the night's lowest. You need 2.40 m.",
-    "This hour takes 46.2 m of chain. You carry 55 m.",
+    "Set for 24 kn, this hour takes 46.2 m of chain. You carry 55 m.",
     "The boat swings 55.6 m from its anchor, and the shallows begin at 172.2 m.",
     "NW 21 kn over 1.1 km of open water raises waves of 19 cm, or 23 cm with the margin. Your limit is 35 cm.",
   ]

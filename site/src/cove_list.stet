@@ -13,9 +13,7 @@ pub view CoveList() {
   <section aria-labelledby="kept-title">
     <h2 id="kept-title">"Good all night " <small>"calmest first"</small></h2>
     if planner.list.kept.is_empty() {
-      <p class="nowhere">
-        "None tonight. The coves at the bottom of the list lasted longest, and each says what it would take."
-      </p>
+      <p class="nowhere">"None tonight. The coves at the bottom of the list lasted longest."</p>
     }
     <ol class="kept">
       for cove in planner.list.kept { <KeptCove cove={cove}/> }
@@ -38,7 +36,7 @@ view KeptCove(cove: Cove) {
       <Ashore cove={cove}/>
       <span class="distance">{wording.miles(cove.distance())}</span>
     </header>
-    <Strip berth={planner.current.berth(cove)}/>
+    <Strip berth={planner.current.berth(cove)} on.pick={show(cove, value)}/>
     <Votes cove={cove}/>
   </li>
 }
@@ -54,9 +52,20 @@ view RejectedCove(rejection: Rejection) {
   </li>
 }
 
+// On a small screen the list is below the chart, which has to be brought back into sight.
+fn show(cove: Cove, hour: Int) {
+  spotlight.pick_cove(cove)
+  spotlight.pick_hour(hour)
+  Window.scroll_into_view("stage")
+}
+
 view CoveName(cove: Cove) {
   <h3>
-    <button class="plain" aria-current={cove == spotlight.cove} on.click={spotlight.inspect(cove)}>
+    <button
+      class="plain"
+      aria-current={cove == spotlight.cove}
+      on.click={show(cove, spotlight.telling_hour(cove))}
+    >
       {cove.title}
     </button>
   </h3>

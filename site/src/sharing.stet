@@ -34,14 +34,18 @@ fn copy_link() {
 
 pub view PlanButtons() {
   <div class="plan-buttons">
-    <a class="button small" href="#settings"><Icon name={icons.sailboat}/>"Boat and crew"</a>
-    <button class="small" on.click={await copy_link()}><Icon name={icons.link}/>"Copy link"</button>
+    <a class="button small" href="#settings">
+      <Icon name={icons.sailboat}/><span>"Boat and crew"</span>
+    </a>
+    <button class="small" on.click={await copy_link()}>
+      <Icon name={icons.link}/><span>"Copy link"</span>
+    </button>
     <button
       class="small"
       disabled={planner.current == plan.example}
       on.click={planner.replace_plan(plan.example, "Back to the example night.")}
     >
-      <Icon name={icons.rotate_ccw}/>"Start over"
+      <Icon name={icons.rotate_ccw}/><span>"Start over"</span>
     </button>
   </div>
 }

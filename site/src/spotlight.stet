@@ -24,10 +24,9 @@ pub fn pick_hour(choice: Int) {
   @is_playing = false
 }
 
-// Goes to the hour that matters most for a cove: the one that rules it out, or else its worst.
-pub fn inspect(choice: Cove) {
-  pick_cove(choice)
-  pick_hour(planner.list.rejection(choice)?.hour else planner.current.berth(choice).worst_hour())
+// The hour that matters most for a cove is the one that rules it out, or else its worst.
+pub fn telling_hour(choice: Cove) -> Hour {
+  planner.list.rejection(choice)?.hour else planner.current.berth(choice).worst_hour()
 }
 
 live is_last_hour = @hour == planner.current.stay.leave - 1

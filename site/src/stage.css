@@ -7,3 +7,7 @@ select { width: auto; min-height: 1.9rem; margin-block: 0.25rem; padding-block: 
 @media (min-width: 75rem) {
   .scene { min-height: var(--stage-height); }
 }
+
+@media (width < 30rem) {
+  select { width: 100%; }
+}

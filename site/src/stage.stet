@@ -12,6 +12,11 @@ table Scene | title: Str {
   hours     | "Hour by hour"
 }
 
+fn inspect(cove: Cove) {
+  spotlight.pick_cove(cove)
+  spotlight.pick_hour(spotlight.telling_hour(cove))
+}
+
 pub view Stage() {
   var scene = Scene.chart
 
@@ -26,7 +31,7 @@ pub view Stage() {
       >
         view label(choice) { {choice.title} }
       </tabs.Tabs>
-      <select aria-label="Cove" value={spotlight.cove} on.change={spotlight.inspect(value)}>
+      <select aria-label="Cove" value={spotlight.cove} on.change={inspect(value)}>
         for cove in Cove.all { <option value={cove.name}>{cove.title}</option> }
       </select>
     </header>

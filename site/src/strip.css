@@ -1,5 +1,5 @@
 .strip { margin: 0; }
-.bars { display: flex; gap: 2px; }
+.bars { position: relative; cursor: pointer; display: flex; gap: 2px; }
 .hour { flex: 1; min-width: 0; text-align: center; font-size: 0.625rem; color: var(--muted-foreground); }
 .well { display: flex; align-items: end; height: 1.9rem; border-radius: 3px; overflow: hidden; background: var(--well); }
 .bar { width: 100%; background: var(--wave); transition: height 0.2s; }

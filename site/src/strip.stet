@@ -2,7 +2,7 @@
 import ./anchoring { Berth }
 import ./clock { hour_text }
 
-pub view Strip(berth: Berth) {
+pub view Strip(berth: Berth, on.pick: Int) {
   live stay = berth.night.stay
   live worst = berth.worst_hour()
 
@@ -10,7 +10,12 @@ pub view Strip(berth: Berth) {
     <div class="bars" aria-hidden="true">
       for hour in @stay.arrive..@stay.leave {
         waves = berth.waves(hour)
-        <div class="hour" class.worst={hour == @worst} data-tip="{hour_text(hour)}: {waves} cm">
+        <div
+          class="hour"
+          class.worst={hour == @worst}
+          data-tip="{hour_text(hour)}: {waves} cm"
+          on.click={on.pick(hour)}
+        >
           // A bar that fills its place is at the crew's limit.
           <div class="well">
             <div class="bar" style.height="{waves * 100 / berth.caution.wave_limit}%"></div>

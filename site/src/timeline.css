@@ -1,5 +1,6 @@
 header { display: flex; flex-wrap: wrap; align-items: center; gap: 0.4rem; padding: 0.5rem 0.6rem 0.25rem; }
 header .primary { min-width: 8.5rem; margin-right: auto; }
+@media (width < 30rem) { header > :global(button) { flex: 1; } header .primary { flex-basis: 100%; } }
 .scroller { overflow-x: auto; scrollbar-width: thin; }
 
 /* The rows are the hour, the coves left, the direction, the bars, the knots and the tide. */

@@ -11,6 +11,13 @@ import ./wind { Point, Wind, max_knots }
 import ./wording { metres }
 
 pub view Timeline() {
+  // On a phone the hours scroll sideways, at about 33 pixels each, and this follows the chosen one.
+  task follow_hour {
+    restart on spotlight.hour
+
+    Window.scroll("hours", max(spotlight.hour - 4, 0) * 33, 0)
+  }
+
   <section class="panel" aria-label="The night, hour by hour">
     <header>
       <button class="primary small" on.click={spotlight.play_or_pause()}>
@@ -19,7 +26,7 @@ pub view Timeline() {
       </button>
       <ForecastButtons/>
     </header>
-    <div class="scroller">
+    <div class="scroller" id="hours">
       <div class="timeline">
         <div class="labels" aria-hidden="true">
           <span>"Hour"</span>

@@ -92,7 +92,7 @@ pub fn finding(berth: Berth, check: Check, hour: Hour) -> Text {
     :chain => {
       most = figures(berth, check, berth.night.high_hour).need
       aside = if most == need { "" } else { ", and {most} at the night's highest water" }
-      "This hour takes {need} of chain{aside}. You carry {have}."
+      "Set for {berth.night.strongest()} kn, this hour takes {need} of chain{aside}. You carry {have}."
     }
     :swing => "The boat swings {need} from its anchor, and the shallows begin at {have}."
     :shelter => {

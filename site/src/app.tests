@@ -1,0 +1,39 @@
+import test_tabs { css, open_tab }
+
+with test_tabs
+
+test "no scene is wider than the screen, from a phone to a desktop" {
+  set_time_limit(120s)
+  tab = open_tab("/")
+  for width in [360, 800, 1280] {
+    tab.resize(width, 800)
+    for scene in ["At anchor", "Hour by hour", "Chart"] {
+      tab.click(scene)
+      expect not tab.overflows_horizontally(css("html"))
+    }
+  }
+}
+
+test "a real pointer picks a cove on the chart, which can be zoomed under it" {
+  set_time_limit(120s)
+  tab = open_tab("/")
+
+  // Asking about layout moves this test to Chromium.
+  expect not tab.overflows_horizontally(css("html"))
+  tab.click(css("[data-marker=north_wick] .dot"))
+  expect tab.value("Cove") == "north_wick"
+  tab.click("Zoom in")
+  test_tabs.wait(1s)
+  tab.click(css("[data-marker=kettle_pool] .dot"))
+  expect tab.value("Cove") == "kettle_pool"
+}
+
+test "whatever is pressed or typed, the page goes on, and every cove is in one list" {
+  set_time_limit(120s)
+  tab = open_tab("/")
+  for _ in 0..5 {
+    tab.run_random_steps(25)
+    tab.visit("/")
+    expect tab.count(css(".kept figcaption")) + tab.count(css(".rejected time")) == 12
+  }
+}
