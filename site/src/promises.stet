@@ -1,5 +1,7 @@
 // What someone asleep on the boat is relying on. Each promise is stated in terms of the tide and
 // the boat, and not of the checks, and is proved for every cove and every night.
+// The 30 cm under the keel and the 100 cm up to the bow are written out, so that a slip in either
+// constant breaks a proof.
 import ./anchoring { Amount, Berth, Caution, Check, Percent, Site, padded, reach }
 import ./clock { Hour, Minute }
 import ./coves { Cove }
@@ -61,6 +63,34 @@ pub proof fn boat_swings_clear(berth: Berth, minute: Minute, bow_distance: Int) 
   prove low <= berth.night.tide.height(minute)
   reach_covers(berth.chain_out(), berth.site.depth + low + 100, drop, bow_distance)
   room_is_deep(berth.site, low, berth.depth_needed(), to_shore, lacking)
+}
+
+// A cove is only called too shallow if the water really is too shallow at some minute of that hour.
+pub proof fn shallow_is_no_false_alarm(berth: Berth, hour: Hour) {
+  require not berth.passes(:depth, hour)
+  claim any minute in hour * 60..=hour * 60 + 60 {
+    water_at(berth, minute) * 100 < (berth.boat.draft + 30) * (100 + berth.caution.margin)
+  }
+}
+
+// The same goes for the chain.
+pub proof fn short_chain_is_no_false_alarm(berth: Berth, hour: Hour) {
+  require not berth.passes(:chain, hour)
+  claim any minute in hour * 60..=hour * 60 + 60 {
+    berth.boat.chain * 100 * 100
+      < berth.scope() * (water_at(berth, minute) + 100) * (100 + berth.caution.margin)
+  }
+}
+
+// In every hour, the waves from that hour's wind stay within the limit, with the margin to spare.
+pub proof fn waves_stay_low(berth: Berth, hour: Hour) {
+  require berth.first_fault() is none and berth.night.stay.has(hour)
+
+  spec blowing = berth.night.winds[hour]
+  spec waves = wind.wave_height(blowing.knots, berth.site.fetches[Int(blowing.from)])
+  claim waves * (100 + berth.caution.margin) <= berth.caution.wave_limit * 100
+
+  prove berth.passes(:shelter, hour)
 }
 
 // Asking for a larger safety margin never adds a cove to the list.

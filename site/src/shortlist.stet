@@ -44,7 +44,7 @@ pub fn rejection_of(plan: Plan, cove: Cove) -> Rejection? {
 
 pub data Shortlist { kept: List<Cove>, rejected: List<Rejection> }
 
-// The calmest cove comes first, or the nearer of two. Rejections are in the order of their hours.
+// The calmest cove comes first. Rejections are in the order of their hours.
 pub fn narrow(plan: Plan) -> Shortlist {
   claim every cove: Cove { result.kept.has(cove) == is_acceptable(plan, cove) }
   claim every cove: Cove {
@@ -53,6 +53,10 @@ pub fn narrow(plan: Plan) -> Shortlist {
 
   claim result.kept.size + result.rejected.size == Cove.all.size
   claim every rejection in result.rejected { rejection_of(plan, rejection.cove) == rejection }
+
+  claim every i in 1..result.rejected.size {
+    result.rejected[i - 1].hour <= result.rejected[i].hour
+  }
 
   var kept = List<Cove>(), rejected = List<Rejection>()
   for at, cove in Cove.all {
@@ -70,9 +74,19 @@ pub fn narrow(plan: Plan) -> Shortlist {
     }
   }
 
-  kept.sort_by(cove => (worst_waves(plan, cove), cove.distance()))
   rejected.sort_by(rejection => rejection.hour)
-  Shortlist { kept, rejected }
+  Shortlist { kept: calmest_first(plan, kept), rejected }
+}
+
+// Of two coves that are as calm as each other, the nearer comes first.
+fn calmest_first(plan: Plan, take kept: List<Cove>) -> List<Cove> {
+  claim is_permutation(result, old kept)
+  claim every i in 1..result.size {
+    worst_waves(plan, result[i - 1]) <= worst_waves(plan, result[i])
+  }
+
+  kept.sort_by(cove => (worst_waves(plan, cove), cove.distance()))
+  kept
 }
 
 fn worst_waves(plan: Plan, cove: Cove) -> Centimetres {

@@ -7,11 +7,13 @@ pub view Strip(berth: Berth, on.pick: Int) {
   live worst = berth.worst_hour()
 
   <figure class="strip">
+    // The bars are a shortcut for a pointer. The timeline has buttons for the same hours.
     <div class="bars" aria-hidden="true">
       for hour in @stay.arrive..@stay.leave {
         waves = berth.waves(hour)
         <div
           class="hour"
+          role="presentation"
           class.worst={hour == @worst}
           data-tip="{hour_text(hour)}: {waves} cm"
           on.click={on.pick(hour)}
