@@ -60,6 +60,8 @@ pub fn narrow(plan: Plan) -> Shortlist {
 
   var kept = List<Cove>(), rejected = List<Rejection>()
   for at, cove in Cove.all {
+    // Each cove so far has gone into just one of the lists.
+    invariant kept.size + rejected.size == at
     invariant every other: Cove {
       kept.has(other) == (Int(other) < at and is_acceptable(plan, other))
     }
@@ -80,7 +82,7 @@ pub fn narrow(plan: Plan) -> Shortlist {
 
 // Of two coves that are as calm as each other, the nearer comes first.
 fn calmest_first(plan: Plan, take kept: List<Cove>) -> List<Cove> {
-  claim is_permutation(result, old kept)
+  claim is_permutation(result, old kept) and result.size == old kept.size
   claim every i in 1..result.size {
     worst_waves(plan, result[i - 1]) <= worst_waves(plan, result[i])
   }
