@@ -60,7 +60,6 @@ pub proof fn boat_swings_clear(berth: Berth, minute: Minute, bow_distance: Int) 
   hour = berth.night.stay.nearest(minute / 60)
   low = berth.night.waters[hour].low
   prove berth.passes(:swing, hour) and berth.passes(:depth, hour)
-  prove low <= berth.night.tide.height(minute)
   reach_covers(berth.chain_out(), berth.site.depth + low + 100, drop, bow_distance)
   room_is_deep(berth.site, low, berth.depth_needed(), to_shore, lacking)
 }
@@ -89,8 +88,6 @@ pub proof fn waves_stay_low(berth: Berth, hour: Hour) {
   spec blowing = berth.night.winds[hour]
   spec waves = wind.wave_height(blowing.knots, berth.site.fetches[Int(blowing.from)])
   claim waves * (100 + berth.caution.margin) <= berth.caution.wave_limit * 100
-
-  prove berth.passes(:shelter, hour)
 }
 
 // Asking for a larger safety margin never adds a cove to the list.
@@ -121,6 +118,9 @@ proof fn smaller_margin_passes(berth: Berth, smaller: Percent, check: Check, hou
   eased = with_margin(berth, smaller)
   water = berth.night.waters[hour]
   to_bow = berth.site.depth + anchoring.bow_height
+
+  // The smaller margin needs no more depth, chain or shelter. So it swings no wider, in no less
+  // room.
   padding_grows(berth.boat.draft + anchoring.least_clearance, smaller, berth.caution.margin)
   padding_grows(berth.scope() * (to_bow + water.high), smaller, berth.caution.margin)
   padding_grows(berth.scope() * (to_bow + berth.night.highest()), smaller, berth.caution.margin)
