@@ -26,19 +26,72 @@
 
 body { background: var(--paper); }
 
-h2 { margin: 0 0 0.5rem; font: 700 0.75rem/1.5 var(--font-sans); letter-spacing: 0.08em; text-transform: uppercase; }
-h2 small { margin-left: 0.3rem; font-size: 0.75rem; font-weight: 400; letter-spacing: 0; text-transform: none; color: var(--muted-foreground); }
+h2 {
+  margin: 0 0 0.5rem;
+  font: 700 0.75rem/1.5 var(--font-sans);
+  letter-spacing: 0.08em;
+  text-transform: uppercase;
+}
 
-.masthead { display: flex; flex-wrap: wrap; align-items: center; gap: 0.4rem 1.5rem; padding: 0.6rem 1.25rem; background: var(--navy); color: #f6f1e5; }
-.masthead h1 { display: flex; align-items: center; gap: 0.55rem; margin: 0; font-size: 1.45rem; font-weight: 600; color: inherit; }
+h2 small {
+  margin-left: 0.3rem;
+  font-size: 0.75rem;
+  font-weight: 400;
+  letter-spacing: 0;
+  text-transform: none;
+  color: var(--muted-foreground);
+}
+
+.masthead {
+  display: flex;
+  flex-wrap: wrap;
+  align-items: center;
+  gap: 0.4rem 1.5rem;
+  padding: 0.6rem 1.25rem;
+  background: var(--navy);
+  color: #f6f1e5;
+}
+
+.masthead h1 {
+  display: flex;
+  align-items: center;
+  gap: 0.55rem;
+  margin: 0;
+  font-size: 1.45rem;
+  font-weight: 600;
+  color: inherit;
+}
+
 .verdict { margin: 0 auto 0 0; color: #c3d6dd; }
 .verdict strong { color: #ffd98a; }
 
-.desk { display: grid; grid-template-columns: minmax(0, 1fr); gap: 1.25rem; align-items: start; max-width: 112rem; margin: 0 auto; padding: 0.75rem; }
+.desk {
+  display: grid;
+  grid-template-columns: minmax(0, 1fr);
+  gap: 1.25rem;
+  align-items: start;
+  max-width: 112rem;
+  margin: 0 auto;
+  padding: 0.75rem;
+}
+
 .settings, .results { display: grid; grid-template-columns: minmax(0, 1fr); gap: 1rem; }
 .middle { display: grid; grid-template-columns: minmax(0, 1fr); gap: 0.75rem; }
-.panel { overflow: hidden; border: 1px solid var(--border); border-radius: var(--radius); background: var(--card); }
-.ashore { position: relative; display: inline-flex; gap: 0.25rem; color: var(--muted-foreground); }
+
+.panel {
+  overflow: hidden;
+  border: 1px solid var(--border);
+  border-radius: var(--radius);
+  background: var(--card);
+}
+
+.ashore {
+  position: relative;
+  display: inline-flex;
+  gap: 0.25rem;
+  color: var(--muted-foreground);
+}
+
 .ashore > span { display: inline-flex; }
 
 .caveat { margin: 0; font-size: 0.75rem; color: var(--muted-foreground); }
@@ -53,7 +106,13 @@ h2 small { margin-left: 0.3rem; font-size: 0.75rem; font-weight: 400; letter-spa
 @media (width < 66rem) {
   .masthead { justify-content: space-between; gap: 0 0.25rem; padding: 0.4rem 0.75rem; }
   .masthead h1 { font-size: 1.15rem; }
-  .verdict { order: 1; width: 100%; max-width: none; font-size: 0.875rem; }
+
+  .verdict {
+    order: 1;
+    width: 100%;
+    max-width: none;
+    font-size: 0.875rem;
+  }
 }
 
 @media (width < 44rem) {
@@ -66,8 +125,29 @@ h2 small { margin-left: 0.3rem; font-size: 0.75rem; font-weight: 400; letter-spa
 
 @media (min-width: 75rem) {
   /* Each column scrolls by itself, so the chart stays in sight of whatever is being changed. */
-  .app { display: grid; grid-template-rows: auto minmax(0, 1fr); height: 100dvh; --stage-height: max(24rem, min(100dvh - 25.2rem, (min(100vw, 112rem) - 43rem) / 1.5 + 1.8rem)); }
-  .desk { grid-template: minmax(0, 1fr) / 18.5rem minmax(0, 1fr) 24rem; gap: 0; width: 100%; padding: 0; }
-  .desk > * { position: relative; align-content: start; grid-auto-rows: max-content; height: 100%; overflow-y: auto; padding: 0.9rem 1rem; scrollbar-width: thin; }
+  .app {
+    display: grid;
+    grid-template-rows: auto minmax(0, 1fr);
+    height: 100dvh;
+    --stage-height: max(24rem, min(100dvh - 25.2rem, (min(100vw, 112rem) - 43rem) / 1.5 + 1.8rem));
+  }
+
+  .desk {
+    grid-template: minmax(0, 1fr) / 18.5rem minmax(0, 1fr) 24rem;
+    gap: 0;
+    width: 100%;
+    padding: 0;
+  }
+
+  .desk > * {
+    position: relative;
+    align-content: start;
+    grid-auto-rows: max-content;
+    height: 100%;
+    overflow-y: auto;
+    padding: 0.9rem 1rem;
+    scrollbar-width: thin;
+  }
+
   .desk > .middle { padding-inline: 0.25rem; }
 }

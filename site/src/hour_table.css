@@ -1,8 +1,25 @@
-.hour-table { display: grid; grid-template: auto minmax(0, 1fr) / minmax(0, 1fr); max-height: var(--stage-height); }
+.hour-table {
+  display: grid;
+  grid-template: auto minmax(0, 1fr) / minmax(0, 1fr);
+  max-height: var(--stage-height);
+}
+
 p { margin: 0; padding: 0.5rem 0.75rem; font-size: 0.875rem; }
-.rows { max-height: calc(var(--stage-height) - 2.5rem); --row-background: var(--card); border: 0; border-radius: 0; font-size: 0.8125rem; }
+
+.rows {
+  max-height: calc(var(--stage-height) - 2.5rem);
+  --row-background: var(--card);
+  border: 0;
+  border-radius: 0;
+  font-size: 0.8125rem;
+}
+
 .rows :global(:is(td, th)) { height: auto; padding: 0.28rem 0.75rem; }
-.rows :global(tr:has(.now)) { --row-background: color-mix(in srgb, var(--chosen) 11%, var(--card)); }
+
+.rows :global(tr:has(.now)) {
+  --row-background: color-mix(in srgb, var(--chosen) 11%, var(--card));
+}
+
 time { font-weight: 700; }
 .figure.out { font-weight: 700; color: var(--out); }
 .figure span { margin-right: 0.15rem; }

@@ -6,8 +6,16 @@
 /* On a phone the words are only for screen readers. */
 @media (width < 36rem) {
   .small { padding-inline: 0.55rem; }
-  .small span { position: absolute; width: 1px; overflow: hidden; clip-path: inset(50%); }
+
+  .small span {
+    position: absolute;
+    width: 1px;
+    overflow: hidden;
+    clip-path: inset(50%);
+  }
 }
 
 /* On a wide screen the settings are already in sight. */
-@media (min-width: 75rem) { a.button { display: none; } }
+@media (min-width: 75rem) {
+  a.button { display: none; }
+}

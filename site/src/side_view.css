@@ -8,7 +8,14 @@ text { fill: var(--ink); font-size: 13px; }
 .chain.out { stroke: var(--out); }
 .anchor { stroke-width: 3; }
 .keel { fill: var(--ink); }
-.hull { fill: var(--card); stroke: var(--ink); stroke-width: 1.5; stroke-linejoin: round; }
+
+.hull {
+  fill: var(--card);
+  stroke: var(--ink);
+  stroke-width: 1.5;
+  stroke-linejoin: round;
+}
+
 .note { font-size: 14px; font-weight: 700; }
 .note.end { text-anchor: end; }
 .note.out { fill: var(--out); }
