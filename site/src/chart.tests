@@ -40,3 +40,8 @@ test "a marker picks its cove by pointer or by key, and its route is drawn" {
   tab.press_in("Port Ellery: Good all night", "enter")
   expect tab.texts(css("li.chosen h3")) == ["Port Ellery"]
 }
+
+test "the scale bar is a nautical mile long, in units of ten metres" {
+  tab = open_tab("/")
+  expect (tab.attribute(css(".lettering path"), "d") else "").contains(" h185.2 ")
+}

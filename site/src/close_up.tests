@@ -50,3 +50,18 @@ test "the side view's water follows the tide, and a boat that runs out of it is 
   expect tab.attribute(css(".water"), "y") == "236"
   expect tab.texts(css(".note.end.out")) == ["Aground"]
 }
+
+test "the boat, the tide's two lines and the scope are drawn from the plan" {
+  tab = look_at("Heron Creek")
+  tab.click("Show 18:00")
+
+  // A centimetre is 0.4 units. The water is from 1.10 to 4.40 m, and down to 3.24 m in this hour.
+  expect tab.attribute(css(".tide-line:nth-of-type(1)"), "d") == "M-400 104 h1200"
+  expect tab.attribute(css(".tide-line:nth-of-type(2)"), "d") == "M-400 236 h1200"
+  expect tab.attribute(css(".boat"), "transform") == "translate(230 150.4) scale(1 0.4)"
+  expect (tab.attribute(css(".keel"), "d") else "").starts_with("M52 0 L62 170 ")
+  expect tab.is_visible("The night's wind calls for 5 to 1 of chain, before the margin")
+
+  // From above, a unit is ten metres, which is the boat's length.
+  expect (tab.attribute(css(".lying .hull"), "transform") else "").ends_with("scale(1)")
+}

@@ -50,3 +50,9 @@ test "a bar of a strip shows its cove in its hour" {
   tab.click(css("[data-cove=lantern_bay] .hour", text: "23"))
   expect tab.value("Cove") == "lantern_bay" and tab.texts(css(".chart .time")) == ["23:00"]
 }
+
+test "a cove shows just the comforts that it has" {
+  tab = open_tab("/")
+  expect tab.count(css("[data-cove=curlew_bight] .ashore > *")) == 2
+  expect tab.count(css("[data-cove=curlew_bight] :is([aria-label=shop], [aria-label=walk])")) == 2
+}

@@ -66,3 +66,9 @@ test "votes from two tabs add up" {
   second.click("Joss votes for Kettle Pool")
   expect standing(first) == "Agreed: Kettle Pool"
 }
+
+test "just the wishes that have been made are lit" {
+  tab = open_tab("/")
+  tab.click("Ines wants showers")
+  expect tab.texts(css(".friend [aria-pressed=true]")) == ["showers", "walk"]
+}

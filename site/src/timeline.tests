@@ -67,3 +67,12 @@ test "pausing, or picking an hour, stops the night where it is" {
   wait(5s)
   expect shown_hour(tab) == hour and tab.is_visible("Play the night")
 }
+
+test "each hour's arrow follows its own wind, and the tide's marks stand at their hours" {
+  tab = open_tab("/")
+  expect tab.attribute(css(".column:nth-of-type(10) .wind-arrow"), "transform") == "rotate(270)"
+
+  // Low water is in the seventh hour of eighteen, and high water in the thirteenth.
+  expect (tab.attribute(css(".mark:not(.high)"), "style") else "").starts_with("left: 36.1")
+  expect (tab.attribute(css(".mark.high"), "style") else "").starts_with("left: 69.4")
+}
