@@ -129,6 +129,8 @@ h2 small {
     display: grid;
     grid-template-rows: auto minmax(0, 1fr);
     height: 100dvh;
+
+    /* The stage takes what the timeline leaves, up to the height of a chart that fills its width. */
     --stage-height: max(24rem, min(100dvh - 25.2rem, (min(100vw, 112rem) - 43rem) / 1.5 + 1.8rem));
   }
 

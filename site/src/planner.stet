@@ -10,7 +10,7 @@ import ./shortlist
 import ./tide { Tide }
 import ./wind { Forecast, Wind }
 
-live saved = storage.slot("anchorage-plan", plan.example)
+live saved = storage.slot("anchorage-plan", plan.example, on.outside_change: forget_undo())
 
 pub live current: Plan = @saved.value
 pub live list = shortlist.narrow(@current)
@@ -23,6 +23,12 @@ pub fn set_stay(stay: Stay) { @saved.change(it => it.stay = stay) }
 pub fn set_tide(tide: Tide) { @saved.change(it => it.tide = tide) }
 
 pub fn set_wind(hour: Hour, blowing: Wind) { @saved.change(it => it.forecast[hour] = blowing) }
+
+// Undo would wipe out what another tab has just done.
+fn forget_undo() {
+  replace_forecast.stop()
+  replace_plan.stop()
+}
 
 fn set_forecast(winds: Forecast) { @saved.change(it => it.forecast = winds) }
 

@@ -50,3 +50,12 @@ test "starting over puts back every field, and can be undone" {
   tab.click(role(:button, "Undo"))
   expect tab.value("Low water") == "12"
 }
+
+test "Undo is withdrawn once another tab has changed the plan" {
+  (first, second) = (open_tab("/"), open_tab("/"))
+  first.type("Safety margin", "45")
+  first.click("Start over")
+  expect first.is_visible(role(:button, "Undo"))
+  second.click("Theo votes for Kettle Pool")
+  expect not first.is_visible(role(:button, "Undo"))
+}
