@@ -15,14 +15,15 @@ text { fill: currentColor; text-anchor: middle; font-size: 13px; }
   stroke-width: 1.3;
   stroke-linecap: round;
   opacity: 0.4;
-  animation: drift linear infinite;
 }
+
+.drifting path { animation: drift linear infinite; }
 
 @keyframes drift {
   to { stroke-dashoffset: -160; }
 }
 @media (prefers-reduced-motion: reduce) {
-  .breeze path { animation-name: none; }
+  .drifting path { animation-name: none; }
 }
 
 .lettering text { font: italic 19px var(--font-heading); letter-spacing: 0.18em; opacity: 0.45; }

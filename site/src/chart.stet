@@ -89,11 +89,12 @@ view Marker(cove: Cove) {
   </g>
 }
 
-// Streaks that drift downwind, faster in a stronger wind.
+// Streaks that lie along the wind. They only drift while the night plays, to spare the battery.
 view Breeze(blowing: Wind) {
   if blowing.knots > 0 {
     <g
       class="breeze"
+      class.drifting={spotlight.is_playing}
       transform="translate({width / 2.0} {height / 2.0}) rotate({blowing.from.degrees()})"
     >
       for lane in -18..=18 {
