@@ -79,8 +79,13 @@ pub fn Berth.chain_needed(self, tide_height: Height) -> Amount {
   padded(@scope() * (@site.depth + tide_height + bow_height), @caution.margin)
 }
 
-// What the highest water calls for, or all that's aboard if that's less.
-pub fn Berth.chain_out(self) -> Amount { min(@chain_needed(@night.highest()), @boat.chain * 100) }
+// What the highest water calls for, or all that's aboard if that's less. Chain is let out by the
+// whole metre, and the boat swings on the extra too, so it's rounded up here and not on the page.
+pub fn Berth.chain_out(self) -> Amount {
+  claim result % 100 == 0
+
+  min(@chain_needed(@night.highest()).ceil_div(100), @boat.chain) * 100
+}
 
 // The radius of the circle that the stern can sweep, which grows as the tide falls.
 pub fn Berth.swing(self, tide_height: Height) -> Int {

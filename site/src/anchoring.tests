@@ -62,7 +62,7 @@ test "chain that's enough on arrival is found short as the tide rises" {
 test "the swinging circle meets the shallows as the tide falls" {
   var berth = snug()
 
-  // The swing is 43.3 m, and the room is less once the tide is below 0.64 m, which is at 22:43.
+  // The swing is 43.7 m, and the room is less once the tide is below 0.69 m, which is at 22:38.
   berth.site.shore = 5_600
   expect berth.first_fault() == Fault { hour: 6, check: :swing }
 }

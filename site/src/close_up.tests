@@ -19,11 +19,12 @@ test "a cove that passes opens at its worst hour, with each check's figures" {
   expect tab.texts(css(".outcome")) == ["Good all night"]
   expect tab.texts(css("dt")) == ["Deep enough", "Enough chain", "Room to swing", "Sheltered"]
 
-  // The cove is 2.90 m deep, and the tide is from 3.62 to 3.80 m in this hour.
+  // The cove is 2.90 m deep, and the tide is from 3.62 to 3.80 m in this hour. On 47 m of
+  // chain, the swing is √(47² − 7.52²) + 10.
   expect tab.texts(css("dd")) == [
     "The water is down to 6.52 m in this hour, and 3.40 m at the night's lowest. You need 2.40 m.",
     "Set for 24 kn, this hour takes 46.2 m of chain. You carry 55 m.",
-    "The boat swings 55.6 m from its anchor, and the shallows begin at 172.2 m.",
+    "The boat swings 56.4 m from its anchor, and the shallows begin at 172.2 m.",
     "NW 21 kn over 1.1 km of open water raises waves of 19 cm, or 23 cm with the margin. Your limit is 35 cm.",
   ]
   expect tab.texts(css(".note")) == ["47 m of chain out", "4.82 m under the keel"]
@@ -33,7 +34,7 @@ test "a cove that passes opens at its worst hour, with each check's figures" {
 test "the swinging circle outgrows the deep water as the tide falls" {
   tab = look_at("Smuggler's Hole")
   expect tab.texts(css(".out dt")) == ["No room to swing"]
-  expect radius(tab, "swing").is_near(5.42, 0.01) and radius(tab, "room").is_near(5.05, 0.01)
+  expect radius(tab, "swing").is_near(5.48, 0.01) and radius(tab, "room").is_near(5.05, 0.01)
   expect tab.attribute(css(".lying"), "transform") == "rotate(225)"
   tab.click("Show 18:00")
   expect radius(tab, "swing") < radius(tab, "room") and tab.count(css(".out dt")) == 0

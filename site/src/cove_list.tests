@@ -38,7 +38,7 @@ test "every rejection names its hour and its reason, with the figures behind it"
     "Maya wants a walk on arrival.",
     "SW 14 kn over 13.4 km of open water raises waves of 43 cm, or 52 cm with the margin. Your limit is 35 cm.",
     "The water is down to 1.67 m in this hour, and 1.10 m at the night's lowest. You need 2.40 m.",
-    "The boat swings 54.2 m from its anchor, and the shallows begin at 50.5 m.",
+    "The boat swings 54.8 m from its anchor, and the shallows begin at 50.5 m.",
     "The water is down to 2.30 m in this hour, and 2.20 m at the night's lowest. You need 2.40 m.",
     "Set for 24 kn, this hour takes 55.4 m of chain, and 56.4 m at the night's highest water. You carry 55 m.",
     "NW 21 kn over 4.6 km of open water raises waves of 38 cm, or 46 cm with the margin. Your limit is 35 cm.",

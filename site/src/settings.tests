@@ -29,7 +29,7 @@ test "more chain lets the boat into the deep cove" {
 test "a longer boat swings wider" {
   tab = open_tab("/")
   enter(tab, "Length", "12")
-  expect tab.has_text(css("[data-cove=smugglers_hole] p"), "swings 56.2 m")
+  expect tab.has_text(css("[data-cove=smugglers_hole] p"), "swings 56.8 m")
 }
 
 test "an entry that's blank or out of range changes nothing, and the field goes back" {

@@ -3,6 +3,7 @@ import ./clock { Stay }
 import ./tide { Tide }
 import ./weather
 import ./wind { Wind }
+import ./wording
 
 // The rules again as a skipper would put them, in metres and for the night as a whole. This gives
 // the least of the four safety factors, so it's over 1 for a cove that passes.
@@ -106,4 +107,15 @@ test "a cove is agreed by all four votes, and only while it passes" {
   expect agreed(given) == :lantern_bay
   given.crew[0].furthest = 20
   expect agreed(given) is none
+}
+
+test "the swing is judged on the whole metres of chain that the crew are told to let out" {
+  var given = plan.example
+  given.boat = Boat { draft: 150, chain: 55, length: 5 }
+  given.caution.margin = 15
+
+  // High water calls for 5 × (2.6 + 3.8 + 1.0) × 1.15, or 42.55 m, on which the boat would swing
+  // 47.36 m in 47.40 m of room. On 43 m it swings 47.81 m.
+  expect wording.chain_out(given.berth(:smugglers_hole)) == "43 m"
+  expect rejection_of(given, :smugglers_hole)?.reason == :unsafe(:swing)
 }

@@ -16,8 +16,12 @@ pub fn metres(centimetres: Int) -> Text {
 // The abbreviation is for nautical miles.
 pub fn miles(distance: Tenths) -> Text { "{tenths(distance)} nm" }
 
-// Chain is let out by the whole metre, so this rounds up.
-pub fn chain_out(berth: Berth) -> Text { "{berth.chain_out().ceil_div(100)} m" }
+// The crew are told the very length that the swing was judged on.
+pub fn chain_out(berth: Berth) -> Text {
+  claim any told in 1..=150 { result == "{told} m" and told * 100 == berth.chain_out() }
+
+  "{berth.chain_out() / 100} m"
+}
 
 pub fn open_water(fetch: Fetch) -> Text {
   if fetch < 1000 { "{fetch} m" } else { "{tenths((fetch + 50) / 100)} km" }
