@@ -71,5 +71,11 @@ pub fn Cove.route(self) -> List<Place> { measured[Int(self)].route }
 
 pub fn Cove.anchor(self) -> Place { @route().last() else panic("a route has no end") }
 pub fn Cove.distance(self) -> Tenths { measured[Int(self)].distance }
-pub fn Cove.site(self) -> Site { measured[Int(self)].site }
+
+pub fn Cove.site(self) -> Site {
+  claim result.depth == @depth
+
+  measured[Int(self)].site
+}
+
 pub fn Cove.fan(self, from: wind.Point) -> List<Ray> { survey.fan(measured[Int(self)].rays, from) }

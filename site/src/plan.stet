@@ -39,6 +39,10 @@ pub const example = Plan {
 pub fn Plan.night(self) -> Night { Night(@stay, @tide, @forecast) }
 
 pub fn Plan.berth(self, cove: Cove) -> Berth {
+  claim result.site == cove.site() and result.boat == @boat and result.caution == @caution
+  claim result.night.stay == @stay and result.night.tide == @tide
+  claim result.night.winds == @forecast
+
   Berth { site: cove.site(), boat: @boat, night: @night(), caution: @caution }
 }
 

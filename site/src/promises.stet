@@ -1,74 +1,92 @@
-// What someone asleep on the boat is relying on. Each promise is stated in terms of the tide and
-// the boat, and not of the checks, and is proved for every cove and every night.
-// The 30 cm under the keel and the 100 cm up to the bow are written out, so that a slip in either
-// constant breaks a proof.
+// What someone asleep on the boat is relying on. Each promise is about the list that the page
+// shows, is stated in terms of the plan and not of the checks, and is proved for every plan.
 import ./anchoring { Amount, Berth, Caution, Check, Percent, Site, padded, reach }
 import ./clock { Hour, Minute }
 import ./coves { Cove }
 import ./plan { Plan }
+import ./rules {
+  can_reach, covers, floats_at, floats_in, gives_scope, is_at_anchor, is_in_stay, is_sheltered,
+  water_at,
+}
 import ./shortlist { narrow }
 import ./tide { Height }
 import ./wind
 
-spec fn is_at_anchor(berth: Berth, minute: Minute) -> Bool {
-  berth.night.stay.arrive * 60 <= minute <= berth.night.stay.leave * 60
+// In a cove on the list, the keel clears the bottom at every minute, with the margin to spare.
+pub proof fn keel_stays_clear(plan: Plan, cove: Cove, minute: Minute) {
+  require narrow(plan).kept.has(cove) and is_at_anchor(plan, minute)
+  claim floats_in(plan, water_at(plan, cove, minute))
+
+  prove plan.berth(cove).passes(:depth, plan.stay.nearest(minute / 60))
 }
 
-spec fn water_at(berth: Berth, minute: Minute) -> Int {
-  berth.site.depth + berth.night.tide.height(minute)
-}
+// The chain that the crew are told to let out is aboard, and at every minute it gives the scope for
+// any hour's wind.
+pub proof fn chain_is_long_enough(plan: Plan, cove: Cove, minute: Minute) {
+  require narrow(plan).kept.has(cove) and is_at_anchor(plan, minute)
 
-// In a cove that passes, the keel clears the bottom at every minute, with the margin to spare.
-pub proof fn keel_stays_clear(berth: Berth, minute: Minute) {
-  require berth.first_fault() is none and is_at_anchor(berth, minute)
-  claim water_at(berth, minute) * 100 >= (berth.boat.draft + 30) * (100 + berth.caution.margin)
-
-  prove berth.passes(:depth, berth.night.stay.nearest(minute / 60))
-}
-
-// The chain that's let out is aboard, and at every minute it gives the scope for any hour's wind.
-pub proof fn chain_is_long_enough(berth: Berth, minute: Minute, hour: Hour) {
-  require berth.first_fault() is none and is_at_anchor(berth, minute) and berth.night.stay.has(hour)
-
-  spec scope = wind.scope_for(berth.night.winds[hour].knots)
-  claim berth.chain_out() <= berth.boat.chain * 100
-  claim berth.chain_out() * 100
-    >= scope * (water_at(berth, minute) + 100) * (100 + berth.caution.margin)
+  spec berth = plan.berth(cove)
+  claim berth.chain_out() <= plan.boat.chain * 100
+  claim gives_scope(plan, cove, minute, berth.chain_out())
 
   prove berth.passes(:chain, berth.night.high_hour)
-  prove berth.night.tide.height(minute)
-    <= berth.night.waters[berth.night.stay.nearest(minute / 60)].high
+  prove plan.tide.height(minute) <= berth.night.waters[plan.stay.nearest(minute / 60)].high
+  prove berth.chain_out() >= berth.chain_needed(berth.night.highest())
+  prove every hour in plan.stay.arrive..plan.stay.leave {
+    covers(
+      plan,
+      berth.chain_out(),
+      wind.scope_for(plan.forecast[hour].knots) * (water_at(plan, cove, minute) + 100),
+    )
+  } by {
+    chain_covers(
+      berth,
+      wind.scope_for(plan.forecast[hour].knots),
+      plan.tide.height(minute),
+      berth.night.highest(),
+    )
+  }
 }
 
-// Wherever the chain lets the bow go, at any minute, the stern stays off the shore, and over water
-// that's deeper than the keel.
-pub proof fn boat_swings_clear(berth: Berth, minute: Minute, bow_distance: Int) {
-  require berth.first_fault() is none and is_at_anchor(berth, minute)
+// Wherever that chain lets the bow go, at any minute, the stern stays off the shore, and over water
+// that's deep enough, with the margin to spare.
+pub proof fn boat_swings_clear(plan: Plan, cove: Cove, minute: Minute, bow: Int) {
+  require narrow(plan).kept.has(cove) and is_at_anchor(plan, minute)
 
-  spec drop = water_at(berth, minute) + 100
+  spec berth = plan.berth(cove)
 
-  require bow_distance >= 0
-  require bow_distance * bow_distance + drop * drop <= berth.chain_out() * berth.chain_out()
+  require can_reach(plan, cove, minute, berth.chain_out(), bow)
 
-  spec to_shore = berth.site.shore - bow_distance - berth.boat.length * 100
-  claim to_shore > 0
+  spec stern = bow + plan.boat.length * 100
+  claim stern < cove.site().shore and floats_at(plan, cove, minute, stern)
 
-  // On the slope, the charted depth is the site's depth × to_shore / (shore / 2).
-  spec lacking = berth.boat.draft + 30 - berth.night.tide.height(minute)
-  claim 2 * berth.site.depth * to_shore >= lacking * berth.site.shore
-
-  hour = berth.night.stay.nearest(minute / 60)
+  hour = plan.stay.nearest(minute / 60)
   low = berth.night.waters[hour].low
   prove berth.passes(:swing, hour) and berth.passes(:depth, hour)
-  reach_covers(berth.chain_out(), berth.site.depth + low + 100, drop, bow_distance)
-  room_is_deep(berth.site, low, berth.depth_needed(), to_shore, lacking)
+  reach_covers(berth.chain_out(), cove.depth + low + 100, water_at(plan, cove, minute) + 100, bow)
+  room_is_deep(
+    berth.site,
+    low,
+    berth.depth_needed(),
+    berth.site.shore - stern,
+    berth.depth_needed() - plan.tide.height(minute),
+  )
+}
+
+// In every hour, the waves from that hour's wind stay within the limit, with the margin to spare.
+pub proof fn waves_stay_low(plan: Plan, cove: Cove, hour: Hour) {
+  require narrow(plan).kept.has(cove) and is_in_stay(plan, hour)
+  claim is_sheltered(plan, cove, hour)
+
+  prove plan.berth(cove).passes(:shelter, hour)
 }
 
 // A cove is only called too shallow if the water really is too shallow at some minute of that hour.
 pub proof fn shallow_is_no_false_alarm(berth: Berth, hour: Hour) {
   require not berth.passes(:depth, hour)
   claim any minute in hour * 60..=hour * 60 + 60 {
-    water_at(berth, minute) * 100 < (berth.boat.draft + 30) * (100 + berth.caution.margin)
+    (berth.site.depth + berth.night.tide.height(minute)) * 100
+      < (berth.boat.draft + 30) * (100 + berth.caution.margin)
   }
 }
 
@@ -77,17 +95,9 @@ pub proof fn short_chain_is_no_false_alarm(berth: Berth, hour: Hour) {
   require not berth.passes(:chain, hour)
   claim any minute in hour * 60..=hour * 60 + 60 {
     berth.boat.chain * 100 * 100
-      < berth.scope() * (water_at(berth, minute) + 100) * (100 + berth.caution.margin)
+      < berth.scope() * ((berth.site.depth + berth.night.tide.height(minute)) + 100)
+        * (100 + berth.caution.margin)
   }
-}
-
-// In every hour, the waves from that hour's wind stay within the limit, with the margin to spare.
-pub proof fn waves_stay_low(berth: Berth, hour: Hour) {
-  require berth.first_fault() is none and berth.night.stay.has(hour)
-
-  spec blowing = berth.night.winds[hour]
-  spec waves = wind.wave_height(blowing.knots, berth.site.fetches[Int(blowing.from)])
-  claim waves * (100 + berth.caution.margin) <= berth.caution.wave_limit * 100
 }
 
 // Asking for a larger safety margin never adds a cove to the list.
@@ -132,6 +142,12 @@ proof fn smaller_margin_passes(berth: Berth, smaller: Percent, check: Check, hou
 proof fn padding_grows(amount: Int, smaller: Percent, larger: Percent) {
   require 0 <= amount <= 50_000 and smaller <= larger
   claim padded(amount, smaller) <= padded(amount, larger)
+}
+
+proof fn chain_covers(berth: Berth, scope: wind.Scope, lower: Height, higher: Height) {
+  require scope <= berth.scope() and lower <= higher
+  claim berth.chain_needed(higher) * 100
+    >= scope * (berth.site.depth + lower + 100) * (100 + berth.caution.margin)
 }
 
 proof fn reach_grows(shorter: Amount, longer: Amount, drop: Amount) {
