@@ -55,6 +55,7 @@ pub fn padded(amount: Int, margin: Percent) -> Amount {
 pub fn reach(chain: Amount, drop: Amount) -> Int {
   claim 0 <= result <= chain + 1
   claim result * result + drop * drop > chain * chain
+  claim if drop <= chain { (result - 1) * (result - 1) + drop * drop <= chain * chain }
 
   max(chain * chain - drop * drop, 0).isqrt() + 1
 }
@@ -112,7 +113,10 @@ pub fn Berth.passes(self, check: Check, hour: Hour) -> Bool { @measure(check, ho
 // The first check that fails in this hour.
 pub fn Berth.failure_in(self, hour: Hour) -> Check? {
   claim (result is none) == every check: Check { @passes(check, hour) }
-  claim if result is some(check) { not @passes(check, hour) }
+  claim if result is some(check) {
+    not @passes(check, hour)
+      and every earlier: Check { Int(earlier) >= Int(check) or @passes(earlier, hour) }
+  }
 
   Check.all.first_where(check => not @passes(check, hour))
 }
@@ -129,7 +133,7 @@ pub data Fault { hour: Hour, check: Check }
 pub fn Berth.first_fault(self) -> Fault? {
   claim (result is none) == @holds()
   claim if result is some(fault) {
-    @night.stay.has(fault.hour) and not @passes(fault.check, fault.hour)
+    @night.stay.has(fault.hour) and @failure_in(fault.hour) == fault.check
   }
 
   claim if result is some(fault) {

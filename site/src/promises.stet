@@ -81,25 +81,6 @@ pub proof fn waves_stay_low(plan: Plan, cove: Cove, hour: Hour) {
   prove plan.berth(cove).passes(:shelter, hour)
 }
 
-// A cove is only called too shallow if the water really is too shallow at some minute of that hour.
-pub proof fn shallow_is_no_false_alarm(berth: Berth, hour: Hour) {
-  require not berth.passes(:depth, hour)
-  claim any minute in hour * 60..=hour * 60 + 60 {
-    (berth.site.depth + berth.night.tide.height(minute)) * 100
-      < (berth.boat.draft + 30) * (100 + berth.caution.margin)
-  }
-}
-
-// The same goes for the chain.
-pub proof fn short_chain_is_no_false_alarm(berth: Berth, hour: Hour) {
-  require not berth.passes(:chain, hour)
-  claim any minute in hour * 60..=hour * 60 + 60 {
-    berth.boat.chain * 100 * 100
-      < berth.scope() * ((berth.site.depth + berth.night.tide.height(minute)) + 100)
-        * (100 + berth.caution.margin)
-  }
-}
-
 // Asking for a larger safety margin never adds a cove to the list.
 pub proof fn larger_margin_adds_no_cove(plan: Plan, larger: Percent, cove: Cove) {
   require larger >= plan.caution.margin
@@ -155,7 +136,7 @@ proof fn reach_grows(shorter: Amount, longer: Amount, drop: Amount) {
   claim reach(shorter, drop) <= reach(longer, drop)
 }
 
-proof fn reach_covers(chain: Amount, least_drop: Amount, drop: Int, distance: Int) {
+pub proof fn reach_covers(chain: Amount, least_drop: Amount, drop: Int, distance: Int) {
   require least_drop <= drop and distance >= 0
   require distance * distance + drop * drop <= chain * chain
   claim distance < reach(chain, least_drop)

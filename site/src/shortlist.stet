@@ -19,7 +19,7 @@ pub spec fn is_acceptable(plan: Plan, cove: Cove) -> Bool {
 pub spec fn Rejection.is_true(self, plan: Plan) -> Bool {
   plan.stay.has(@hour) and match @reason {
     :unwanted(objection) => @hour == plan.stay.arrive and objection.is_true(plan.crew, @cove)
-    :unsafe(check) => not plan.berth(@cove).passes(check, @hour)
+    :unsafe(check) => plan.berth(@cove).failure_in(@hour) == check
   }
 }
 

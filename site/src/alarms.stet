@@ -1,0 +1,161 @@
+// No false alarms: a cove is only turned down, or marked as failing in some hour, for a rule that
+// it really breaks in that hour. promises.stet has the other half.
+import ./anchoring { Amount, Berth, Check, Site, reach }
+import ./clock { Hour, Minute }
+import ./coves { Cove }
+import ./plan { Plan }
+import ./promises { reach_covers }
+import ./rules { can_reach, floats_at, floats_in, gives_scope, is_in_stay, is_sheltered, water_at }
+import ./shortlist { Rejection, narrow }
+import ./tide { Height }
+
+// Whether the stern can get within a centimetre of the shore or the shallows. That centimetre is
+// for the fraction that's lost by measuring the bow's distance in whole ones.
+spec fn overhangs(plan: Plan, cove: Cove, minute: Minute) -> Bool {
+  any bow: Int {
+    can_reach(plan, cove, minute, plan.berth(cove).chain_out(), bow)
+      and not floats_at(plan, cove, minute, bow + plan.boat.length * 100 + 1)
+  }
+}
+
+spec fn is_broken(plan: Plan, cove: Cove, check: Check, hour: Hour) -> Bool {
+  (start, end) = (hour * 60, hour * 60 + 60)
+  match check {
+    :depth => any minute in start..=end { not floats_in(plan, water_at(plan, cove, minute)) }
+    :chain => any minute in start..=end {
+      not gives_scope(plan, cove, minute, plan.boat.chain * 100)
+    }
+    :swing => any minute in start..=end { overhangs(plan, cove, minute) }
+    :shelter => not is_sheltered(plan, cove, hour)
+  }
+}
+
+// A rejection names an hour of the stay and a rule that's broken in it, and no rule was broken in
+// an earlier hour.
+pub proof fn rejection_is_no_false_alarm(plan: Plan, rejection: Rejection, check: Check) {
+  require narrow(plan).rejected.has(rejection) and rejection.reason == :unsafe(check)
+  claim is_in_stay(plan, rejection.hour) and is_broken(plan, rejection.cove, check, rejection.hour)
+  claim every hour in plan.stay.arrive..rejection.hour {
+    every other: Check { not is_broken(plan, rejection.cove, other, hour) }
+  }
+
+  check_is_exact(plan, rejection.cove, check, rejection.hour)
+  prove every hour in plan.stay.arrive..rejection.hour {
+    every other: Check { not is_broken(plan, rejection.cove, other, hour) }
+  } by {
+    check_is_exact(plan, rejection.cove, other, hour)
+  }
+}
+
+// In any hour, a check fails if its rule is broken, and not otherwise. The swing of a boat that's
+// short of chain is left out, since its anchor may not even reach the bottom.
+pub proof fn check_is_exact(plan: Plan, cove: Cove, check: Check, hour: Hour) {
+  require is_in_stay(plan, hour)
+  require check != :swing or plan.berth(cove).passes(:chain, hour)
+  claim plan.berth(cove).passes(check, hour) != is_broken(plan, cove, check, hour)
+
+  match check {
+    :depth => depth_is_exact(plan, cove, hour)
+    :chain => chain_is_exact(plan, cove, hour)
+    :swing => swing_is_exact(plan, cove, hour)
+    :shelter => shelter_is_exact(plan, cove, hour)
+  }
+}
+
+// The swing would be a false alarm if it were judged on more chain than there's any call for.
+pub proof fn no_spare_metre_is_let_out(plan: Plan, cove: Cove) {
+  claim any minute in plan.stay.arrive * 60..=plan.stay.leave * 60 {
+    not gives_scope(plan, cove, minute, plan.berth(cove).chain_out() - 100)
+  }
+}
+
+proof fn depth_is_exact(plan: Plan, cove: Cove, hour: Hour) {
+  claim plan.berth(cove).passes(:depth, hour) != is_broken(plan, cove, :depth, hour)
+}
+
+proof fn chain_is_exact(plan: Plan, cove: Cove, hour: Hour) {
+  claim plan.berth(cove).passes(:chain, hour) != is_broken(plan, cove, :chain, hour)
+}
+
+proof fn shelter_is_exact(plan: Plan, cove: Cove, hour: Hour) {
+  claim plan.berth(cove).passes(:shelter, hour) != is_broken(plan, cove, :shelter, hour)
+}
+
+proof fn swing_is_exact(plan: Plan, cove: Cove, hour: Hour) {
+  require is_in_stay(plan, hour) and plan.berth(cove).passes(:chain, hour)
+  claim plan.berth(cove).passes(:swing, hour) != is_broken(plan, cove, :swing, hour)
+
+  berth = plan.berth(cove)
+  low = berth.night.waters[hour].low
+  if berth.passes(:swing, hour) {
+    prove every minute in hour * 60..=hour * 60 + 60 { not overhangs(plan, cove, minute) } by {
+      clear_at_low_water_is_clear(plan, cove, minute, low)
+    }
+  } else {
+    chain_reaches_bottom(berth, hour)
+    prove every minute in hour * 60..=hour * 60 + 60 {
+      if plan.tide.height(minute) == low { overhangs(plan, cove, minute) }
+    } by {
+      wide_swing_overhangs(plan, cove, minute)
+    }
+  }
+}
+
+proof fn chain_reaches_bottom(berth: Berth, hour: Hour) {
+  require berth.night.stay.has(hour) and berth.passes(:chain, hour)
+  claim berth.site.depth + berth.night.waters[hour].low + 100 <= berth.chain_out()
+}
+
+proof fn clear_at_low_water_is_clear(plan: Plan, cove: Cove, minute: Minute, low: Height) {
+  spec berth = plan.berth(cove)
+
+  require low <= plan.tide.height(minute)
+  require berth.swing(low) <= berth.site.room(low, berth.depth_needed())
+
+  claim not overhangs(plan, cove, minute)
+
+  room_grows(berth.site, low, plan.tide.height(minute), berth.depth_needed())
+  prove every bow: Int {
+    if can_reach(plan, cove, minute, berth.chain_out(), bow) {
+      floats_at(plan, cove, minute, bow + plan.boat.length * 100 + 1)
+    }
+  } by {
+    reach_covers(berth.chain_out(), cove.depth + low + 100, water_at(plan, cove, minute) + 100, bow)
+    room_is_exact(plan, cove, minute, bow + plan.boat.length * 100 + 1)
+  }
+}
+
+proof fn wide_swing_overhangs(plan: Plan, cove: Cove, minute: Minute) {
+  spec berth = plan.berth(cove)
+  spec height = plan.tide.height(minute)
+
+  require cove.depth + height + 100 <= berth.chain_out()
+  require berth.swing(height) > berth.site.room(height, berth.depth_needed())
+
+  claim overhangs(plan, cove, minute)
+
+  bow = reach(berth.chain_out(), cove.depth + height + 100) - 1
+  room_is_exact(plan, cove, minute, bow + plan.boat.length * 100 + 1)
+  prove can_reach(plan, cove, minute, berth.chain_out(), bow)
+}
+
+// The room that the check works out ends just where the seabed gets too shallow.
+proof fn room_is_exact(plan: Plan, cove: Cove, minute: Minute, distance: Int) {
+  require distance > 0
+  claim floats_at(plan, cove, minute, distance)
+    == (distance <= cove.site().room(plan.tide.height(minute), plan.berth(cove).depth_needed()))
+
+  slope_is_exact(cove.site(), plan.tide.height(minute), plan.berth(cove).depth_needed(), distance)
+}
+
+proof fn slope_is_exact(site: Site, height: Height, needed: Amount, distance: Int) {
+  require distance > 0
+  claim (distance <= site.room(height, needed))
+    == (distance <= site.shore
+      and min(site.depth, 2 * site.depth * (site.shore - distance) / site.shore) + height >= needed)
+}
+
+proof fn room_grows(site: Site, lower: Height, higher: Height, needed: Amount) {
+  require lower <= higher
+  claim site.room(lower, needed) <= site.room(higher, needed)
+}
