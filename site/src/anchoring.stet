@@ -154,6 +154,12 @@ pub fn Berth.first_fault(self) -> Fault? {
 pub fn Berth.worst_hour(self) -> Hour {
   claim @night.stay.has(result)
   claim every hour in @night.stay.arrive..@night.stay.leave { @waves(hour) <= @waves(result) }
+  claim every hour in @night.stay.arrive..@night.stay.leave {
+    if @waves(hour) == @waves(result) {
+      (knots, worst) = (@night.winds[hour].knots, @night.winds[result].knots)
+      knots < worst or knots == worst and hour >= result
+    }
+  }
 
   discomfort =
     List.filled_by(clock.hour_count, hour => @waves(hour) * 100 + @night.winds[hour].knots)

@@ -6,7 +6,7 @@ import ./coves { Cove }
 import ./plan { Plan }
 import ./rules {
   can_reach, covers, floats_at, floats_in, gives_scope, is_at_anchor, is_in_stay, is_sheltered,
-  water_at,
+  water_at, waves_at,
 }
 import ./shortlist { narrow }
 import ./tide { Height }
@@ -79,6 +79,16 @@ pub proof fn waves_stay_low(plan: Plan, cove: Cove, hour: Hour) {
   claim is_sheltered(plan, cove, hour)
 
   prove plan.berth(cove).passes(:shelter, hour)
+}
+
+// The hour that a cove's strip picks out is in the stay, and no hour has higher waves.
+pub proof fn strip_shows_the_worst(plan: Plan, cove: Cove, hour: Hour) {
+  require is_in_stay(plan, hour)
+
+  spec berth = plan.berth(cove)
+  claim berth.waves(hour) == waves_at(plan, cove, hour)
+  claim is_in_stay(plan, berth.worst_hour())
+  claim waves_at(plan, cove, hour) <= waves_at(plan, cove, berth.worst_hour())
 }
 
 // Asking for a larger safety margin never adds a cove to the list.

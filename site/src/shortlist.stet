@@ -4,6 +4,7 @@ import ./clock { Hour }
 import ./coves { Cove }
 import ./crew { Objection }
 import ./plan { Plan }
+import ./rules { waves_at }
 import ./wind { Centimetres }
 
 pub type Reason = unwanted(Objection) | unsafe(Check)
@@ -44,7 +45,13 @@ pub fn rejection_of(plan: Plan, cove: Cove) -> Rejection? {
 
 pub data Shortlist { kept: List<Cove>, rejected: List<Rejection> }
 
-// The calmest cove comes first. Rejections are in the order of their hours.
+// The calmer cove is the better one, and of two that are as calm as each other, the nearer.
+spec fn is_no_worse(plan: Plan, cove: Cove, other: Cove) -> Bool {
+  (waves, others) = (worst_waves(plan, cove), worst_waves(plan, other))
+  waves < others or waves == others and cove.distance() <= other.distance()
+}
+
+// The best cove comes first. Rejections are in the order of their hours.
 pub fn narrow(plan: Plan) -> Shortlist {
   claim every cove: Cove { result.kept.has(cove) == is_acceptable(plan, cove) }
   claim every cove: Cove {
@@ -53,6 +60,10 @@ pub fn narrow(plan: Plan) -> Shortlist {
 
   claim result.kept.size + result.rejected.size == Cove.all.size
   claim every rejection in result.rejected { rejection_of(plan, rejection.cove) == rejection }
+
+  claim every later in 0..result.kept.size {
+    every earlier in 0..later { is_no_worse(plan, result.kept[earlier], result.kept[later]) }
+  }
 
   claim every i in 1..result.rejected.size {
     result.rejected[i - 1].hour <= result.rejected[i].hour
@@ -80,11 +91,10 @@ pub fn narrow(plan: Plan) -> Shortlist {
   Shortlist { kept: calmest_first(plan, kept), rejected }
 }
 
-// Of two coves that are as calm as each other, the nearer comes first.
 fn calmest_first(plan: Plan, take kept: List<Cove>) -> List<Cove> {
   claim is_permutation(result, old kept) and result.size == old kept.size
-  claim every i in 1..result.size {
-    worst_waves(plan, result[i - 1]) <= worst_waves(plan, result[i])
+  claim every later in 0..result.size {
+    every earlier in 0..later { is_no_worse(plan, result[earlier], result[later]) }
   }
 
   kept.sort_by(cove => (worst_waves(plan, cove), cove.distance()))
@@ -92,6 +102,9 @@ fn calmest_first(plan: Plan, take kept: List<Cove>) -> List<Cove> {
 }
 
 fn worst_waves(plan: Plan, cove: Cove) -> Centimetres {
+  claim every hour in plan.stay.arrive..plan.stay.leave { waves_at(plan, cove, hour) <= result }
+  claim any hour in plan.stay.arrive..plan.stay.leave { waves_at(plan, cove, hour) == result }
+
   berth = plan.berth(cove)
   berth.waves(berth.worst_hour())
 }
@@ -105,15 +118,21 @@ pub fn Shortlist.rejection(self, cove: Cove) -> Rejection? {
   @rejected.first_where(rejection => rejection.cove == cove)
 }
 
-// The first cove that passes and has everyone's vote. Votes can't save a cove that fails.
+// Votes can't save a cove that fails.
+spec fn would_do_for_all(plan: Plan, cove: Cove) -> Bool {
+  is_acceptable(plan, cove) and every friend in plan.crew { friend.votes.has(cove) }
+}
+
+// The best of the coves that pass and have everyone's vote.
 pub fn agreed(plan: Plan) -> Cove? {
-  claim if result is some(cove) {
-    is_acceptable(plan, cove) and every friend in plan.crew { friend.votes.has(cove) }
+  claim if result is none {
+    every cove: Cove { not would_do_for_all(plan, cove) }
   }
 
-  claim if result is none {
-    every cove: Cove {
-      not is_acceptable(plan, cove) or any friend in plan.crew { not friend.votes.has(cove) }
+  claim if result is some(cove) { would_do_for_all(plan, cove) }
+  claim if result is some(cove) {
+    every other: Cove {
+      not would_do_for_all(plan, other) or is_no_worse(plan, cove, other)
     }
   }
 

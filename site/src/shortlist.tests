@@ -119,3 +119,14 @@ test "the swing is judged on the whole metres of chain that the crew are told to
   expect wording.chain_out(given.berth(:smugglers_hole)) == "43 m"
   expect rejection_of(given, :smugglers_hole)?.reason == :unsafe(:swing)
 }
+
+test "of two coves that are as calm as each other, the nearer is listed first, and is agreed" {
+  // With no wind, every cove is as calm as any other.
+  var given = with_no_wishes(plan.example)
+  for edit blowing in given.forecast { blowing.knots = 0 }
+  expect narrow(given).kept.map(cove => cove.distance()) == [8, 11, 16, 17, 17, 18, 23, 26, 26, 29]
+
+  // Seal Haven comes before Port Ellery in the table, but is further away.
+  for edit friend in given.crew { friend.votes = [:seal_haven, :port_ellery] }
+  expect agreed(given) == :port_ellery
+}
