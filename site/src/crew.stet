@@ -56,5 +56,8 @@ pub fn objection_to(crew: Crew, cove: Cove) -> Objection? {
 
 // Adds an item to a friend's wants or votes, or takes it away if it's there.
 pub fn toggle<T: Equal + Copy + Owned>(edit items: List<T>, item: T) {
+  claim items.has(item) != old items.has(item)
+  claim every other: T { other == item or items.has(other) == old items.has(other) }
+
   if items.has(item) { items.retain(other => other != item) } else { items.push(item) }
 }

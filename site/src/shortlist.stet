@@ -53,6 +53,7 @@ spec fn is_no_worse(plan: Plan, cove: Cove, other: Cove) -> Bool {
 
 // The best cove comes first. Rejections are in the order of their hours.
 pub fn narrow(plan: Plan) -> Shortlist {
+  claim never panics
   claim every cove: Cove { result.kept.has(cove) == is_acceptable(plan, cove) }
   claim every cove: Cove {
     result.kept.has(cove) != result.rejected.any(it => it.cove == cove)
@@ -125,6 +126,7 @@ spec fn would_do_for_all(plan: Plan, cove: Cove) -> Bool {
 
 // The best of the coves that pass and have everyone's vote.
 pub fn agreed(plan: Plan) -> Cove? {
+  claim never panics
   claim if result is none {
     every cove: Cove { not would_do_for_all(plan, cove) }
   }

@@ -43,9 +43,39 @@ pub type Fetch = Int where 0 <= it <= open_sea
 pub type Centimetres = Int where 0 <= it <= 200
 
 // The height of the waves that build up over a fetch. This is the JONSWAP formula,
-// 0.0016 × speed × √(fetch / g), in knots and centimetres, and rounded up.
+// 0.0016 × speed × √(fetch / g), which is knots × √fetch / 38 in centimetres. The root is rounded
+// down, and the height up.
 pub fn wave_height(knots: Knots, fetch: Fetch) -> Centimetres {
   (knots * fetch.isqrt()).ceil_div(38)
+}
+
+// The rounding adds less than 1 cm, and takes away at most knots / 38 cm. Both sides are squared,
+// to be rid of the root.
+pub proof fn waves_follow_the_formula(knots: Knots, fetch: Fetch) {
+  spec below = max(wave_height(knots, fetch) - 1, 0) * 38
+  spec above = wave_height(knots, fetch) * 38 + knots
+  claim below == 0 or below * below < knots * knots * fetch
+  claim knots * knots * fetch <= above * above
+
+  root = fetch.isqrt()
+  if below > 0 { square_is_less(below, knots, root, fetch) }
+  square_is_more(above, knots, root + 1, fetch)
+}
+
+proof fn square_is_less(side: Int, knots: Knots, root: Int, fetch: Fetch) {
+  require 0 <= side < knots * root and root * root <= fetch
+  claim side * side < knots * knots * fetch
+
+  prove side * side < (knots * root) * (knots * root)
+  prove knots * knots * (root * root) <= knots * knots * fetch
+}
+
+proof fn square_is_more(side: Int, knots: Knots, root: Int, fetch: Fetch) {
+  require 0 <= knots * root <= side and fetch <= root * root
+  claim knots * knots * fetch <= side * side
+
+  prove (knots * root) * (knots * root) <= side * side
+  prove knots * knots * fetch <= knots * knots * (root * root)
 }
 
 pub type Scope = Int where 3 <= it <= 8

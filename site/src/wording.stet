@@ -30,6 +30,8 @@ pub fn open_water(fetch: Fetch) -> Text {
 // A measure in tenths of its metres. Rounding never makes a miss look like a pass, or the reverse.
 fn in_tenths(measure: Measure) -> Measure {
   claim result.is_met() == measure.is_met()
+  claim measure.need <= result.need * 10 < measure.need + 10
+  claim measure.have - 10 < result.have * 10 < measure.have + 10
 
   need = measure.need.ceil_div(10)
   have = measure.have.floor_div(10)
