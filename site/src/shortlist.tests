@@ -1,48 +1,23 @@
 import ./anchoring { Boat, Caution }
 import ./clock { Stay }
+import ./drawn { plan_with_a_choice }
+import ./reckoning { reckon }
 import ./tide { Tide }
 import ./weather
 import ./wind { Wind }
 import ./wording
 
-// The rules again as a skipper would put them, in metres and for the night as a whole. This gives
-// the least of the four safety factors, so it's over 1 for a cove that passes.
-fn safety_factor(given: Plan, cove: Cove) -> F64 {
-  var lowest = 99.0, highest = 0.0
-  for minute in given.stay.arrive * 60..=given.stay.leave * 60 {
-    turn = (F64(minute - given.tide.high_at) * 6.283185 / 745.0).cos()
-    height =
-      (F64(given.tide.low) + F64(given.tide.high - given.tide.low) * (1.0 + turn) / 2.0) / 100.0
-    (lowest, highest) = (min(lowest, height), max(highest, height))
-  }
-
-  var strongest = 0, waves = 0.01
-  for blowing in given.forecast[given.stay.arrive..given.stay.leave] {
-    strongest = max(strongest, blowing.knots)
-    fetch = F64(cove.site().fetch(blowing.from))
-    waves = max(waves, (F64(blowing.knots) * fetch.sqrt().floor() / 38.0).ceil())
-  }
-
-  extra = 1.0 + F64(given.caution.margin) / 100.0
-  charted = F64(cove.depth) / 100.0
-  depth = (F64(given.boat.draft) / 100.0 + 0.3) * extra
-  scope = [3.0, 4.0, 5.0, 7.0, 8.0][max(strongest - 1, 0) / 10]
-  chain = scope * (charted + highest + 1.0) * extra
-  swing = (chain.powi(2) - (charted + lowest + 1.0).powi(2)).sqrt() + F64(given.boat.length)
-  room = F64(cove.site().shore) / 100.0 * (1.0 - max(depth - lowest, 0.0) / charted / 2.0)
-  min(
-    min((charted + lowest) / depth, F64(given.boat.chain) / chain),
-    min(room / swing, F64(given.caution.wave_limit) / (waves * extra)),
-  )
-}
-
 fn expect_plain_answer(given: Plan) {
-  kept = narrow(given).kept
-  for cove in Cove.all {
-    // The rules work in whole centimetres, and two of those are 3% of the shallowest cove.
-    factor = safety_factor(given, cove)
-    if factor < 0.99 { expect not kept.has(cove) }
-    if factor > 1.04 { expect kept.has(cove) }
+  list = narrow(given)
+  plain = reckon(given)
+  expect list.kept == plain.kept.map(it => it.cove)
+  expect list.rejected.map(it => (it.cove, Int(it.hour), wording.headline(it.reason)))
+    == plain.refused.map(it => (it.cove, it.hour, it.why))
+  expect agreed(given) == plain.agreed(given)?.cove
+  for kept in plain.kept {
+    berth = given.berth(kept.cove)
+    expect (Int(berth.worst_hour()), Int(berth.chain_out()))
+      == (kept.worst_hour, kept.chain_metres * 100)
   }
 }
 
@@ -81,6 +56,48 @@ test "each sample night gives the coves that a plain reckoning gives, at every m
     given.caution.margin = margin
     expect_plain_answer(given)
   }
+}
+
+test "a plan with a choice of coves gives what a plain reckoning gives" (seed: u32) {
+  expect_plain_answer(plan_with_a_choice(seed))
+}
+
+type Limit = draft | chain | length | margin | wave_limit | low_water
+
+// The plan with one limit made harder by the least that it can be, or none if it's at its end.
+fn tightened(take given: Plan, limit: Limit) -> Plan? {
+  match limit {
+    :draft => given.boat.draft = try anchoring.Draft.of(given.boat.draft + 1)
+    :chain => given.boat.chain = try anchoring.ChainMetres.of(given.boat.chain - 1)
+    :length => given.boat.length = try anchoring.LengthMetres.of(given.boat.length + 1)
+    :margin => given.caution.margin = try anchoring.Percent.of(given.caution.margin + 1)
+    :wave_limit =>
+      given.caution.wave_limit = try anchoring.WaveLimit.of(given.caution.wave_limit - 1)
+    :low_water => given.tide.low = try tide.Height.of(given.tide.low - 1)
+  }
+
+  given
+}
+
+test "as a limit is tightened, a cove drops out at just the step that a plain reckoning says" {
+  limit = each(Limit.all)
+  var drops = 0
+  for seed in 0..30 {
+    var given = plan_with_a_choice(seed)
+    count = reckon(given).kept.size
+    while tightened(given, limit) is some(harder) {
+      if reckon(harder).kept.size < count {
+        expect_plain_answer(given)
+        expect_plain_answer(harder)
+        drops += 1
+        break
+      }
+
+      given = harder
+    }
+  }
+
+  expect drops > 0
 }
 
 test "the example night narrows hour by hour, for every kind of reason" {

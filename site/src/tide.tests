@@ -23,3 +23,13 @@ test "an hour in which the tide turns is judged by the turn, and not by its ends
   expect springs.height(420) > 40 and springs.height(480) > 40
   expect springs.during(7).low == 40
 }
+
+test "any tide follows a cosine of 12 h 25 min, at every minute of the night" (water: Tide) {
+  for minute in 0..=18 * 60 {
+    turn = (F64(minute - water.high_at) * 6.283185307 / (12.0 * 60.0 + 25.0)).cos()
+    exact = F64(water.low) + F64(water.high - water.low) * (1.0 + turn) / 2.0
+
+    // The curve is kept to a thousandth of the range, and the height is rounded down.
+    expect exact - 1.26 < F64(water.height(minute)) < exact + 0.26
+  }
+}

@@ -1,0 +1,97 @@
+// README.md's rules worked out the slow way, to the centimetre, for tests to compare with. Of the
+// page's code it only uses the tide's height and each cove's measurements, which have their own tests.
+import ./coves { Cove }
+import ./plan { Plan }
+
+pub data Kept { cove: Cove, waves: List<Int>, worst_hour: Int, worst_waves: Int, chain_metres: Int }
+pub data Refused { cove: Cove, hour: Int, why: Text }
+pub data Reckoning { kept: List<Kept>, refused: List<Refused> }
+
+pub fn reckon(given: Plan) -> Reckoning {
+  tides = List.filled_by(18 * 60 + 1, minute => Int(given.tide.height(minute)))
+  var kept = List<Kept>(), refused = List<Refused>()
+  for cove in Cove.all {
+    chain_metres = chain_to_let_out(given, cove, tides)
+    if refusal(given, cove, tides, chain_metres) is some(found) {
+      refused.push(found)
+      continue
+    }
+
+    hours = List.filled_by(given.stay.leave - given.stay.arrive, i => given.stay.arrive + i)
+    worst_hour =
+      hours.sorted_by(hour => (-waves(given, cove, hour), -given.forecast[hour].knots, hour))[0]
+    kept.push(Kept {
+      cove,
+      waves: hours.map(hour => waves(given, cove, hour)),
+      worst_hour,
+      worst_waves: waves(given, cove, worst_hour),
+      chain_metres,
+    })
+  }
+
+  Reckoning {
+    kept: kept.sorted_by(it => (it.worst_waves, it.cove.distance())),
+    refused: refused.sorted_by(it => it.hour),
+  }
+}
+
+pub fn Reckoning.keeps(self, cove: Cove) -> Bool { @kept.any(it => it.cove == cove) }
+
+pub fn Reckoning.agreed(self, given: Plan) -> Kept? {
+  @kept.first_where(it => given.crew.count(friend => friend.votes.has(it.cove)) == 4)
+}
+
+fn refusal(given: Plan, cove: Cove, tides: [Int], chain_metres: Int) -> Refused? {
+  for friend in given.crew {
+    hour = given.stay.arrive
+    if cove.distance() > friend.furthest { return Refused { cove, hour, why: "Too far" } }
+    for comfort in friend.wants {
+      if not cove.comforts().has(comfort) { return Refused { cove, hour, why: "No {comfort.label}" } }
+    }
+  }
+
+  percent = 100 + given.caution.margin
+  depth_needed = ((given.boat.draft + 30) * percent).ceil_div(100)
+  shore = cove.site().shore
+  for hour in given.stay.arrive..given.stay.leave {
+    low = tides[hour * 60..hour * 60 + 61].min() else panic("an hour has minutes")
+    high = tides[hour * 60..hour * 60 + 61].max() else panic("an hour has minutes")
+
+    // This is the first whole centimetre that the stern can't get to.
+    squared = (chain_metres * 100).pow(2) - (cove.depth + low + 100).pow(2)
+    beyond = F64(max(squared, 0)).sqrt().floor().to_int_clamped() + 1 + given.boat.length * 100
+    why = if cove.depth + low < depth_needed {
+      "Too shallow"
+    } else if scope(given) * (cove.depth + high + 100) * percent > given.boat.chain * 10_000 {
+      "Not enough chain"
+    } else if beyond > shore or 2 * cove.depth * (shore - beyond) < (depth_needed - low) * shore {
+      "No room to swing"
+    } else if waves(given, cove, hour) * percent > given.caution.wave_limit * 100 {
+      "Too exposed"
+    } else {
+      continue
+    }
+
+    return Refused { cove, hour, why }
+  }
+
+  none
+}
+
+fn scope(given: Plan) -> Int {
+  winds = given.forecast[given.stay.arrive..given.stay.leave]
+  strongest = winds.map(it => Int(it.knots)).max() else panic("a stay has hours")
+  [3, 4, 5, 7, 8][max(strongest - 1, 0) / 10]
+}
+
+fn chain_to_let_out(given: Plan, cove: Cove, tides: [Int]) -> Int {
+  highest = tides[given.stay.arrive * 60..given.stay.leave * 60 + 1].max() else panic("no minutes")
+  needed = scope(given) * (cove.depth + highest + 100) * (100 + given.caution.margin)
+  min(needed.ceil_div(10_000), given.boat.chain)
+}
+
+fn waves(given: Plan, cove: Cove, hour: Int) -> Int {
+  blowing = given.forecast[hour]
+  fetch = F64(cove.site().fetches[Int(blowing.from)])
+  (F64(blowing.knots) * fetch.sqrt().floor() / 38.0).ceil().to_int_clamped()
+}
