@@ -1,0 +1,151 @@
+// The page is opened on drawn plans, and what it shows is compared with the plain reckoning.
+import json
+import test_tabs { BrowserTab, css, open_tab }
+import ./coves { Cove }
+import ./drawn { plan_with_a_choice }
+import ./plan { Plan }
+import ./reckoning { reckon }
+import ./tide
+
+with test_tabs
+
+fn open_with(given: Plan) -> BrowserTab {
+  tab = open_tab("/")
+  tab.store(:local, "anchorage-plan", json.encode(given))
+  tab.reload()
+  tab
+}
+
+fn time(hour: Int) -> Text { "{((16 + hour) % 24).zero_pad(2)}:00" }
+
+fn expect_lists(tab: BrowserTab, given: Plan) {
+  plain = reckon(given)
+  expect tab.texts(css(".verdict")) == [
+    "{plain.kept.size} of 12 coves will do from {time(given.stay.arrive)} to {time(given.stay.leave)}",
+  ]
+  expect tab.texts(css(".kept h3")) == plain.kept.map(it => "{it.cove.title}")
+  expect tab.texts(css(".rejected :is(time, h3, .reason)"))
+    == plain.refused.flat_map(it => [time(it.hour), "{it.cove.title}", it.why])
+}
+
+fn expect_agreement(tab: BrowserTab, given: Plan) {
+  shown = tab.texts(css(".agreement strong"))
+  if reckon(given).agreed(given) is some(best) {
+    expect shown == ["Agreed: {best.cove.title}"]
+    expect tab.has_text(
+      css(".agreement"),
+      "Anchor at {time(given.stay.arrive)} on {best.chain_metres} m of chain.",
+    )
+  } else {
+    expect shown == ["Not agreed yet"]
+  }
+}
+
+test "the lists, the chart and the timeline's count are those of the reckoning" {
+  given = plan_with_a_choice(each(0..12))
+  plain = reckon(given)
+  tab = open_with(given)
+  expect_lists(tab, given)
+  expect tab.texts(css(".marker.good .name"))
+    == Cove.all.filter(cove => plain.keeps(cove)).map(cove => "{cove.title}")
+  expect tab.texts(css(".left")) == List.filled_by(given.stay.leave - given.stay.arrive, i => {
+    "{12 - plain.refused.count(it => it.hour <= given.stay.arrive + i)}"
+  })
+}
+
+test "each strip has its own cove's waves, with the worst hour picked out" {
+  given = plan_with_a_choice(each(12..20))
+  tab = open_with(given)
+  for kept in reckon(given).kept {
+    strip = "[data-cove={kept.cove.name}] .strip"
+    blowing = given.forecast[kept.worst_hour]
+    expect tab.texts(css("{strip} figcaption")) == [
+      "Worst at {time(kept.worst_hour)}: {kept.worst_waves} cm waves in {blowing.from.label} {blowing.knots} kn",
+    ]
+    expect tab.texts(css("{strip} .worst")) == [time(kept.worst_hour).first_bytes(2)]
+    expect tab.count(css("{strip} .hour")) == kept.waves.size
+    for i, waves in kept.waves {
+      hour = "{strip} .hour:nth-of-type({i + 1})"
+      expect tab.attribute(css(hour), "data-tip") == "{time(given.stay.arrive + i)}: {waves} cm"
+      expect tab.attribute(css("{hour} .bar"), "style")
+        == "height: {waves * 100 / given.caution.wave_limit}%;"
+    }
+  }
+}
+
+test "as votes are given and taken back, the best cove that has all four is agreed" {
+  seed = each(20..28)
+  var given = plan_with_a_choice(seed)
+  tab = open_with(given)
+  expect_agreement(tab, given)
+  for turn, kept in reckon(given).kept {
+    edit friend = given.crew[(seed + turn) % 4]
+    button = "{friend.name} votes for {kept.cove.title}"
+    had_voted = friend.votes.has(kept.cove)
+    expect tab.attribute(button, "aria-pressed") == "{had_voted}"
+    tab.click(button)
+    if had_voted {
+      friend.votes.retain(it => it != kept.cove)
+    } else {
+      friend.votes.push(kept.cove)
+    }
+
+    expect_agreement(tab, given)
+  }
+
+  // Voting never changes which coves pass.
+  expect_lists(tab, given)
+}
+
+fn enter(tab: BrowserTab, field: Str, text: Str) {
+  tab.type(field, text)
+  tab.press("enter")
+}
+
+test "a plan that's entered field by field is the plan that's judged" {
+  var given = plan_with_a_choice(each(28..32))
+
+  // These sliders move in steps.
+  given.caution.margin -= given.caution.margin % 5
+  given.caution.wave_limit = given.caution.wave_limit.ceil_div(5) * 5
+  given.tide.high_at -= given.tide.high_at % 5
+  given.tide = tide.Tide {
+    ..given.tide,
+    low: given.tide.low / 10 * 10,
+    high: given.tide.high / 10 * 10,
+  }
+
+  for edit friend in given.crew { friend.votes = [] }
+
+  tab = open_tab("/")
+  enter(tab, "Draft", "{given.boat.draft / 100}.{(given.boat.draft % 100).zero_pad(2)}")
+  enter(tab, "Chain", "{given.boat.chain}")
+  enter(tab, "Length", "{given.boat.length}")
+  tab.type("Safety margin", "{given.caution.margin}")
+  tab.type("Wave limit", "{given.caution.wave_limit}")
+  tab.type("Arrive", time(given.stay.arrive))
+  tab.type("Leave", time(given.stay.leave))
+  tab.type("High water at", "{given.tide.high_at}")
+
+  // One thumb can't pass the other, so this makes room first.
+  tab.type("Low water", "0")
+  tab.type("High water", "{given.tide.high / 10}")
+  tab.type("Low water", "{given.tide.low / 10}")
+  for hour, blowing in given.forecast {
+    tab.type("Wind direction at {time(hour)}", blowing.from.label)
+    enter(tab, "Knots at {time(hour)}", "{blowing.knots}")
+  }
+
+  tab.click("Maya wants a walk")
+  for seat, friend in given.crew {
+    tab.type("Friend {seat + 1}'s name", friend.name)
+    tab.type(
+      "How far {friend.name} will sail",
+      "Within {friend.furthest / 10}.{friend.furthest % 10} nm",
+    )
+    for comfort in friend.wants { tab.click("{friend.name} wants {comfort.phrase}") }
+  }
+
+  expect tab.stored(:local, "anchorage-plan") == json.encode(given)
+  expect_lists(tab, given)
+}
