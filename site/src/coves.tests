@@ -46,6 +46,32 @@ test "there's water all round as far as the nearest shore, and land just beyond 
   expect bearings.any(bearing => is_land(cove.anchor().toward(bearing, radius + 0.2)))
 }
 
+test "each fetch is the average of the cove's own nine rays, within a point of the wind" {
+  cove = each(Cove.all)
+  for index, from in Point.all {
+    upwind = measured[Int(cove)].rays.filter(ray => {
+      off = (ray.bearing - F64(index) * 22.5).abs()
+      min(off, 360.0 - off) <= 22.5
+    })
+
+    expect upwind.size == 9
+    expect cove.site().fetch(from) == upwind.sum(ray => Int(ray.metres)) / 9
+    expect cove.fan(from).sorted_by(ray => ray.bearing) == upwind
+  }
+}
+
+test "each distance is the route's length from the boat, to the nearest tenth of a mile" {
+  cove = each(Cove.all)
+  var at = islands.start, metres = 0.0
+  for next in geometry.places(cove.course) {
+    metres += 10.0 * ((next.x - at.x).powi(2) + (next.y - at.y).powi(2)).sqrt()
+    at = next
+  }
+
+  expect at == cove.anchor()
+  expect (F64(cove.distance()) / 10.0).is_near(metres / 1852.0, 0.05)
+}
+
 test "a cove is open on the side that its mouth faces" {
   (cove, mouth, land) = each(
     (Cove.seal_haven, Point.w, Point.e),

@@ -58,3 +58,22 @@ pub fn from_code(code: Str) -> Plan? {
 test "any plan comes back from its code" (given: Plan) {
   expect from_code(given.to_code()) == given
 }
+
+// The proofs are about plans that keep to their types, so a link mustn't bring in any other.
+test "a code is refused if any part of its plan is out of range" {
+  (good, bad) = each(
+    (`"draft":170`, `"draft":29`),
+    (`"chain":55`, `"chain":151`),
+    (`"length":10`, `"length":0`),
+    (`"margin":20`, `"margin":-5`),
+    (`"wave_limit":35`, `"wave_limit":0`),
+    (`"leave":16`, `"leave":2`),
+    (`"low":50`, `"low":381`),
+    (`"knots":24`, `"knots":51`),
+    (`"forecast":[`, `"forecast":[{"from":"n","knots":5},`),
+    (`"crew":[`, `"crew":[{"name":"Stowaway","furthest":30},`),
+  )
+  text = json.encode(example)
+  expect from_code(codec.base64_url(text)) == example
+  expect from_code(codec.base64_url(text.replace(good, bad))) is none
+}

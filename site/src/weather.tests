@@ -10,6 +10,35 @@ test "the wind turns the short way, through north and past midnight" {
   expect winds("23 NNE 5\n1 NNW 5", 7, 10) == ["NNE 5 kn", "N 5 kn", "NNW 5 kn"]
 }
 
+test "typed readings hold in their own hours, and the wind between two stays between them" (
+  given: List<Reading>,
+  last: Reading,
+) {
+  var readings: List<Reading> = [last]
+  for reading in given {
+    if readings.all(other => other.hour != reading.hour) { readings.push(reading) }
+  }
+
+  lines = readings.map(it => "{(16 + it.hour) % 24} {it.wind.from.label} {it.wind.knots}")
+  forecast = parse(lines.join("\n"))
+  for reading in readings { expect forecast[reading.hour] == reading.wind }
+
+  readings.sort_by(reading => reading.hour)
+  for i in 1..readings.size {
+    (first, second) = (readings[i - 1].wind, readings[i].wind)
+    for blowing in forecast[readings[i - 1].hour..readings[i].hour] {
+      expect min(first.knots, second.knots) <= blowing.knots <= max(first.knots, second.knots)
+      expect points_apart(first, blowing) + points_apart(blowing, second)
+        == points_apart(first, second)
+    }
+  }
+}
+
+fn points_apart(one: Wind, other: Wind) -> Int {
+  apart = (Int(one.from) - Int(other.from)).abs()
+  min(apart, 16 - apart)
+}
+
 test "a mistake is named with its line" {
   expect parse(" \n") fails :empty
   expect parse("18 SW 12\n\n19 SWW 12") fails :unreadable(3)
