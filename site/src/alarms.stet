@@ -39,6 +39,7 @@ pub proof fn rejection_is_no_false_alarm(plan: Plan, rejection: Rejection, check
     every other: Check { not is_broken(plan, rejection.cove, other, hour) }
   }
 
+  // The chain is checked before the swing, so a cove that's refused for its swing has enough.
   check_is_exact(plan, rejection.cove, check, rejection.hour)
   prove every hour in plan.stay.arrive..rejection.hour {
     every other: Check { not is_broken(plan, rejection.cove, other, hour) }
@@ -92,6 +93,7 @@ proof fn swing_is_exact(plan: Plan, cove: Cove, hour: Hour) {
       clear_at_low_water_is_clear(plan, cove, minute, low)
     }
   } else {
+    // At the hour's lowest water, the bow really can get as far as the check says.
     chain_reaches_bottom(berth, hour)
     prove every minute in hour * 60..=hour * 60 + 60 {
       if plan.tide.height(minute) == low { overhangs(plan, cove, minute) }
@@ -136,7 +138,6 @@ proof fn wide_swing_overhangs(plan: Plan, cove: Cove, minute: Minute) {
 
   bow = reach(berth.chain_out(), cove.depth + height + 100) - 1
   room_is_exact(plan, cove, minute, bow + plan.boat.length * 100 + 1)
-  prove can_reach(plan, cove, minute, berth.chain_out(), bow)
 }
 
 // The room that the check works out ends just where the seabed gets too shallow.

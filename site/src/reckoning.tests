@@ -1,5 +1,6 @@
 // README.md's rules worked out the slow way, to the centimetre, for tests to compare with. Of the
-// page's code it only uses the tide's height and each cove's measurements, which have their own tests.
+// page's code it only uses the tide's height and each cove's measurements, which have their own
+// tests.
 import ./coves { Cove }
 import ./plan { Plan }
 
@@ -46,7 +47,9 @@ fn refusal(given: Plan, cove: Cove, tides: [Int], chain_metres: Int) -> Refused?
     hour = given.stay.arrive
     if cove.distance() > friend.furthest { return Refused { cove, hour, why: "Too far" } }
     for comfort in friend.wants {
-      if not cove.comforts().has(comfort) { return Refused { cove, hour, why: "No {comfort.label}" } }
+      if not cove.comforts().has(comfort) {
+        return Refused { cove, hour, why: "No {comfort.label}" }
+      }
     }
   }
 

@@ -67,7 +67,6 @@ proof fn square_is_less(side: Int, knots: Knots, root: Int, fetch: Fetch) {
   claim side * side < knots * knots * fetch
 
   prove side * side < (knots * root) * (knots * root)
-  prove knots * knots * (root * root) <= knots * knots * fetch
 }
 
 proof fn square_is_more(side: Int, knots: Knots, root: Int, fetch: Fetch) {
@@ -75,7 +74,6 @@ proof fn square_is_more(side: Int, knots: Knots, root: Int, fetch: Fetch) {
   claim knots * knots * fetch <= side * side
 
   prove (knots * root) * (knots * root) <= side * side
-  prove knots * knots * fetch <= knots * knots * (root * root)
 }
 
 pub type Scope = Int where 3 <= it <= 8
