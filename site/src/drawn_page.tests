@@ -1,10 +1,11 @@
 // The page is opened on drawn plans, and what it shows is compared with the plain reckoning.
 import json
 import test_tabs { BrowserTab, css, open_tab }
+import ./anchoring { Check }
 import ./coves { Cove }
 import ./drawn { plan_with_a_choice }
 import ./plan { Plan }
-import ./reckoning { reckon }
+import ./reckoning { Refused, reckon }
 import ./tide
 
 with test_tabs
@@ -95,6 +96,56 @@ test "as votes are given and taken back, the best cove that has all four is agre
 
   // Voting never changes which coves pass.
   expect_lists(tab, given)
+}
+
+// A cove that's all right on arrival, and is refused later for this reason.
+fn late_refusal(why: Str) -> (Plan, Refused) {
+  for seed in 0..200 {
+    given = plan_with_a_choice(seed)
+    late = reckon(given).refused.first_where(it => it.why == why and it.hour > given.stay.arrive)
+    if late is some(refused) { return (given, refused) }
+  }
+
+  panic("no drawn plan has such a cove")
+}
+
+// Here `passes` can stand for the rules, since alarms.stet proves that it's exact.
+test "the chart, the close-up and the table mark just the checks that fail" {
+  headlines: List<Text> = ["Too shallow", "Not enough chain", "No room to swing", "Too exposed"]
+  why = each(headlines)
+  (given, refused) = late_refusal(why)
+  berth = given.berth(refused.cove)
+  tab = open_with(given)
+  tab.type("Cove", refused.cove.title)
+  for hour in [refused.hour - 1, refused.hour] {
+    tab.click("Show {time(hour)}")
+    tab.click("Chart")
+    for cove in Cove.all {
+      expect (tab.count(css(".rough[data-fan={cove.name}]")) == 0)
+        == given.berth(cove).passes(:shelter, hour)
+    }
+
+    tab.click("At anchor")
+    failing = Check.all.filter(check => not berth.passes(check, hour))
+    expect tab.texts(css(".out dt")) == failing.map(check => headlines[Int(check)])
+    expect tab.texts(css(".out dt")).has(why) == (hour == refused.hour)
+    for (check, mark) in [
+      (Check.depth, ".note.end.out"),
+      (Check.chain, ".note.out:not(.end)"),
+      (Check.chain, ".chain.out"),
+      (Check.swing, "circle.swing.out"),
+      (Check.shelter, ".fan.rough"),
+    ] {
+      expect (tab.count(css(mark)) == 1) == failing.has(check)
+    }
+  }
+
+  tab.click("Hour by hour")
+  hours = List.filled_by(given.stay.leave - given.stay.arrive, i => given.stay.arrive + i)
+  for check in Check.all {
+    expect tab.texts(css("tr:has(.out[data-check={check.name}]) time"))
+      == hours.filter(hour => not berth.passes(check, hour)).map(hour => time(hour))
+  }
 }
 
 fn enter(tab: BrowserTab, field: Str, text: Str) {
