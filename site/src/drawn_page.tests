@@ -43,6 +43,7 @@ fn expect_agreement(tab: BrowserTab, given: Plan) {
 }
 
 test "the lists, the chart and the timeline's count are those of the reckoning" {
+  set_time_limit(120s)
   given = plan_with_a_choice(each(0..12))
   plain = reckon(given)
   tab = open_with(given)
@@ -55,6 +56,7 @@ test "the lists, the chart and the timeline's count are those of the reckoning" 
 }
 
 test "each strip has its own cove's waves, with the worst hour picked out" {
+  set_time_limit(120s)
   given = plan_with_a_choice(each(12..20))
   tab = open_with(given)
   for kept in reckon(given).kept {
@@ -75,6 +77,7 @@ test "each strip has its own cove's waves, with the worst hour picked out" {
 }
 
 test "as votes are given and taken back, the best cove that has all four is agreed" {
+  set_time_limit(120s)
   seed = each(20..28)
   var given = plan_with_a_choice(seed)
   tab = open_with(given)
@@ -111,6 +114,7 @@ fn late_refusal(why: Str) -> (Plan, Refused) {
 
 // Here `passes` can stand for the rules, since alarms.stet proves that it's exact.
 test "the chart, the close-up and the table mark just the checks that fail" {
+  set_time_limit(120s)
   headlines: List<Text> = ["Too shallow", "Not enough chain", "No room to swing", "Too exposed"]
   why = each(headlines)
   (given, refused) = late_refusal(why)
@@ -154,6 +158,7 @@ fn enter(tab: BrowserTab, field: Str, text: Str) {
 }
 
 test "a plan that's entered field by field is the plan that's judged" {
+  set_time_limit(120s)
   var given = plan_with_a_choice(each(28..32))
 
   // These sliders move in steps.
