@@ -147,3 +147,14 @@ test "of two coves that are as calm as each other, the nearer is listed first, a
   for edit friend in given.crew { friend.votes = [:seal_haven, :port_ellery] }
   expect agreed(given) == :port_ellery
 }
+
+test "waves that are over the limit by part of a centimetre rule a cove out" {
+  var given = plan.example
+  given.caution = Caution { margin: 0, wave_limit: 20 }
+  given.forecast = List.filled(clock.hour_count, Wind { from: :nw, knots: 27 })
+
+  // The fetch is 837 m, so the waves are 27 × √837 / 38, or 20.56 cm. At 26 kn they're 19.79 cm.
+  expect rejection_of(given, :oyster_lagoon)?.reason == :unsafe(:shelter)
+  given.forecast = List.filled(clock.hour_count, Wind { from: :nw, knots: 26 })
+  expect rejection_of(given, :oyster_lagoon) is none
+}
