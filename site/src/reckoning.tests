@@ -96,5 +96,5 @@ fn chain_to_let_out(given: Plan, cove: Cove, tides: [Int]) -> Int {
 fn waves(given: Plan, cove: Cove, hour: Int) -> Int {
   blowing = given.forecast[hour]
   fetch = F64(cove.site().fetches[Int(blowing.from)])
-  (F64(blowing.knots) * fetch.sqrt().floor() / 38.0).ceil().to_int_clamped()
+  (F64(blowing.knots) * fetch.sqrt() / 38.0).ceil().to_int_clamped()
 }
