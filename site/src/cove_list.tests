@@ -10,9 +10,9 @@ test "the coves that pass are listed, calmest first, each with its worst hour" {
 
   // The fetches in these hours are 165, 217, 207 and 1,145 m.
   expect tab.texts(css(".kept figcaption")) == [
-    "Worst at 01:00: 8 cm waves in W 24 kn",
     "Worst at 01:00: 9 cm waves in W 24 kn",
-    "Worst at 01:00: 9 cm waves in W 24 kn",
+    "Worst at 01:00: 10 cm waves in W 24 kn",
+    "Worst at 01:00: 10 cm waves in W 24 kn",
     "Worst at 04:00: 19 cm waves in NW 21 kn",
   ]
 }
@@ -34,7 +34,7 @@ test "every rejection names its hour and its reason, with the figures behind it"
     "Not enough chain", "Too exposed",
   ]
   expect tab.texts(css(".rejected p")) == [
-    "SSW 12 kn over 9.0 km of open water raises waves of 30 cm, or 36 cm with the margin. Your limit is 35 cm.",
+    "SSW 12 kn over 9.0 km of open water raises waves of 31 cm, or 38 cm with the margin. Your limit is 35 cm.",
     "Maya wants a walk on arrival.",
     "SW 14 kn over 13.4 km of open water raises waves of 43 cm, or 52 cm with the margin. Your limit is 35 cm.",
     "The water is down to 1.67 m in this hour, and 1.10 m at the night's lowest. You need 2.40 m.",

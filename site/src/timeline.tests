@@ -28,7 +28,7 @@ test "one hour of east wind rules out the cove that faces east, in that hour" {
   tab.type("Knots at 06:00", "7")
   tab.press("enter")
   expect tab.texts(css("[data-cove=lantern_bay] figcaption"))
-    == ["Worst at 06:00: 26 cm waves in E 7 kn"]
+    == ["Worst at 06:00: 27 cm waves in E 7 kn"]
 }
 
 test "a speed that can't be used leaves the forecast as it was" {

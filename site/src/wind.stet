@@ -43,14 +43,15 @@ pub type Fetch = Int where 0 <= it <= open_sea
 pub type Centimetres = Int where 0 <= it <= 200
 
 // The height of the waves that build up over a fetch. This is the JONSWAP formula,
-// 0.0016 × speed × √(fetch / g), which is knots × √fetch / 38 in centimetres. The root is rounded
-// down, and the height up.
+// 0.0016 × speed × √(fetch / g), which is knots × √fetch / 38 in centimetres.
 pub fn wave_height(knots: Knots, fetch: Fetch) -> Centimetres {
   // It's the least whole number that's not under the formula. Squaring gets rid of the root.
   claim knots * knots * fetch <= (result * 38) * (result * 38)
   claim result == 0 or ((result - 1) * 38) * ((result - 1) * 38) < knots * knots * fetch
 
-  (knots * fetch.isqrt()).ceil_div(38)
+  squared = knots * knots * fetch
+  root = squared.isqrt()
+  (if root * root == squared { root } else { root + 1 }).ceil_div(38)
 }
 
 pub type Scope = Int where 3 <= it <= 8
