@@ -66,3 +66,18 @@ test "the boat, the tide's two lines and the scope are drawn from the plan" {
   // From above, a unit is ten metres, which is the boat's length.
   expect (tab.attribute(css(".lying .hull"), "transform") else "").ends_with("scale(1)")
 }
+
+test "a boat whose anchor is off the bottom isn't said to have room to swing" {
+  tab = look_at("Priest's Deep")
+  tab.type("Chain", "8")
+  tab.press("enter")
+
+  // The bow is up to 9.40 m above the seabed in this hour.
+  tab.click("Show 04:00")
+  expect tab.texts(css(".out dt")) == ["Not enough chain", "No room to swing"]
+  expect tab.count(css("circle.swing.out")) == 1
+
+  // At low water it's 6.10 m, so the boat does lie to its anchor.
+  tab.click("Show 22:00")
+  expect tab.texts(css(".out dt")) == ["Not enough chain"]
+}
