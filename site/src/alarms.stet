@@ -18,6 +18,11 @@ spec fn overhangs(plan: Plan, cove: Cove, minute: Minute) -> Bool {
   }
 }
 
+// Whether the chain is too short to reach the seabed, so that nothing holds the boat.
+spec fn drifts(plan: Plan, cove: Cove, minute: Minute) -> Bool {
+  not can_reach(plan, cove, minute, plan.berth(cove).chain_out(), 0)
+}
+
 spec fn is_broken(plan: Plan, cove: Cove, check: Check, hour: Hour) -> Bool {
   (start, end) = (hour * 60, hour * 60 + 60)
   match check {
@@ -25,7 +30,9 @@ spec fn is_broken(plan: Plan, cove: Cove, check: Check, hour: Hour) -> Bool {
     :chain => any minute in start..=end {
       not gives_scope(plan, cove, minute, plan.boat.chain * 100)
     }
-    :swing => any minute in start..=end { overhangs(plan, cove, minute) }
+    :swing => any minute in start..=end {
+      drifts(plan, cove, minute) or overhangs(plan, cove, minute)
+    }
     :shelter => not is_sheltered(plan, cove, hour)
   }
 }
@@ -39,7 +46,6 @@ pub proof fn rejection_is_no_false_alarm(plan: Plan, rejection: Rejection, check
     every other: Check { not is_broken(plan, rejection.cove, other, hour) }
   }
 
-  // The chain is checked before the swing, so a cove that's refused for its swing has enough.
   check_is_exact(plan, rejection.cove, check, rejection.hour)
   prove every hour in plan.stay.arrive..rejection.hour {
     every other: Check { not is_broken(plan, rejection.cove, other, hour) }
@@ -48,11 +54,9 @@ pub proof fn rejection_is_no_false_alarm(plan: Plan, rejection: Rejection, check
   }
 }
 
-// In any hour, a check fails if its rule is broken, and not otherwise. The swing of a boat that's
-// short of chain is left out, since its anchor may not even reach the bottom.
+// In any hour, a check fails if its rule is broken, and not otherwise.
 pub proof fn check_is_exact(plan: Plan, cove: Cove, check: Check, hour: Hour) {
   require is_in_stay(plan, hour)
-  require check != :swing or plan.berth(cove).passes(:chain, hour)
   claim plan.berth(cove).passes(check, hour) != is_broken(plan, cove, check, hour)
 
   match check {
@@ -83,29 +87,24 @@ proof fn shelter_is_exact(plan: Plan, cove: Cove, hour: Hour) {
 }
 
 proof fn swing_is_exact(plan: Plan, cove: Cove, hour: Hour) {
-  require is_in_stay(plan, hour) and plan.berth(cove).passes(:chain, hour)
+  require is_in_stay(plan, hour)
   claim plan.berth(cove).passes(:swing, hour) != is_broken(plan, cove, :swing, hour)
 
   berth = plan.berth(cove)
   low = berth.night.waters[hour].low
   if berth.passes(:swing, hour) {
+    prove every minute in hour * 60..=hour * 60 + 60 { not drifts(plan, cove, minute) }
     prove every minute in hour * 60..=hour * 60 + 60 { not overhangs(plan, cove, minute) } by {
       clear_at_low_water_is_clear(plan, cove, minute, low)
     }
-  } else {
+  } else if cove.depth + berth.night.waters[hour].high + 100 <= berth.chain_out() {
     // At the hour's lowest water, the bow really can get as far as the check says.
-    chain_reaches_bottom(berth, hour)
     prove every minute in hour * 60..=hour * 60 + 60 {
       if plan.tide.height(minute) == low { overhangs(plan, cove, minute) }
     } by {
       wide_swing_overhangs(plan, cove, minute)
     }
   }
-}
-
-proof fn chain_reaches_bottom(berth: Berth, hour: Hour) {
-  require berth.night.stay.has(hour) and berth.passes(:chain, hour)
-  claim berth.site.depth + berth.night.waters[hour].low + 100 <= berth.chain_out()
 }
 
 proof fn clear_at_low_water_is_clear(plan: Plan, cove: Cove, minute: Minute, low: Height) {
