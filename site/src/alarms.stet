@@ -97,7 +97,7 @@ proof fn swing_is_exact(plan: Plan, cove: Cove, hour: Hour) {
     prove every minute in hour * 60..=hour * 60 + 60 { not overhangs(plan, cove, minute) } by {
       clear_at_low_water_is_clear(plan, cove, minute, low)
     }
-  } else if cove.depth + berth.night.waters[hour].high + 100 <= berth.chain_out() {
+  } else if not berth.is_adrift(hour) {
     // At the hour's lowest water, the bow really can get as far as the check says.
     prove every minute in hour * 60..=hour * 60 + 60 {
       if plan.tide.height(minute) == low { overhangs(plan, cove, minute) }

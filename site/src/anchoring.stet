@@ -93,6 +93,11 @@ pub fn Berth.swing(self, tide_height: Height) -> Int {
   reach(@chain_out(), @site.depth + tide_height + bow_height) + @boat.length * 100
 }
 
+// Whether the tide lifts the anchor off the bottom in this hour.
+pub fn Berth.is_adrift(self, hour: Hour) -> Bool {
+  @chain_out() < @site.depth + @night.waters[hour].high + bow_height
+}
+
 pub fn Berth.waves(self, hour: Hour) -> wind.Centimetres {
   blowing = @night.winds[hour]
   wind.wave_height(blowing.knots, @site.fetch(blowing.from))
@@ -108,7 +113,11 @@ pub fn Berth.measure(self, check: Check, hour: Hour) -> Measure {
   }
 }
 
-pub fn Berth.passes(self, check: Check, hour: Hour) -> Bool { @measure(check, hour).is_met() }
+pub fn Berth.passes(self, check: Check, hour: Hour) -> Bool {
+  // No amount of room is enough for a boat that nothing holds.
+  if check == :swing and @is_adrift(hour) { return false }
+  @measure(check, hour).is_met()
+}
 
 // The first check that fails in this hour.
 pub fn Berth.failure_in(self, hour: Hour) -> Check? {

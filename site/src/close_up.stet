@@ -47,6 +47,7 @@ fn in_chart_units(centimetres: Int) -> F64 { F64(centimetres) / 100.0 / islands.
 view FromAbove(cove: Cove, berth: Berth, hour: Hour) {
   live anchor = cove.anchor()
   live circles = berth.measure(:swing, hour)
+  live has_room = berth.passes(:swing, hour)
   live from = berth.night.winds[hour].from
   live span = in_chart_units(max(berth.site.shore, @circles.need)) * 1.45
 
@@ -60,7 +61,7 @@ view FromAbove(cove: Cove, berth: Berth, hour: Hour) {
       <Fan cove={cove} from={@from} is_rough={not berth.passes(:shelter, hour)}/>
       <g transform="translate({@anchor.x} {@anchor.y})">
         <circle class="room" r={in_chart_units(@circles.have)}/>
-        <circle class="swing" class.out={not @circles.is_met()} r={in_chart_units(@circles.need)}/>
+        <circle class="swing" class.out={not @has_room} r={in_chart_units(@circles.need)}/>
         <g class="lying" transform="rotate({@from.degrees()})">
           <Hull
             stern={in_chart_units(@circles.need)}
@@ -71,7 +72,7 @@ view FromAbove(cove: Cove, berth: Berth, hour: Hour) {
       </g>
     </svg>
     <figcaption>
-      <span><i class="key swing" class.out={not @circles.is_met()}></i>"Swinging circle"</span>
+      <span><i class="key swing" class.out={not @has_room}></i>"Swinging circle"</span>
       <span><i class="key room"></i>"Deep enough"</span>
     </figcaption>
   </figure>

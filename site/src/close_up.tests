@@ -76,6 +76,8 @@ test "a boat whose anchor is off the bottom isn't said to have room to swing" {
   tab.click("Show 04:00")
   expect tab.texts(css(".out dt")) == ["Not enough chain", "No room to swing"]
   expect tab.count(css("circle.swing.out")) == 1
+  expect tab.texts(css("dd"))[2]
+    == "The chain can't reach the bottom at this hour's highest water, so the boat would drift."
 
   // At low water it's 6.10 m, so the boat does lie to its anchor.
   tab.click("Show 22:00")

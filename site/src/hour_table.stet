@@ -60,6 +60,7 @@ view Cell(hour: Hour, field: Str) {
       match check {
         :depth => "{figures.have}"
         :chain | :shelter => "{figures.need}"
+        :swing if spotlight.berth.is_adrift(hour) => "Adrift"
         :swing => "{figures.need} / {figures.have}"
       }
     </span>

@@ -25,3 +25,17 @@ test "the table follows a change to the stay" {
   tab.type("Leave", "02:00")
   expect tab.texts(css("tbody time")) == ["23:00", "00:00", "01:00"]
 }
+
+test "an hour in which the tide lifts the anchor has no swing to show" {
+  tab = open_tab("/")
+  tab.click("Hour by hour")
+  tab.type("Cove", "Priest's Deep")
+  tab.type("Chain", "9")
+  tab.press("enter")
+
+  // The chain reaches 4.60 m of depth and 1 m of bow until the tide is over 3.40 m. That's so from
+  // 03:32 to 06:18.
+  expect tab.texts(css("tr:has(.out[data-check=swing]) time"))
+    == ["03:00", "04:00", "05:00", "06:00"]
+  expect tab.texts(css(".out[data-check=swing]")) == ["Adrift", "Adrift", "Adrift", "Adrift"]
+}

@@ -128,7 +128,8 @@ spec fn with_margin(berth: Berth, margin: Percent) -> Berth {
 
 // A check that passes with some margin also passes with any smaller one.
 proof fn smaller_margin_passes(berth: Berth, smaller: Percent, check: Check, hour: Hour) {
-  require smaller <= berth.caution.margin and berth.passes(check, hour)
+  require smaller <= berth.caution.margin and berth.night.stay.has(hour)
+  require berth.passes(check, hour)
   claim with_margin(berth, smaller).passes(check, hour)
 
   eased = with_margin(berth, smaller)

@@ -100,6 +100,8 @@ pub fn finding(berth: Berth, check: Check, hour: Hour) -> Text {
       aside = if most == need { "" } else { ", and {most} at the night's highest water" }
       "Set for {berth.night.strongest()} kn, this hour takes {need} of chain{aside}. You carry {have}."
     }
+    :swing if berth.is_adrift(hour) =>
+      "The chain can't reach the bottom at this hour's highest water, so the boat would drift."
     :swing => "The boat swings {need} from its anchor, and the shallows begin at {have}."
     :shelter => {
       blowing = berth.night.winds[hour]
