@@ -1,4 +1,4 @@
-import test_tabs { BrowserTab, css, open_tab, role }
+import test_tabs { BrowserTab, css, open_tab, role, wait }
 
 with test_tabs
 
@@ -58,4 +58,15 @@ test "Undo is withdrawn once another tab has changed the plan" {
   expect first.is_visible(role(:button, "Undo"))
   second.click("Theo votes for Kettle Pool")
   expect not first.is_visible(role(:button, "Undo"))
+}
+
+test "a plan that a link replaces is still there when Undo has gone" {
+  tab = open_tab("/")
+  address = shared_address(tab)
+  tab.type("Safety margin", "45")
+  tab.visit(address)
+  wait(11s)
+  expect not tab.is_visible(role(:button, "Undo"))
+  expect tab.stored_keys(:local)
+    .any(key => (tab.stored(:local, key) else "").contains(`"margin":45`))
 }
