@@ -1,0 +1,66 @@
+// Whatever replaces a plan, and whatever happens next, nothing that the crew entered is lost.
+import json
+import random
+import test_tabs { BrowserTab, open_tab, role, wait }
+import ./drawn { plan_with_a_choice }
+import ./weather
+
+with test_tabs
+
+type Step =
+  | change_margin
+  | open_link
+  | pick_sample
+  | type_forecast
+  | start_over
+  | undo
+  | look_away
+  | reload
+
+fn plan_in(tab: BrowserTab) -> Plan {
+  text = tab.stored(:local, "anchorage-plan") else return plan.example
+  json.try_decode<Plan>(text) else panic("the saved plan can't be read")
+}
+
+// There are few choices for each step, so that the same link or sample often comes twice.
+fn take_step(tab: BrowserTab, step: Step, choice: Int) {
+  match step {
+    :change_margin => tab.type("Safety margin", "{choice * 5}")
+    :open_link => tab.visit("/#plan={plan_with_a_choice(choice).to_code()}")
+    :pick_sample => {
+      tab.click("Sample winds")
+      tab.click(weather.Sample.all[choice].title)
+    }
+    :type_forecast => {
+      tab.click("Type a forecast")
+      tab.type("Readings", "18 E {choice}")
+      tab.click("Use this forecast")
+    }
+    :start_over => if tab.is_enabled("Start over") { tab.click("Start over") }
+    :undo => if tab.is_visible(role(:button, "Undo")) { tab.click(role(:button, "Undo")) }
+    :look_away => wait(11s)
+    :reload => tab.reload()
+  }
+}
+
+test "every plan that was replaced, from either of two tabs, is still in the browser" {
+  set_time_limit(120s)
+  var rng = random.new(each(0..6))
+  tabs = [open_tab("/"), open_tab("/")]
+  var replaced = List<Plan>()
+  for _ in 0..16 {
+    tab = tabs[if rng.chance(0.8) { 0 } else { 1 }]
+    step = Step.all[rng.below(Step.all.size)]
+    before = plan_in(tab)
+    take_step(tab, step, rng.below(3))
+    if step != :change_margin and plan_in(tab) != before and before != plan.example {
+      replaced.push(before)
+    }
+  }
+
+  expect replaced.size >= 2
+  stored = tabs[0].stored_keys(:local).map(key => tabs[0].stored(:local, key) else "")
+  for earlier in replaced {
+    expect stored.any(text => text.contains(json.encode(earlier)))
+  }
+}
