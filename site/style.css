@@ -119,6 +119,11 @@ h2 small {
   .settings { order: 1; }
 }
 
+/* The title and the four buttons share a line. */
+@media (width < 25rem) {
+  .masthead h1 { font-size: 1rem; }
+}
+
 @media (44rem <= width < 75rem) {
   .desk { grid-template-columns: minmax(17rem, 2fr) 3fr; }
 }

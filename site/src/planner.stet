@@ -6,16 +6,19 @@ import ./clock { Hour, Stay }
 import ./coves { Comfort, Cove, Tenths }
 import ./crew { Seat }
 import ./plan { Plan }
+import ./shelf { Shelf, Shelved }
 import ./shortlist
 import ./tide { Tide }
 import ./wind { Forecast, Wind }
 
 live saved = storage.slot("anchorage-plan", plan.example, on.outside_change: forget_undo())
+live saved_shelf = storage.slot("anchorage-shelf", Shelf {})
 
 pub live current: Plan = @saved.value
 pub live list = shortlist.narrow(@current)
 pub live agreed = shortlist.agreed(@current)
 pub live night = @current.night()
+pub live earlier = @saved_shelf.value.items.filter(it => it.plan != @current)
 
 pub fn set_boat(boat: Boat) { @saved.change(it => it.boat = boat) }
 pub fn set_caution(caution: Caution) { @saved.change(it => it.caution = caution) }
@@ -30,9 +33,21 @@ fn forget_undo() {
   replace_plan.stop()
 }
 
-fn set_forecast(winds: Forecast) { @saved.change(it => it.forecast = winds) }
+// The example needs no place on the shelf, since Start over brings it back.
+fn shelve(replaced: Plan) {
+  if replaced == @current or replaced == plan.example { return }
+  item = Shelved { plan: replaced, replaced_at: Clock.now() }
+  @saved_shelf.change(it => it.keep(item))
+}
 
-// Only the latest replacement can be undone.
+// Whatever replaces a whole plan or a whole forecast goes through these two, even Undo.
+fn set_plan(replacement: Plan) { shelve(@saved.change(it => replace(edit it, replacement))) }
+
+fn set_forecast(winds: Forecast) {
+  shelve(@saved.change(it => replace(edit it, Plan { ..it, forecast: winds })))
+}
+
+// Undo is only offered for the latest replacement.
 pub action replace_forecast(winds: Forecast, notice: Text) {
   restart if running
 
@@ -47,8 +62,8 @@ pub action replace_plan(replacement: Plan, notice: Text) {
 
   replace_forecast.stop()
   before = @current
-  @saved.set(replacement)
-  if await toasts.show_with_button(notice, "Undo") { @saved.set(before) }
+  set_plan(replacement)
+  if await toasts.show_with_button(notice, "Undo") { set_plan(before) }
 }
 
 pub fn rename(seat: Seat, name: Str) { @saved.change(it => it.crew[seat].name = name) }

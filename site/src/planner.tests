@@ -1,7 +1,7 @@
 // Whatever replaces a plan, and whatever happens next, nothing that the crew entered is lost.
 import json
 import random
-import test_tabs { BrowserTab, open_tab, role, wait }
+import test_tabs { BrowserTab, css, open_tab, role, wait }
 import ./drawn { plan_with_a_choice }
 import ./weather
 
@@ -43,8 +43,8 @@ fn take_step(tab: BrowserTab, step: Step, choice: Int) {
   }
 }
 
-test "every plan that was replaced, from either of two tabs, is still in the browser" {
-  set_time_limit(120s)
+test "every plan that was replaced, from either of two tabs, can be brought back" {
+  set_time_limit(4m)
   var rng = random.new(each(0..6))
   tabs = [open_tab("/"), open_tab("/")]
   var replaced = List<Plan>()
@@ -59,8 +59,15 @@ test "every plan that was replaced, from either of two tabs, is still in the bro
   }
 
   expect replaced.size >= 2
-  stored = tabs[0].stored_keys(:local).map(key => tabs[0].stored(:local, key) else "")
-  for earlier in replaced {
-    expect stored.any(text => text.contains(json.encode(earlier)))
+  tab = tabs[0]
+  var found: List<Plan> = [plan_in(tab)]
+
+  // A plan that's brought back leaves the end of the menu, so the next oldest is then the last.
+  for _ in replaced {
+    tab.click("Earlier plans")
+    tab.click(css("[role=menuitem]:last-of-type"))
+    found.push(plan_in(tab))
   }
+
+  for lost in replaced { expect found.has(lost) }
 }

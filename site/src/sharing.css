@@ -3,9 +3,13 @@
 .small:hover:not(:disabled) { background: #ffffff1f; }
 .small:focus-visible { outline-color: #ffd98a; }
 
-/* On a phone the words are only for screen readers. */
-@media (width < 36rem) {
-  .small { padding-inline: 0.55rem; }
+.earlier { display: grid; padding-block: 0.35rem; white-space: normal; }
+.earlier strong { font-weight: 500; }
+.earlier small { color: var(--muted-foreground); }
+
+/* On a narrow screen the words are only for screen readers. */
+@media (width < 47rem) {
+  .small { padding-inline: 0.45rem; }
 
   .small span {
     position: absolute;

@@ -1,10 +1,13 @@
-// Passing the plan to a friend in a link, and starting over.
+// Passing the plan to a friend in a link, starting over, and going back to an earlier plan.
 import browser
 import icons { Icon }
 import router
+import widgets/menus
+import widgets/relative_time { RelativeTime }
 import widgets/toasts
 import ./plan
 import ./planner
+import ./wording
 
 // The plan goes after the #, so it's never sent to whoever hosts the page.
 const prefix = "plan="
@@ -47,5 +50,20 @@ pub view PlanButtons() {
     >
       <Icon name={icons.rotate_ccw}/><span>"Start over"</span>
     </button>
+    <EarlierPlans/>
   </div>
+}
+
+view EarlierPlans() {
+  <menus.Menu class="small" disabled={planner.earlier.is_empty()}>
+    view label() { <Icon name={icons.history}/><span>"Earlier plans"</span> }
+    for i, item in planner.earlier key i {
+      <menus.MenuItem on.click={planner.replace_plan(item.plan, "This is the earlier plan.")}>
+        <span class="earlier">
+          <strong>{wording.summary(item.plan)}</strong>
+          <small>"Replaced " <RelativeTime at={item.replaced_at} is_past={true}/></small>
+        </span>
+      </menus.MenuItem>
+    }
+  </menus.Menu>
 }

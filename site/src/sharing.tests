@@ -67,6 +67,31 @@ test "a plan that a link replaces is still there when Undo has gone" {
   tab.visit(address)
   wait(11s)
   expect not tab.is_visible(role(:button, "Undo"))
-  expect tab.stored_keys(:local)
-    .any(key => (tab.stored(:local, key) else "").contains(`"margin":45`))
+  tab.reload()
+  tab.click("Earlier plans")
+  tab.click(role(:menuitem))
+  expect tab.value("Safety margin") == "45"
+}
+
+test "earlier plans are listed latest first, without the example or the plan that's showing" {
+  tab = open_tab("/")
+  tab.click("Sample winds")
+  tab.click("Settled night")
+  expect tab.is_disabled("Earlier plans")
+  tab.click("Theo votes for Kettle Pool")
+  tab.click("Sample winds")
+  tab.click("Rising gale")
+  tab.type("Safety margin", "45")
+  tab.click("Start over")
+  wait(5m)
+  tab.click("Earlier plans")
+  expect tab.texts(css(".earlier > *")) == [
+    "1.70 m draft, 45% margin, WSW 38 kn, 1 vote",
+    "Replaced 5 minutes ago",
+    "1.70 m draft, 20% margin, S 8 kn, 1 vote",
+    "Replaced 5 minutes ago",
+  ]
+  tab.click(css("[role=menuitem]:first-of-type"))
+  tab.click("Earlier plans")
+  expect tab.texts(css(".earlier strong")) == ["1.70 m draft, 20% margin, S 8 kn, 1 vote"]
 }

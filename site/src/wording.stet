@@ -51,6 +51,13 @@ pub fn figures(berth: Berth, check: Check, hour: Hour) -> Figures {
   }
 }
 
+// Enough to tell one plan from another.
+pub fn summary(given: Plan) -> Text {
+  votes = given.crew.sum(friend => friend.votes.size).with_noun("vote", "votes")
+  strongest = given.forecast[given.night().windy_hour]
+  "{metres(given.boat.draft)} draft, {given.caution.margin}% margin, {strongest.text()}, {votes}"
+}
+
 pub fn headline(reason: Reason) -> Text {
   match reason {
     :unwanted(:too_far(_)) => "Too far"
