@@ -90,11 +90,12 @@ test "the plan outlasts a reload, and two tabs keep each other's changes" {
   expect (first.value("Chain"), first.value("Length")) == ("70", "8")
 }
 
-test "a damaged save gives the example" {
+test "a damaged save gives the example, and says so" {
   tab = open_tab("/")
   enter(tab, "Chain", "70")
   saved = tab.stored(:local, "anchorage-plan") else panic("nothing was saved")
   tab.store(:local, "anchorage-plan", saved.replace(`"draft":170`, `"draft":-1`))
   tab.reload()
   expect tab.value("Chain") == "55"
+  expect tab.is_visible("Your saved plan couldn't be read, so this is the example boat and night.")
 }
