@@ -71,3 +71,24 @@ test "every plan that was replaced, from either of two tabs, can be brought back
 
   for lost in replaced { expect found.has(lost) }
 }
+
+test "whatever the page has saved, there's a warning just if it can't be read back" {
+  set_time_limit(120s)
+  tab = open_tab("/")
+  tab.type("Safety margin", "45")
+  tab.click("Start over")
+  keys = tab.stored_keys(:local)
+  expect keys.size >= 2
+  for name in keys {
+    text = tab.stored(:local, name) else panic("a key has no text")
+    for (written, warnings) in [
+      (text.first_bytes(text.size / 2), 1),
+      (text.replace(`"draft":170`, `"draft":0`), 1),
+      (text, 0),
+    ] {
+      tab.store(:local, name, written)
+      tab.reload()
+      expect tab.count(css(".toast[data-kind=error]")) == warnings
+    }
+  }
+}
