@@ -20,6 +20,20 @@ pub live agreed = shortlist.agreed(@current)
 pub live night = @current.night()
 pub live earlier = @saved_shelf.value.items.filter(it => it.plan != @current)
 
+task warn_of_damaged_plan {
+  run while @saved.is_unreadable
+
+  warn("Your saved plan couldn't be read, so this is the example boat and night.")
+}
+
+task warn_of_damaged_shelf {
+  run while @saved_shelf.is_unreadable
+
+  warn("Your earlier plans couldn't be read.")
+}
+
+fn warn(text: Str) { toasts.show(text, kind: :error, duration: 0s) }
+
 pub fn set_boat(boat: Boat) { @saved.change(it => it.boat = boat) }
 pub fn set_caution(caution: Caution) { @saved.change(it => it.caution = caution) }
 pub fn set_stay(stay: Stay) { @saved.change(it => it.stay = stay) }
