@@ -37,3 +37,14 @@ test "whatever is pressed or typed, the page goes on, and every cove is in one l
     expect tab.count(css(".kept figcaption")) + tab.count(css(".rejected time")) == 12
   }
 }
+
+test "four long first names can all vote on a phone, without scrolling sideways" {
+  set_time_limit(120s)
+  tab = open_tab("/")
+  tab.resize(360, 800)
+  for seat, name in ["Christopher", "Alexandra", "Maximilian", "Gwendolyn"] {
+    tab.type("Friend {seat + 1}'s name", name)
+  }
+
+  expect not tab.overflows_horizontally(css("html"))
+}
