@@ -1,4 +1,5 @@
 import test_tabs { css, open_tab }
+import ./plan
 
 with test_tabs
 
@@ -47,4 +48,19 @@ test "four long first names can all vote on a phone, without scrolling sideways"
   }
 
   expect not tab.overflows_horizontally(css("html"))
+}
+
+// The field takes 16 letters, and a link can bring more.
+test "no name makes any column wider than its place, from a phone to a desktop" {
+  set_time_limit(120s)
+  letters = each(16, 100)
+  var given = plan.example
+  for edit friend in given.crew { friend.name = "W".repeat(letters) }
+  tab = open_tab("/#plan={given.to_code()}")
+  for width in [360, 800, 1280] {
+    tab.resize(width, 800)
+    for part in ["html", ".settings", ".results"] {
+      expect not tab.overflows_horizontally(css(part))
+    }
+  }
 }
