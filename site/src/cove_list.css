@@ -1,5 +1,6 @@
 ol {
   display: grid;
+  grid-template-columns: minmax(0, 1fr);
   margin: 0;
   padding: 0;
   list-style: none;
@@ -14,6 +15,7 @@ h3 { margin: 0 auto 0 0; font: 600 1.05rem/1.3 var(--font-heading); }
 
 .kept li {
   display: grid;
+  grid-template-columns: minmax(0, 1fr);
   gap: 0.4rem;
   padding: 0.6rem 0.75rem;
   border: 1px solid var(--border);
@@ -38,6 +40,7 @@ h3 { margin: 0 auto 0 0; font: 600 1.05rem/1.3 var(--font-heading); }
   margin: 0;
   font-size: 0.8125rem;
   line-height: 1.4;
+  overflow-wrap: anywhere;
   color: var(--muted-foreground);
 }
 
