@@ -83,3 +83,7 @@ test "a boat whose anchor is off the bottom isn't said to have room to swing" {
   tab.click("Show 22:00")
   expect tab.texts(css(".out dt")) == ["Not enough chain"]
 }
+
+test "what's ashore is given in words, and not only as pictures to point at" {
+  expect look_at("Curlew Bight").texts(css(".close-up .ashore > *")) == ["shop", "walk"]
+}

@@ -99,3 +99,11 @@ test "a damaged save gives the example, and says so" {
   expect tab.value("Chain") == "55"
   expect tab.is_visible("Your saved plan couldn't be read, so this is the example boat and night.")
 }
+
+test "the keyboard can find out what the draft is" {
+  tab = open_tab("/")
+  tab.press_in("Chain", "shift+tab")
+  test_tabs.wait(1s)
+  expect tab.is_focused("Draft")
+  expect tab.texts(test_tabs.role(:tooltip)) == ["How deep the keel reaches below the water"]
+}
