@@ -1,4 +1,5 @@
 import test_tabs { css, open_tab }
+import ./coves
 import ./plan
 
 with test_tabs
@@ -62,5 +63,27 @@ test "no name makes any column wider than its place, from a phone to a desktop" 
     for part in ["html", ".settings", ".results"] {
       expect not tab.overflows_horizontally(css(part))
     }
+  }
+}
+
+test "every tip is on something that takes the focus, or is in the close-up's words" {
+  set_time_limit(120s)
+  tab = open_tab("/")
+  for scene in ["Chart", "Hour by hour", "At anchor"] {
+    tab.click(scene)
+    expect tab.count(css("[data-tip]")) > 0
+    expect tab.count(
+      css("[data-tip]:not(button, input, [tabindex='0'], .ashore > *, .strip .hour)")
+    ) == 0
+  }
+
+  // Those last two kinds give a cove's comforts, and its waves in an hour.
+  tab.type("Cove", "Port Ellery")
+  tab.click("Show 01:00")
+  expect tab.attribute(css("[data-cove=port_ellery] .worst"), "data-tip") == "01:00: 10 cm"
+  expect tab.has_text(css(".checks"), "waves of 10 cm")
+  for cove in coves.Cove.all {
+    tab.type("Cove", cove.title)
+    expect tab.texts(css(".close-up .ashore > *")) == cove.comforts().map(it => "{it.label}")
   }
 }
