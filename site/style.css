@@ -92,7 +92,8 @@ h2 small {
   color: var(--muted-foreground);
 }
 
-.ashore > span { display: inline-flex; }
+.ashore > span { display: inline-flex; align-items: center; gap: 0.2rem; }
+.ashore.in-words { gap: 0.6rem; }
 
 .caveat { margin: 0; font-size: 0.75rem; color: var(--muted-foreground); }
 

@@ -2,7 +2,7 @@
 import icons { Icon }
 import ./anchoring { Berth, Check }
 import ./clock { Hour, hour_text }
-import ./comforts { Ashore }
+import ./comforts { AshoreInWords }
 import ./coves { Cove }
 import ./islands
 import ./planner
@@ -17,7 +17,7 @@ pub view CloseUp() {
   <div class="close-up">
     <header>
       <h2>"{spotlight.cove.title} at {hour_text(spotlight.hour)}"</h2>
-      <Ashore cove={spotlight.cove}/>
+      <AshoreInWords cove={spotlight.cove}/>
       <span>{wording.miles(spotlight.cove.distance())}</span>
       <strong class="outcome" class.out={@rejection is not none}>
         {wording.outcome(@rejection)}

@@ -16,9 +16,10 @@ pub view BoatSettings() {
   <section aria-labelledby="boat-title">
     <h2 id="boat-title">"The boat " <small>"in metres"</small></h2>
     <div class="fields">
-      <label data-tip="How deep the keel reaches below the water">
+      <label>
         "Draft"
         <input
+          data-tip="How deep the keel reaches below the water"
           type="number"
           min="0.3"
           max="4"
@@ -27,9 +28,10 @@ pub view BoatSettings() {
           on.change={planner.set_boat(Boat { ..@boat, draft: value.units })}
         />
       </label>
-      <label data-tip="All the anchor chain that's aboard">
+      <label>
         "Chain"
         <input
+          data-tip="All the anchor chain that's aboard"
           type="number"
           min="5"
           max="150"
@@ -37,9 +39,10 @@ pub view BoatSettings() {
           on.change={planner.set_boat(Boat { ..@boat, chain: value })}
         />
       </label>
-      <label data-tip="From bow to stern">
+      <label>
         "Length"
         <input
+          data-tip="From bow to stern"
           type="number"
           min="5"
           max="20"
