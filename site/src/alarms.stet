@@ -46,6 +46,7 @@ pub proof fn rejection_is_no_false_alarm(plan: Plan, rejection: Rejection, check
     every other: Check { not is_broken(plan, rejection.cove, other, hour) }
   }
 
+  // The check that failed is exact, and so are those that passed before it.
   check_is_exact(plan, rejection.cove, check, rejection.hour)
   prove every hour in plan.stay.arrive..rejection.hour {
     every other: Check { not is_broken(plan, rejection.cove, other, hour) }
