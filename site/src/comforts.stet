@@ -25,6 +25,8 @@ pub view Ashore(cove: Cove) {
 // A tip needs a pointer, so this says what each picture is.
 pub view AshoreInWords(cove: Cove) {
   <span class="ashore in-words">
-    for comfort in cove.comforts() { <span><ComfortIcon comfort={comfort}/>{comfort.label}</span> }
+    for comfort in cove.comforts() {
+      <span><ComfortIcon comfort={comfort}/>{comfort.label}</span>
+    }
   </span>
 }
