@@ -95,3 +95,14 @@ test "earlier plans are listed latest first, without the example or the plan tha
   tab.click("Earlier plans")
   expect tab.texts(css(".earlier strong")) == ["1.70 m draft, 20% margin, S 8 kn, 1 vote"]
 }
+
+test "a link that opens in a new tab keeps the plan from the old one" {
+  first = open_tab("/")
+  address = shared_address(first)
+  first.type("Safety margin", "45")
+  open_tab(address).close()
+  expect first.value("Safety margin") == "20"
+  first.click("Earlier plans")
+  first.click(role(:menuitem))
+  expect first.value("Safety margin") == "45"
+}
