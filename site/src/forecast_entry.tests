@@ -44,3 +44,18 @@ test "Undo brings back the forecast before the last sample, and leaves the rest 
   tab.click(role(:button, "Undo"))
   expect tab.value("Knots at 03:00") == "5" and tab.value("Wave limit") == "50"
 }
+
+test "a wind that blows straight in from the open sea rules a cove out" {
+  tab = open_tab("/")
+  type_forecast(tab, "18 SSE 13")
+  expect tab.texts(css("[data-cove=port_ellery] :is(time, .reason, p)")) == [
+    "18:00",
+    "Too exposed",
+    "SSE 13 kn over 20.0 km of open water raises waves of 49 cm, or 59 cm with the margin. Your limit is 35 cm.",
+  ]
+
+  // A point further round, the line dead upwind is short, so the average counts.
+  type_forecast(tab, "18 S 13")
+  expect tab.texts(css(".kept [data-cove=port_ellery] figcaption"))
+    == ["Worst at 18:00: 25 cm waves in S 13 kn"]
+}
