@@ -46,7 +46,21 @@ test "there's water all round as far as the nearest shore, and land just beyond 
   expect bearings.any(bearing => is_land(cove.anchor().toward(bearing, radius + 0.2)))
 }
 
-test "each fetch is the average of the cove's own nine rays, within a point of the wind" {
+// This goes by the land itself, and not by the rays.
+test "no wind crosses more water on its way to the anchor than its fetch" {
+  cove = each(Cove.all)
+  for from in Point.all {
+    fetch = cove.site().fetch(from)
+    length = F64(fetch) / islands.metres_per_unit + 0.06
+    upwind = List.filled_by(200, step => {
+      cove.anchor().toward(from.degrees(), length * F64(200 - step) / 200.0)
+    })
+
+    expect fetch == wind.open_sea or upwind.any(place => is_land(place))
+  }
+}
+
+test "each fetch is the average of the nine rays round the wind, or the middle one if it's longer" {
   cove = each(Cove.all)
   for index, from in Point.all {
     upwind = measured[Int(cove)].rays.filter(ray => {
@@ -55,7 +69,8 @@ test "each fetch is the average of the cove's own nine rays, within a point of t
     })
 
     expect upwind.size == 9
-    expect cove.site().fetch(from) == upwind.sum(ray => Int(ray.metres)) / 9
+    [middle] = upwind.filter(ray => ray.bearing == from.degrees()) else panic("none is dead upwind")
+    expect cove.site().fetch(from) == max(upwind.sum(ray => Int(ray.metres)) / 9, middle.metres)
     expect cove.fan(from).sorted_by(ray => ray.bearing) == upwind
   }
 }
