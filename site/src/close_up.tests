@@ -25,7 +25,7 @@ test "a cove that passes opens at its worst hour, with each check's figures" {
     "The water is down to 6.52 m in this hour, and 3.40 m at the night's lowest. You need 2.40 m.",
     "Set for 24 kn, this hour takes 46.2 m of chain. You carry 55 m.",
     "The boat swings 56.4 m from its anchor, and the shallows begin at 172.2 m.",
-    "NW 21 kn over 1.1 km of open water raises waves of 19 cm, or 23 cm with the margin. Your limit is 35 cm.",
+    "NW 21 kn over 2.0 km of open water raises waves of 25 cm, or 30 cm with the margin. Your limit is 35 cm.",
   ]
   expect tab.texts(css(".note")) == ["47 m of chain out", "4.82 m under the keel"]
   expect tab.texts(css(".tide-label")) == ["Highest 6.70 m", "Lowest 3.40 m"]

@@ -8,12 +8,12 @@ test "the coves that pass are listed, calmest first, each with its worst hour" {
   expect tab.texts(css(".kept h3")) == ["Kettle Pool", "Port Ellery", "Lantern Bay", "Curlew Bight"]
   expect tab.texts(css(".distance")) == ["0.8 nm", "1.6 nm", "2.6 nm", "1.7 nm"]
 
-  // The fetches in these hours are 165, 217, 207 and 1,145 m.
+  // The fetches in these hours are 166, 226, 207 and 1,955 m.
   expect tab.texts(css(".kept figcaption")) == [
     "Worst at 01:00: 9 cm waves in W 24 kn",
     "Worst at 01:00: 10 cm waves in W 24 kn",
     "Worst at 01:00: 10 cm waves in W 24 kn",
-    "Worst at 04:00: 19 cm waves in NW 21 kn",
+    "Worst at 04:00: 25 cm waves in NW 21 kn",
   ]
 }
 
@@ -22,7 +22,7 @@ test "a strip has a bar for each hour of the stay, measured against the wave lim
   expect tab.texts(css("[data-cove=curlew_bight] .hour")).join(" ")
     == "18 19 20 21 22 23 00 01 02 03 04 05 06 07"
   expect tab.texts(css("[data-cove=curlew_bight] .worst")) == ["04"]
-  expect tab.attribute(css("[data-cove=curlew_bight] .worst .bar"), "style") == "height: 54%;"
+  expect tab.attribute(css("[data-cove=curlew_bight] .worst .bar"), "style") == "height: 71%;"
 }
 
 test "every rejection names its hour and its reason, with the figures behind it" {
@@ -36,7 +36,7 @@ test "every rejection names its hour and its reason, with the figures behind it"
   expect tab.texts(css(".rejected p")) == [
     "SSW 12 kn over 9.0 km of open water raises waves of 31 cm, or 38 cm with the margin. Your limit is 35 cm.",
     "Maya wants a walk on arrival.",
-    "SW 14 kn over 13.4 km of open water raises waves of 43 cm, or 52 cm with the margin. Your limit is 35 cm.",
+    "SW 14 kn over 20.0 km of open water raises waves of 53 cm, or 64 cm with the margin. Your limit is 35 cm.",
     "The water is down to 1.67 m in this hour, and 1.10 m at the night's lowest. You need 2.40 m.",
     "The boat swings 54.8 m from its anchor, and the shallows begin at 50.5 m.",
     "The water is down to 2.30 m in this hour, and 2.20 m at the night's lowest. You need 2.40 m.",

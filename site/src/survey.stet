@@ -28,18 +28,22 @@ pub fn fan(rays: [Ray], from: Point) -> List<Ray> {
   List.filled_by(2 * rays_per_point + 1, step => rays[(first + step).floor_mod(ray_count)])
 }
 
-// The fetch from each point of the compass is the average length of its fan.
 pub fn site_at(anchor: Place, depth: Depth, coastline: [Edge]) -> Site {
   rays = rays_from(anchor, coastline)
   nearest = coastline.map(edge => edge.distance_to(anchor)).min() else panic("there's no coast")
   Site {
     depth,
     shore: (nearest * metres_per_unit * 100.0).floor().to_int_clamped(0, 100_000),
-    fetches: Point.all.map(from => average_length(fan(rays, from))),
+    fetches: Point.all.map(from => open_water(fan(rays, from))),
   }
 }
 
-fn average_length(rays: [Ray]) -> Fetch { rays.sum(ray => Int(ray.metres)) / rays.size }
+// A fan's fetch is its average length, or its middle ray if that's longer, since land on each side
+// doesn't stop a wind that blows straight in.
+fn open_water(rays: [Ray]) -> Fetch {
+  average = rays.sum(ray => Int(ray.metres)) / rays.size
+  max(average, rays[rays.size / 2].metres)
+}
 
 test "a straight shore shelters from its own side only" {
   // The shore runs east and west, 100 m to the north.
@@ -52,5 +56,6 @@ test "a straight shore shelters from its own side only" {
   expect site.fetch(:s) == open_sea
 
   // Along the shore, five rays reach the open sea, and four meet land at 1020, 513, 344 and 261 m.
-  expect site.fetch(:e) == 11_348 and site.fetch(:w) == 11_348
+  // They average 11,348 m, but the middle one is among the five.
+  expect site.fetch(:e) == open_sea and site.fetch(:w) == open_sea
 }
