@@ -1,4 +1,7 @@
-import test_tabs { css, open_tab }
+import test_tabs { BrowserTab, css, open_tab }
+import ./anchoring { Caution, Draft }
+import ./plan { Plan }
+import ./weather
 
 with test_tabs
 
@@ -55,4 +58,50 @@ test "a cove shows just the comforts that it has" {
   tab = open_tab("/")
   expect tab.count(css("[data-cove=curlew_bight] .ashore > *")) == 2
   expect tab.count(css("[data-cove=curlew_bight] :is([aria-label=shop], [aria-label=walk])")) == 2
+}
+
+fn open_in_wind(take given: Plan, readings: Str) -> BrowserTab {
+  given.forecast = weather.parse(readings)
+  open_tab("/#plan={given.to_code()}")
+}
+
+fn rejection_shown(tab: BrowserTab, cove: Cove) -> List<Text> {
+  tab.texts(css(".rejected [data-cove={cove.name}] :is(time, .reason, p)"))
+}
+
+// Far Sands has 2.50 m of water at 22:00, and waves of 94 cm all night.
+fn rough_night(draft: Draft) -> BrowserTab {
+  var given = plan.example
+  given.boat.draft = draft
+  given.caution = Caution { margin: 0, wave_limit: 100 }
+  given.tide.low = 0
+  given.crew[2].wants = []
+  open_in_wind(given, "18 ESE 25")
+}
+
+test "a cove where the keel would strike in the troughs is too shallow" {
+  expect rejection_shown(rough_night(220), :far_sands) == [
+    "21:00",
+    "Too shallow",
+    "The water is down to 2.62 m in this hour, and 2.50 m at the night's lowest. You need 2.97 m, of which 47 cm is for waves.",
+  ]
+}
+
+test "a keel that has just 30 cm in the troughs passes, and one a centimetre deeper doesn't" {
+  expect rough_night(173).texts(css(".kept h3")).has("Far Sands")
+  expect rejection_shown(rough_night(174), :far_sands) == [
+    "22:00",
+    "Too shallow",
+    "The water is down to 2.50 m in this hour. You need 2.51 m, of which 47 cm is for waves.",
+  ]
+}
+
+test "waves bring the shallows nearer to a swinging boat" {
+  var given = plan.example
+  given.boat.draft = 150
+  expect rejection_shown(open_in_wind(given, "18 SW 15"), :smugglers_hole) == [
+    "22:00",
+    "No room to swing",
+    "The boat swings 45.8 m from its anchor, and the shallows begin at 44.9 m.",
+  ]
 }
