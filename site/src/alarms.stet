@@ -11,10 +11,10 @@ import ./tide { Height }
 
 // Whether the stern can get within a centimetre of the shore or the shallows. That centimetre is
 // for the fraction that's lost by measuring the bow's distance in whole ones.
-spec fn overhangs(plan: Plan, cove: Cove, minute: Minute) -> Bool {
+spec fn overhangs(plan: Plan, cove: Cove, hour: Hour, minute: Minute) -> Bool {
   any bow: Int {
     can_reach(plan, cove, minute, plan.berth(cove).chain_out(), bow)
-      and not floats_at(plan, cove, minute, bow + plan.boat.length * 100 + 1)
+      and not floats_at(plan, cove, hour, minute, bow + plan.boat.length * 100 + 1)
   }
 }
 
@@ -26,12 +26,14 @@ spec fn drifts(plan: Plan, cove: Cove, minute: Minute) -> Bool {
 spec fn is_broken(plan: Plan, cove: Cove, check: Check, hour: Hour) -> Bool {
   (start, end) = (hour * 60, hour * 60 + 60)
   match check {
-    :depth => any minute in start..=end { not floats_in(plan, water_at(plan, cove, minute)) }
+    :depth => any minute in start..=end {
+      not floats_in(plan, cove, hour, water_at(plan, cove, minute))
+    }
     :chain => any minute in start..=end {
       not gives_scope(plan, cove, minute, plan.boat.chain * 100)
     }
     :swing => any minute in start..=end {
-      drifts(plan, cove, minute) or overhangs(plan, cove, minute)
+      drifts(plan, cove, minute) or overhangs(plan, cove, hour, minute)
     }
     :shelter => not is_sheltered(plan, cove, hour)
   }
@@ -95,55 +97,63 @@ proof fn swing_is_exact(plan: Plan, cove: Cove, hour: Hour) {
   low = berth.night.waters[hour].low
   if berth.passes(:swing, hour) {
     prove every minute in hour * 60..=hour * 60 + 60 { not drifts(plan, cove, minute) }
-    prove every minute in hour * 60..=hour * 60 + 60 { not overhangs(plan, cove, minute) } by {
-      clear_at_low_water_is_clear(plan, cove, minute, low)
+    prove every minute in hour * 60..=hour * 60 + 60 {
+      not overhangs(plan, cove, hour, minute)
+    } by {
+      clear_at_low_water_is_clear(plan, cove, hour, minute, low)
     }
   } else if not berth.is_adrift(hour) {
     // At the hour's lowest water, the bow really can get as far as the check says.
     prove every minute in hour * 60..=hour * 60 + 60 {
-      if plan.tide.height(minute) == low { overhangs(plan, cove, minute) }
+      if plan.tide.height(minute) == low { overhangs(plan, cove, hour, minute) }
     } by {
-      wide_swing_overhangs(plan, cove, minute)
+      wide_swing_overhangs(plan, cove, hour, minute)
     }
   }
 }
 
-proof fn clear_at_low_water_is_clear(plan: Plan, cove: Cove, minute: Minute, low: Height) {
+proof fn clear_at_low_water_is_clear(
+  plan: Plan,
+  cove: Cove,
+  hour: Hour,
+  minute: Minute,
+  low: Height,
+) {
   spec berth = plan.berth(cove)
 
   require low <= plan.tide.height(minute)
   require berth.swing(low) <= berth.site.room(low, berth.depth_needed())
 
-  claim not overhangs(plan, cove, minute)
+  claim not overhangs(plan, cove, hour, minute)
 
   room_grows(berth.site, low, plan.tide.height(minute), berth.depth_needed())
   prove every bow: Int {
     if can_reach(plan, cove, minute, berth.chain_out(), bow) {
-      floats_at(plan, cove, minute, bow + plan.boat.length * 100 + 1)
+      floats_at(plan, cove, hour, minute, bow + plan.boat.length * 100 + 1)
     }
   } by {
     reach_covers(berth.chain_out(), cove.depth + low + 100, water_at(plan, cove, minute) + 100, bow)
-    room_is_exact(plan, cove, minute, bow + plan.boat.length * 100 + 1)
+    room_is_exact(plan, cove, hour, minute, bow + plan.boat.length * 100 + 1)
   }
 }
 
-proof fn wide_swing_overhangs(plan: Plan, cove: Cove, minute: Minute) {
+proof fn wide_swing_overhangs(plan: Plan, cove: Cove, hour: Hour, minute: Minute) {
   spec berth = plan.berth(cove)
   spec height = plan.tide.height(minute)
 
   require cove.depth + height + 100 <= berth.chain_out()
   require berth.swing(height) > berth.site.room(height, berth.depth_needed())
 
-  claim overhangs(plan, cove, minute)
+  claim overhangs(plan, cove, hour, minute)
 
   bow = reach(berth.chain_out(), cove.depth + height + 100) - 1
-  room_is_exact(plan, cove, minute, bow + plan.boat.length * 100 + 1)
+  room_is_exact(plan, cove, hour, minute, bow + plan.boat.length * 100 + 1)
 }
 
 // The room that the check works out ends just where the seabed gets too shallow.
-proof fn room_is_exact(plan: Plan, cove: Cove, minute: Minute, distance: Int) {
+proof fn room_is_exact(plan: Plan, cove: Cove, hour: Hour, minute: Minute, distance: Int) {
   require distance > 0
-  claim floats_at(plan, cove, minute, distance)
+  claim floats_at(plan, cove, hour, minute, distance)
     == (distance <= cove.site().room(plan.tide.height(minute), plan.berth(cove).depth_needed()))
 
   slope_is_exact(cove.site(), plan.tide.height(minute), plan.berth(cove).depth_needed(), distance)

@@ -5,19 +5,20 @@ import ./clock { Hour, Minute }
 import ./coves { Cove }
 import ./plan { Plan }
 import ./rules {
-  can_reach, covers, floats_at, floats_in, gives_scope, is_at_anchor, is_in_stay, is_sheltered,
-  water_at, waves_at,
+  can_reach, covers, floats_at, floats_in, gives_scope, is_at_anchor, is_in_hour, is_in_stay,
+  is_sheltered, water_at, water_out_at, waves_at,
 }
 import ./shortlist { narrow }
 import ./tide { Height }
 import ./wind
 
-// In a cove on the list, the keel clears the bottom at every minute, with the margin to spare.
-pub proof fn keel_stays_clear(plan: Plan, cove: Cove, minute: Minute) {
-  require narrow(plan).kept.has(cove) and is_at_anchor(plan, minute)
-  claim floats_in(plan, water_at(plan, cove, minute))
+// In a cove on the list, the keel clears the bottom at every minute, in that hour's waves, with the
+// margin to spare.
+pub proof fn keel_stays_clear(plan: Plan, cove: Cove, hour: Hour, minute: Minute) {
+  require narrow(plan).kept.has(cove) and is_in_stay(plan, hour) and is_in_hour(hour, minute)
+  claim floats_in(plan, cove, hour, water_at(plan, cove, minute))
 
-  prove plan.berth(cove).passes(:depth, plan.stay.nearest(minute / 60))
+  prove plan.berth(cove).passes(:depth, hour)
 }
 
 // The chain that the crew are told to let out is aboard, and at every minute it gives the scope for
@@ -50,17 +51,16 @@ pub proof fn chain_is_long_enough(plan: Plan, cove: Cove, minute: Minute) {
 
 // Wherever that chain lets the bow go, at any minute, the stern stays off the shore, and over water
 // that's deep enough, with the margin to spare.
-pub proof fn boat_swings_clear(plan: Plan, cove: Cove, minute: Minute, bow: Int) {
-  require narrow(plan).kept.has(cove) and is_at_anchor(plan, minute)
+pub proof fn boat_swings_clear(plan: Plan, cove: Cove, hour: Hour, minute: Minute, bow: Int) {
+  require narrow(plan).kept.has(cove) and is_in_stay(plan, hour) and is_in_hour(hour, minute)
 
   spec berth = plan.berth(cove)
 
   require can_reach(plan, cove, minute, berth.chain_out(), bow)
 
   spec stern = bow + plan.boat.length * 100
-  claim stern < cove.site().shore and floats_at(plan, cove, minute, stern)
+  claim stern < cove.site().shore and floats_at(plan, cove, hour, minute, stern)
 
-  hour = plan.stay.nearest(minute / 60)
   low = berth.night.waters[hour].low
   prove berth.passes(:swing, hour) and berth.passes(:depth, hour)
   reach_covers(berth.chain_out(), cove.depth + low + 100, water_at(plan, cove, minute) + 100, bow)
@@ -71,6 +71,27 @@ pub proof fn boat_swings_clear(plan: Plan, cove: Cove, minute: Minute, bow: Int)
     berth.site.shore - stern,
     berth.depth_needed() - plan.tide.height(minute),
   )
+}
+
+// However the boat lies, and wherever its keel is between the anchor and the stern, the bottom of a
+// trough leaves 30 cm under it, with the margin on top. A trough is half a wave below still water,
+// so the figures are doubled, and nothing is rounded.
+pub proof fn keel_never_strikes(
+  plan: Plan,
+  cove: Cove,
+  hour: Hour,
+  minute: Minute,
+  bow: Int,
+  keel: Int,
+) {
+  require narrow(plan).kept.has(cove) and is_in_stay(plan, hour) and is_in_hour(hour, minute)
+  require can_reach(plan, cove, minute, plan.berth(cove).chain_out(), bow)
+  require 0 <= keel <= bow + plan.boat.length * 100
+
+  spec twice_the_trough = 2 * water_out_at(plan, cove, minute, keel) - waves_at(plan, cove, hour)
+  claim covers(plan, twice_the_trough, 2 * (plan.boat.draft + 30))
+
+  boat_swings_clear(plan, cove, hour, minute, bow)
 }
 
 // In every hour, the waves from that hour's wind stay within the limit, with the margin to spare.

@@ -54,11 +54,13 @@ fn refusal(given: Plan, cove: Cove, tides: [Int], chain_metres: Int) -> Refused?
   }
 
   percent = 100 + given.caution.margin
-  depth_needed = ((given.boat.draft + 30) * percent).ceil_div(100)
   shore = cove.site().shore
   for hour in given.stay.arrive..given.stay.leave {
     low = tides[hour * 60..hour * 60 + 61].min() else panic("an hour has minutes")
     high = tides[hour * 60..hour * 60 + 61].max() else panic("an hour has minutes")
+
+    trough = (F64(waves(given, cove, hour)) / 2.0).ceil().to_int_clamped()
+    depth_needed = ((given.boat.draft + 30 + trough) * percent).ceil_div(100)
 
     // This is the first whole centimetre that the stern can't get to.
     squared = (chain_metres * 100).pow(2) - (cove.depth + low + 100).pow(2)

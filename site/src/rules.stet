@@ -14,6 +14,9 @@ pub spec fn is_at_anchor(plan: Plan, minute: Minute) -> Bool {
   plan.stay.arrive * 60 <= minute <= plan.stay.leave * 60
 }
 
+// A minute on the hour is in both the hour that it ends and the one that it starts.
+pub spec fn is_in_hour(hour: Hour, minute: Minute) -> Bool { hour * 60 <= minute <= hour * 60 + 60 }
+
 // Whether what there is covers what's needed, with the safety margin on top.
 pub spec fn covers(plan: Plan, have: Int, need: Int) -> Bool {
   have * 100 >= need * (100 + plan.caution.margin)
@@ -23,7 +26,10 @@ pub spec fn water_at(plan: Plan, cove: Cove, minute: Minute) -> Int {
   cove.depth + plan.tide.height(minute)
 }
 
-pub spec fn floats_in(plan: Plan, water: Int) -> Bool { covers(plan, water, plan.boat.draft + 30) }
+// The water has to allow for half of the hour's waves, rounded up.
+pub spec fn floats_in(plan: Plan, cove: Cove, hour: Hour, water: Int) -> Bool {
+  covers(plan, water, plan.boat.draft + 30 + (waves_at(plan, cove, hour) + 1) / 2)
+}
 
 // Whether this much chain gives the scope for every wind of the stay.
 pub spec fn gives_scope(plan: Plan, cove: Cove, minute: Minute, chain: Int) -> Bool {
@@ -42,13 +48,16 @@ pub spec fn can_reach(plan: Plan, cove: Cove, minute: Minute, chain: Int, distan
   distance >= 0 and distance * distance + drop * drop <= chain * chain
 }
 
-// Whether the boat floats at this distance from the anchor, toward the nearest shore. The seabed is
-// level for half of the way, and then rises evenly.
-pub spec fn floats_at(plan: Plan, cove: Cove, minute: Minute, distance: Int) -> Bool {
+// The water at this distance from the anchor, toward the nearest shore. The seabed is level for
+// half of the way, and then rises evenly.
+pub spec fn water_out_at(plan: Plan, cove: Cove, minute: Minute, distance: Int) -> Int {
   shore = cove.site().shore
-  if not 0 < distance <= shore { return false }
-  charted = min(cove.depth, 2 * cove.depth * (shore - distance) / shore)
-  floats_in(plan, charted + plan.tide.height(minute))
+  if shore == 0 or distance > shore { return 0 }
+  min(cove.depth, 2 * cove.depth * (shore - distance) / shore) + plan.tide.height(minute)
+}
+
+pub spec fn floats_at(plan: Plan, cove: Cove, hour: Hour, minute: Minute, distance: Int) -> Bool {
+  floats_in(plan, cove, hour, water_out_at(plan, cove, minute, distance))
 }
 
 pub spec fn waves_at(plan: Plan, cove: Cove, hour: Hour) -> Int {
