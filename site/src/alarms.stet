@@ -122,11 +122,11 @@ proof fn clear_at_low_water_is_clear(
   spec berth = plan.berth(cove)
 
   require low <= plan.tide.height(minute)
-  require berth.swing(low) <= berth.site.room(low, berth.depth_needed())
+  require berth.swing(low) <= berth.site.room(low, berth.depth_needed(hour))
 
   claim not overhangs(plan, cove, hour, minute)
 
-  room_grows(berth.site, low, plan.tide.height(minute), berth.depth_needed())
+  room_grows(berth.site, low, plan.tide.height(minute), berth.depth_needed(hour))
   prove every bow: Int {
     if can_reach(plan, cove, minute, berth.chain_out(), bow) {
       floats_at(plan, cove, hour, minute, bow + plan.boat.length * 100 + 1)
@@ -142,7 +142,7 @@ proof fn wide_swing_overhangs(plan: Plan, cove: Cove, hour: Hour, minute: Minute
   spec height = plan.tide.height(minute)
 
   require cove.depth + height + 100 <= berth.chain_out()
-  require berth.swing(height) > berth.site.room(height, berth.depth_needed())
+  require berth.swing(height) > berth.site.room(height, berth.depth_needed(hour))
 
   claim overhangs(plan, cove, hour, minute)
 
@@ -154,9 +154,14 @@ proof fn wide_swing_overhangs(plan: Plan, cove: Cove, hour: Hour, minute: Minute
 proof fn room_is_exact(plan: Plan, cove: Cove, hour: Hour, minute: Minute, distance: Int) {
   require distance > 0
   claim floats_at(plan, cove, hour, minute, distance)
-    == (distance <= cove.site().room(plan.tide.height(minute), plan.berth(cove).depth_needed()))
+    == (distance <= cove.site().room(plan.tide.height(minute), plan.berth(cove).depth_needed(hour)))
 
-  slope_is_exact(cove.site(), plan.tide.height(minute), plan.berth(cove).depth_needed(), distance)
+  slope_is_exact(
+    cove.site(),
+    plan.tide.height(minute),
+    plan.berth(cove).depth_needed(hour),
+    distance,
+  )
 }
 
 proof fn slope_is_exact(site: Site, height: Height, needed: Amount, distance: Int) {

@@ -71,7 +71,12 @@ pub fn Measure.is_met(self) -> Bool { @need <= @have }
 // Everything that bears on whether a boat can lie at a site.
 pub data Berth { site: Site, boat: Boat, night: Night, caution: Caution }
 
-pub fn Berth.depth_needed(self) -> Amount { padded(@boat.draft + least_clearance, @caution.margin) }
+// How far the boat drops in the trough of this hour's waves, which is half of them, rounded up.
+pub fn Berth.trough(self, hour: Hour) -> Int { @waves(hour).ceil_div(2) }
+
+pub fn Berth.depth_needed(self, hour: Hour) -> Amount {
+  padded(@boat.draft + least_clearance + @trough(hour), @caution.margin)
+}
 
 // The chain is set once, on arrival, so its scope has to suit the night's strongest wind.
 pub fn Berth.scope(self) -> wind.Scope { wind.scope_for(@night.strongest()) }
@@ -106,9 +111,9 @@ pub fn Berth.waves(self, hour: Hour) -> wind.Centimetres {
 pub fn Berth.measure(self, check: Check, hour: Hour) -> Measure {
   water = @night.waters[hour]
   match check {
-    :depth => Measure { need: @depth_needed(), have: @site.depth + water.low }
+    :depth => Measure { need: @depth_needed(hour), have: @site.depth + water.low }
     :chain => Measure { need: @chain_needed(water.high), have: @boat.chain * 100 }
-    :swing => Measure { need: @swing(water.low), have: @site.room(water.low, @depth_needed()) }
+    :swing => Measure { need: @swing(water.low), have: @site.room(water.low, @depth_needed(hour)) }
     :shelter => Measure { need: padded(@waves(hour), @caution.margin), have: @caution.wave_limit }
   }
 }

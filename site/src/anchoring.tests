@@ -26,14 +26,14 @@ test "each check compares the figures that a skipper would work out" {
   berth.caution.margin = 25
   expect berth.first_fault() is none
 
-  // The depth needed is (1.7 + 0.3) × 1.25, and there's 3.0 + 0.4 at low water.
-  expect berth.measure(:depth, 7) == Measure { need: 250, have: 340 }
+  // The depth needed is (1.7 + 0.3 + 0.02 for waves) × 1.25, and there's 3.0 + 0.4 at low water.
+  expect berth.measure(:depth, 7) == Measure { need: 253, have: 340 }
 
   // The chain is 4 × (3.0 + 4.4 + 1.0) × 1.25.
   expect berth.measure(:chain, 13) == Measure { need: 4200, have: 5000 }
 
-  // The swing is √(42² − 4.4²) + 10, and 0.9 m to spare is three tenths of a 100 m slope.
-  expect berth.measure(:swing, 7) == Measure { need: 5177, have: 13_000 }
+  // The swing is √(42² − 4.4²) + 10, and 0.87 m to spare is 29 m of a 100 m slope.
+  expect berth.measure(:swing, 7) == Measure { need: 5177, have: 12_900 }
 
   // The waves are 15 × √100 / 38, or 4 cm, and the margin makes that 5.
   expect berth.measure(:shelter, 7) == Measure { need: 5, have: 40 }
@@ -41,9 +41,9 @@ test "each check compares the figures that a skipper would work out" {
 
 test "one centimetre too little, for a few minutes at low water, rules a cove out" {
   var berth = snug()
-  berth.site.depth = 160
+  berth.site.depth = 162
   expect berth.first_fault() is none
-  berth.site.depth = 159
+  berth.site.depth = 161
   expect berth.first_fault() == Fault { hour: 7, check: :depth }
 }
 
@@ -62,7 +62,7 @@ test "chain that's enough on arrival is found short as the tide rises" {
 test "the swinging circle meets the shallows as the tide falls" {
   var berth = snug()
 
-  // The swing is 43.7 m, and the room is less once the tide is below 0.69 m, which is at 22:38.
+  // The swing is 43.7 m, and the room is less once the tide is below 0.71 m, which is at 22:36.
   berth.site.shore = 5_600
   expect berth.first_fault() == Fault { hour: 6, check: :swing }
 }

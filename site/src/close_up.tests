@@ -22,7 +22,7 @@ test "a cove that passes opens at its worst hour, with each check's figures" {
   // The cove is 2.90 m deep, and the tide is from 3.62 to 3.80 m in this hour. On 47 m of
   // chain, the swing is √(47² − 7.52²) + 10.
   expect tab.texts(css("dd")) == [
-    "The water is down to 6.52 m in this hour, and 3.40 m at the night's lowest. You need 2.40 m.",
+    "The water is down to 6.52 m in this hour, and 3.40 m at the night's lowest. You need 2.56 m, of which 13 cm is for waves.",
     "Set for 24 kn, this hour takes 46.2 m of chain. You carry 55 m.",
     "The boat swings 56.4 m from its anchor, and the shallows begin at 172.2 m.",
     "NW 21 kn over 2.0 km of open water raises waves of 25 cm, or 30 cm with the margin. Your limit is 35 cm.",
@@ -34,7 +34,7 @@ test "a cove that passes opens at its worst hour, with each check's figures" {
 test "the swinging circle outgrows the deep water as the tide falls" {
   tab = look_at("Smuggler's Hole")
   expect tab.texts(css(".out dt")) == ["No room to swing"]
-  expect radius(tab, "swing").is_near(5.48, 0.01) and radius(tab, "room").is_near(5.05, 0.01)
+  expect radius(tab, "swing").is_near(5.48, 0.01) and radius(tab, "room").is_near(4.92, 0.01)
   expect tab.attribute(css(".lying"), "transform") == "rotate(225)"
   tab.click("Show 18:00")
   expect radius(tab, "swing") < radius(tab, "room") and tab.count(css(".out dt")) == 0
@@ -65,6 +65,21 @@ test "the boat, the tide's two lines and the scope are drawn from the plan" {
 
   // From above, a unit is ten metres, which is the boat's length.
   expect (tab.attribute(css(".lying .hull"), "transform") else "").ends_with("scale(1)")
+}
+
+test "the side view is scaled to the hour's depth needed, when that's over the highest water" {
+  tab = look_at("Heron Creek")
+  tab.type("Draft", "4")
+  tab.press("enter")
+
+  // The waves are 5 cm and then 8 cm, so the boat needs 5.20 m and then 5.21 m. The picture has
+  // that and 2.60 m more in 280 units.
+  for (hour, needed) in [("18:00", 520.0), ("01:00", 521.0)] {
+    tab.click("Show {hour}")
+    expect (tab.attribute(css(".boat"), "transform") else "").ends_with(
+      "scale(1 {280.0 / (needed + 260.0)})"
+    )
+  }
 }
 
 test "a boat whose anchor is off the bottom isn't said to have room to swing" {

@@ -31,7 +31,7 @@ test "a strip has a bar for each hour of the stay, measured against the wave lim
 test "every rejection names its hour and its reason, with the figures behind it" {
   tab = open_tab("/")
   expect tab.texts(css(".rejected time"))
-    == ["18:00", "18:00", "19:00", "20:00", "20:00", "21:00", "03:00", "04:00"]
+    == ["18:00", "18:00", "19:00", "19:00", "20:00", "21:00", "03:00", "04:00"]
   expect tab.texts(css(".rejected .reason")) == [
     "Too exposed", "No walk", "Too exposed", "Too shallow", "No room to swing", "Too shallow",
     "Not enough chain", "Too exposed",
@@ -40,9 +40,9 @@ test "every rejection names its hour and its reason, with the figures behind it"
     "SSW 12 kn over 9.0 km of open water raises waves of 31 cm, or 38 cm with the margin. Your limit is 35 cm.",
     "Maya wants a walk on arrival.",
     "SW 14 kn over 20.0 km of open water raises waves of 53 cm, or 64 cm with the margin. Your limit is 35 cm.",
-    "The water is down to 1.67 m in this hour, and 1.10 m at the night's lowest. You need 2.40 m.",
-    "The boat swings 54.8 m from its anchor, and the shallows begin at 50.5 m.",
-    "The water is down to 2.30 m in this hour, and 2.20 m at the night's lowest. You need 2.40 m.",
+    "The water is down to 2.42 m in this hour, and 1.10 m at the night's lowest. You need 2.44 m, of which 3 cm is for waves.",
+    "The boat swings 54.8 m from its anchor, and the shallows begin at 49.2 m.",
+    "The water is down to 2.30 m in this hour, and 2.20 m at the night's lowest. You need 2.45 m, of which 4 cm is for waves.",
     "Set for 24 kn, this hour takes 55.4 m of chain, and 56.4 m at the night's highest water. You carry 55 m.",
     "NW 21 kn over 4.6 km of open water raises waves of 38 cm, or 46 cm with the margin. Your limit is 35 cm.",
   ]
@@ -93,6 +93,14 @@ test "a keel that has just 30 cm in the troughs passes, and one a centimetre dee
     "22:00",
     "Too shallow",
     "The water is down to 2.50 m in this hour. You need 2.51 m, of which 47 cm is for waves.",
+  ]
+}
+
+test "in a flat calm, a depth rejection says nothing of waves" {
+  expect rejection_shown(open_in_wind(plan.example, "18 SW 0"), :heron_creek) == [
+    "20:00",
+    "Too shallow",
+    "The water is down to 1.67 m in this hour, and 1.10 m at the night's lowest. You need 2.40 m.",
   ]
 }
 

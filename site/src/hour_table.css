@@ -14,7 +14,9 @@ p { margin: 0; padding: 0.5rem 0.75rem; font-size: 0.875rem; }
   font-size: 0.8125rem;
 }
 
-.rows :global(:is(td, th)) { height: auto; padding: 0.28rem 0.75rem; }
+.rows :global(:is(td, th)) { height: auto; padding: 0.28rem 0.3rem; }
+.rows :global(:is(td, th):first-child) { padding-left: 0.75rem; }
+.rows :global(:is(td, th):last-child) { padding-right: 0.75rem; }
 
 .rows :global(tr:has(.now)) {
   --row-background: color-mix(in srgb, var(--chosen) 11%, var(--card));

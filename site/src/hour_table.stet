@@ -12,7 +12,7 @@ data Row { hour: Hour }
 Row is fields.Fields
 
 table heading(check: Check) -> Str {
-  :depth   => "Least water"
+  :depth   => "Need / depth"
   :chain   => "Chain needed"
   :swing   => "Swing / room"
   :shelter => "Waves + margin"
@@ -27,8 +27,8 @@ pub view HourTable() {
 
   <div class="hour-table">
     <p>
-      "At {spotlight.cove.title} you need {limit(:depth).need} of water, carry {limit(:chain).have} of chain, "
-      "and will put up with waves of {limit(:shelter).have}."
+      "At {spotlight.cove.title} you need {limit(:depth).need} of water at {hour_text(spotlight.hour)}, "
+      "carry {limit(:chain).have} of chain, and will put up with waves of {limit(:shelter).have}."
     </p>
     <data_table.Table
       table={@table}
@@ -58,10 +58,9 @@ view Cell(hour: Hour, field: Str) {
         <span role="img" aria-label="Fails"><Icon name={icons.x}/></span>
       }
       match check {
-        :depth => "{figures.have}"
         :chain | :shelter => "{figures.need}"
         :swing if spotlight.berth.is_adrift(hour) => "Adrift"
-        :swing => "{figures.need} / {figures.have}"
+        :depth | :swing => "{figures.need} / {figures.have}"
       }
     </span>
   } else if field == "wind" {

@@ -7,15 +7,20 @@ test "the table has a row for each hour, and marks every check that fails" {
   tab.click("Hour by hour")
   tab.type("Cove", "Oyster Lagoon")
   expect tab.texts(css(".hour-table > p")) == [
-    "At Oyster Lagoon you need 2.40 m of water, carry 55 m of chain, and will put up with waves of 35 cm.",
+    "At Oyster Lagoon you need 2.45 m of water at 21:00, carry 55 m of chain, and will put up with waves of 35 cm.",
   ]
   expect tab.count(css("tbody time")) == 14
 
-  // The tide is under 0.70 m from 21:43 to 23:42, and there's no room at all while it is.
+  // The waves are 7, 8 and 9 cm in the hours that are too shallow, which have no room at all.
   expect tab.texts(css("tr:has(.out) time")) == ["21:00", "22:00", "23:00"]
-  expect tab.texts(css(".out[data-check=depth]")) == ["2.30 m", "2.20 m", "2.21 m"]
+  expect tab.texts(css(".out[data-check=depth]"))
+    == ["2.45 m / 2.30 m", "2.45 m / 2.20 m", "2.46 m / 2.21 m"]
   expect tab.texts(css("tr:has(.now) td"))
-    == ["21:00", "SW 16 kn", "2.30 m", "22.7 m", "48.9 m / 0.0 m", "9 cm"]
+    == ["21:00", "SW 16 kn", "2.45 m / 2.30 m", "22.7 m", "48.9 m / 0.0 m", "9 cm"]
+
+  // The waves are 24 cm by then, and (1.70 + 0.30 + 0.12) × 1.2 is 2.544.
+  tab.click("Show 06:00")
+  expect tab.has_text(css(".hour-table > p"), "you need 2.55 m of water at 06:00")
 }
 
 test "the table follows a change to the stay" {

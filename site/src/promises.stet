@@ -67,10 +67,13 @@ pub proof fn boat_swings_clear(plan: Plan, cove: Cove, hour: Hour, minute: Minut
   room_is_deep(
     berth.site,
     low,
-    berth.depth_needed(),
+    berth.depth_needed(hour),
     berth.site.shore - stern,
-    berth.depth_needed() - plan.tide.height(minute),
+    berth.depth_needed(hour) - plan.tide.height(minute),
   )
+
+  prove water_out_at(plan, cove, minute, stern) >= berth.depth_needed(hour)
+  needed_depth_floats(plan, cove, hour, water_out_at(plan, cove, minute, stern))
 }
 
 // However the boat lies, and wherever its keel is between the anchor and the stern, the bottom of a
@@ -159,12 +162,21 @@ proof fn smaller_margin_passes(berth: Berth, smaller: Percent, check: Check, hou
 
   // The smaller margin needs no more depth, chain or shelter. So it swings no wider, in no less
   // room.
-  padding_grows(berth.boat.draft + anchoring.least_clearance, smaller, berth.caution.margin)
+  padding_grows(
+    berth.boat.draft + anchoring.least_clearance + berth.trough(hour),
+    smaller,
+    berth.caution.margin,
+  )
   padding_grows(berth.scope() * (to_bow + water.high), smaller, berth.caution.margin)
   padding_grows(berth.scope() * (to_bow + berth.night.highest()), smaller, berth.caution.margin)
   padding_grows(berth.waves(hour), smaller, berth.caution.margin)
   reach_grows(eased.chain_out(), berth.chain_out(), to_bow + water.low)
-  room_shrinks(berth.site, water.low, eased.depth_needed(), berth.depth_needed())
+  room_shrinks(berth.site, water.low, eased.depth_needed(hour), berth.depth_needed(hour))
+}
+
+proof fn needed_depth_floats(plan: Plan, cove: Cove, hour: Hour, water: Int) {
+  require water >= plan.berth(cove).depth_needed(hour)
+  claim floats_in(plan, cove, hour, water)
 }
 
 proof fn padding_grows(amount: Int, smaller: Percent, larger: Percent) {

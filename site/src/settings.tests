@@ -10,11 +10,11 @@ fn enter(tab: BrowserTab, field: Str, text: Str) {
 fn kept(tab: BrowserTab) -> List<Text> { tab.texts(css(".kept h3")) }
 
 test "a shallower draft lets the boat into the lagoon, to the centimetre" {
-  // The lagoon has 2.20 m at low water, and (1.53 + 0.30) × 1.2 is 2.196.
+  // The lagoon has 2.20 m and 8 cm waves at low water, and (1.49 + 0.30 + 0.04) × 1.2 is 2.196.
   tab = open_tab("/")
-  enter(tab, "Draft", "1.53")
+  enter(tab, "Draft", "1.49")
   expect kept(tab).has("Oyster Lagoon")
-  enter(tab, "Draft", "1.54")
+  enter(tab, "Draft", "1.50")
   expect not kept(tab).has("Oyster Lagoon")
 }
 
@@ -44,7 +44,7 @@ test "sliding the margin up only takes coves away, until none is left" {
   tab = open_tab("/")
   tab.type("Safety margin", "0")
   var before = kept(tab)
-  expect before.size == 8
+  expect before.size == 7
   for margin in 5..=100 by 5 {
     tab.type("Safety margin", "{margin}")
     expect kept(tab).all(cove => before.has(cove))
@@ -74,10 +74,10 @@ test "a later tide moves a rejection, and a smaller one removes it" {
   tab = open_tab("/")
   tab.type("High water at", "150")
   expect tab.texts(css("[data-cove=oyster_lagoon] time")) == ["23:00"]
-  tab.type("Low water", "7")
+  tab.type("Low water", "8")
   tab.type("High water", "35")
   expect kept(tab).has("Oyster Lagoon") and kept(tab).has("Priest's Deep")
-  expect tab.texts(css(".caption output")) == ["20%", "35 cm", "18:30", "0.70 m to 3.50 m"]
+  expect tab.texts(css(".caption output")) == ["20%", "35 cm", "18:30", "0.80 m to 3.50 m"]
 }
 
 test "the plan outlasts a reload, and two tabs keep each other's changes" {

@@ -107,13 +107,13 @@ test "the example night narrows hour by hour, for every kind of reason" {
     (:monks_bay, 2, :unsafe(:shelter)),
     (:far_sands, 2, :unwanted(:lacks(2, :walk))),
     (:seal_haven, 3, :unsafe(:shelter)),
-    (:heron_creek, 4, :unsafe(:depth)),  // It needs 1.8 m of tide, which goes at 20:02.
+    (:heron_creek, 3, :unsafe(:depth)),  // It needs 1.84 m of tide, which goes at 19:59.
     (:smugglers_hole, 4, :unsafe(:swing)),
-    (:oyster_lagoon, 5, :unsafe(:depth)),  // It needs 0.7 m, which goes at 21:43.
+    (:oyster_lagoon, 5, :unsafe(:depth)),  // It needs 0.75 m, which goes at 21:37.
     (:priests_deep, 11, :unsafe(:chain)),  // The chain allows 3.56 m, which comes at 03:52.
     (:north_wick, 12, :unsafe(:shelter)),
   ]
-  expect [2, 3, 11, 12].map(hour => list.left_after(hour)) == [10, 9, 5, 4]
+  expect [2, 3, 11, 12].map(hour => list.left_after(hour)) == [10, 8, 5, 4]
 }
 
 test "a cove is agreed by all four votes, and only while it passes" {

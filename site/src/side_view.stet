@@ -12,7 +12,7 @@ pub view SideView(berth: Berth, hour: Hour) {
   live depth = berth.measure(:depth, hour).have
   live deepest = berth.site.depth + berth.night.highest()
   live shallowest = berth.site.depth + berth.night.lowest()
-  live scale = seabed / F64(max(@deepest, berth.depth_needed()) + headroom)
+  live scale = seabed / F64(max(@deepest, berth.depth_needed(hour)) + headroom)
 
   // A boat that's aground stands on its keel, with its waterline above the water.
   live waterline = level(max(@depth, berth.boat.draft), @scale)

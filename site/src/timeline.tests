@@ -6,8 +6,8 @@ fn shown_hour(tab: BrowserTab) -> Text { tab.texts(css(".now .clock")).join("") 
 
 test "the count of coves falls through the stay, to the number in the list" {
   tab = open_tab("/")
-  expect tab.texts(css(".left")).join(" ") == "10 9 7 6 6 6 6 6 6 5 4 4 4 4"
-  expect tab.texts(css(".left.fewer")).join(" ") == "10 9 7 6 5 4"
+  expect tab.texts(css(".left")).join(" ") == "10 8 7 6 6 6 6 6 6 5 4 4 4 4"
+  expect tab.texts(css(".left.fewer")).join(" ") == "10 8 7 6 5 4"
 }
 
 test "the bars and the curve are drawn from the forecast and the tide" {

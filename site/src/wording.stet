@@ -100,7 +100,9 @@ pub fn finding(berth: Berth, check: Check, hour: Hour) -> Text {
     :depth => {
       lowest = figures(berth, check, berth.night.low_hour).have
       aside = if lowest == have { "" } else { ", and {lowest} at the night's lowest" }
-      "The water is down to {have} in this hour{aside}. You need {need}."
+      trough = berth.trough(hour)
+      for_waves = if trough == 0 { "" } else { ", of which {trough} cm is for waves" }
+      "The water is down to {have} in this hour{aside}. You need {need}{for_waves}."
     }
     :chain => {
       most = figures(berth, check, berth.night.high_hour).need
