@@ -59,3 +59,30 @@ test "a wind that blows straight in from the open sea rules a cove out" {
   expect tab.texts(css(".kept [data-cove=port_ellery] figcaption"))
     == ["Worst at 18:00: 25 cm waves in S 13 kn"]
 }
+
+test "a wind that goes right about is refused, and changes nothing" {
+  text = each("06 N 15\n18 S 15", "18 S 15\n06 N 15")
+  tab = open_tab("/")
+  type_forecast(tab, text)
+  expect tab.texts(css("dialog .alert")) == [
+    "The wind goes right about from 18:00 to 06:00. Add a reading in between, to show which way it turns.",
+  ]
+  expect tab.value("Readings") == text
+  tab.click("Cancel")
+  expect tab.value("Knots at 01:00") == "24" and tab.is_disabled("Start over")
+}
+
+test "a reading in between says which way the wind turns, and neighbouring hours need none" {
+  tab = open_tab("/")
+  type_forecast(tab, "06 N 15\n18 S 15\n00 W 15")
+  expect tab.texts(css(".kept h3")).has("Lantern Bay")
+  type_forecast(tab, "06 N 15\n18 S 15\n00 E 15")
+  expect tab.texts(css("[data-cove=lantern_bay] :is(time, .reason)")) == ["21:00", "Too exposed"]
+  type_forecast(tab, "18 S 15\n19 N 15")
+  expect ["18:00", "19:00"].map(hour => tab.value("Wind direction at {hour}")) == ["s", "n"]
+
+  // What the page writes out can be entered again.
+  tab.click("Type a forecast")
+  tab.click("Use this forecast")
+  expect tab.count(css("dialog")) == 0
+}
