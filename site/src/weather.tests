@@ -39,6 +39,25 @@ fn points_apart(one: Wind, other: Wind) -> Int {
   min(apart, 16 - apart)
 }
 
+fn mirrored(from: Point) -> Point { Point.all[(16 - Int(from)) % 16] }
+
+fn points_filled_in(first: Point, second: Point, hours_later: Int) -> List<Point>? {
+  forecast = parse("16 {first.label} 9\n{(16 + hours_later) % 24} {second.label} 9") catch _ {
+    return none
+  }
+
+  forecast.map(blowing => blowing.from)
+}
+
+// A guess at which way the wind turns would favour the east or the west.
+test "swapping east for west in the readings does just that to the forecast" {
+  (first, second) = (each(Point.all), each(Point.all))
+  for hours_later in 1..clock.hour_count {
+    expect points_filled_in(mirrored(first), mirrored(second), hours_later)
+      == points_filled_in(first, second, hours_later).map(all => all.map(from => mirrored(from)))
+  }
+}
+
 test "a mistake is named with its line" {
   expect parse(" \n") fails :empty
   expect parse("18 SW 12\n\n19 SWW 12") fails :unreadable(3)
