@@ -2,6 +2,7 @@
 import icons { Icon }
 import widgets/dialog
 import widgets/menus
+import ./clock { hour_text }
 import ./planner
 import ./weather { Sample, Trouble }
 import ./wind
@@ -74,5 +75,6 @@ fn explain(trouble: Trouble) -> Text {
     :too_strong(line) =>
       "Line {line} is over {wind.max_knots} knots, which is too much for this page."
     :repeated(line) => "Line {line} repeats an earlier line's hour."
+    :right_about(from, to) => "The wind goes right about from {hour_text(from)} to {hour_text(to)}. Add a reading in between, to show which way it turns."
   }
 }

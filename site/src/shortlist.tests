@@ -34,10 +34,14 @@ test "any night gives the coves that a plain reckoning gives" (
   first: Wind,
   last: Wind,
 ) {
+  // Opposite winds can't be blended, so one gives way to the other at once.
   forecast = weather.forecast_from([
     weather.Reading { hour: 3, wind: first },
     weather.Reading { hour: 14, wind: last },
-  ])
+  ]) catch :right_about(_, _) {
+    List.filled_by(clock.hour_count, hour => if hour < 9 { first } else { last })
+  }
+
   expect_plain_answer(Plan {
     ..with_no_wishes(plan.example),
     boat,

@@ -5,11 +5,19 @@ import ./wind { Forecast, Point, Wind, point_count }
 pub data Reading { hour: Hour, wind: Wind }
 
 // Fills in the hours between the readings, which may be in any order. Before the first and after
-// the last, the wind stays as it is.
+// the last, the wind stays as it is. It fails if there's no telling which way the wind turns.
 pub fn forecast_from(readings: [Reading]) -> Forecast {
   require not readings.is_empty()
 
   in_order = readings.sorted_by(reading => reading.hour)
+  for i in 1..in_order.size {
+    (first, second) = (in_order[i - 1], in_order[i])
+    is_opposite = (Int(second.wind.from) - Int(first.wind.from)).abs() == point_count / 2
+    if is_opposite and second.hour - first.hour > 1 {
+      fail Trouble.right_about(first.hour, second.hour)
+    }
+  }
+
   List.filled_by(clock.hour_count, hour => {
     earlier = in_order.last_where(reading => reading.hour <= hour) else return in_order[0].wind
     later = in_order.first_where(reading => reading.hour > hour) else return earlier.wind
@@ -17,7 +25,7 @@ pub fn forecast_from(readings: [Reading]) -> Forecast {
   })
 }
 
-// The wind turns the shorter way round, and clockwise if it goes right about.
+// The wind turns the shorter way round.
 fn blend(first: Wind, second: Wind, share: F64) -> Wind {
   clockwise = (Int(second.from) - Int(first.from)).floor_mod(point_count)
   turn = if clockwise > point_count / 2 { clockwise - point_count } else { clockwise }
@@ -35,6 +43,7 @@ pub type Trouble =
   | outside_night(line: Int)
   | too_strong(line: Int)
   | repeated(line: Int)
+  | right_about(from: Hour, to: Hour)
 
 // Reads a forecast that has a line such as "18:00 SW 12" for each reading.
 pub fn parse(text: Str) -> Forecast {

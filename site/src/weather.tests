@@ -20,10 +20,17 @@ test "typed readings hold in their own hours, and the wind between two stays bet
   }
 
   lines = readings.map(it => "{(16 + it.hour) % 24} {it.wind.from.label} {it.wind.knots}")
+  readings.sort_by(reading => reading.hour)
+  for i in 1..readings.size {
+    (first, second) = (readings[i - 1], readings[i])
+    if points_apart(first.wind, second.wind) == 8 and first.hour + 1 != second.hour {
+      expect parse(lines.join("\n")) fails :right_about(first.hour, second.hour)
+      return
+    }
+  }
+
   forecast = parse(lines.join("\n"))
   for reading in readings { expect forecast[reading.hour] == reading.wind }
-
-  readings.sort_by(reading => reading.hour)
   for i in 1..readings.size {
     (first, second) = (readings[i - 1].wind, readings[i].wind)
     for blowing in forecast[readings[i - 1].hour..readings[i].hour] {
@@ -56,6 +63,22 @@ test "swapping east for west in the readings does just that to the forecast" {
     expect points_filled_in(mirrored(first), mirrored(second), hours_later)
       == points_filled_in(first, second, hours_later).map(all => all.map(from => mirrored(from)))
   }
+}
+
+test "only opposite points with an hour to fill in between them are refused" {
+  (first, second) = (each(Point.all), each(Point.all))
+  for hours_later in 1..clock.hour_count {
+    expect (points_filled_in(first, second, hours_later) is none)
+      == ((first.degrees() - second.degrees()).abs() == 180.0 and hours_later >= 2)
+  }
+}
+
+test "the earliest turn right about is named, even in a calm, once every line is in order" {
+  expect parse("05 S 9\n01 N 9\n23 E 0\n21 W 0") fails :right_about(5, 7)
+  expect parse("18 S 15\n06 N 15\n07 N") fails :unreadable(3)
+  expect parse("18 S 15\n06 N 15\n12 N 15") fails :outside_night(3)
+  expect parse("18 S 15\n06 N 15\n07 N 51") fails :too_strong(3)
+  expect parse("18 S 15\n06 N 15\n06 N 15") fails :repeated(3)
 }
 
 test "a mistake is named with its line" {
