@@ -86,3 +86,24 @@ test "a reading in between says which way the wind turns, and neighbouring hours
   tab.click("Use this forecast")
   expect tab.count(css("dialog")) == 0
 }
+
+test "hours can be typed in four digits, and midnight as 24:00" {
+  (tab, plain) = (open_tab("/"), open_tab("/", browser: "phone"))
+  type_forecast(tab, "1800 SW 12\n24:00 W 18\n0600 NW 12")
+  expect tab.texts(css("dialog .alert")) == []
+  type_forecast(plain, "18 SW 12\n00 W 18\n06 NW 12")
+  expect tab.stored(:local, "anchorage-plan") == plain.stored(:local, "anchorage-plan")
+}
+
+test "a time that won't do gets a message that's true of it" {
+  form = "Line 1 should be an hour, a direction and knots, such as “18 SW 12”."
+  (text, message) = each(
+    ("2400 W 18\n00 W 18", "Line 2 repeats an earlier line's hour."),
+    ("1200 SW 12", "Line 1 isn't tonight. The hours run from 16:00 to 09:00."),
+    ("1830 SW 12", form),
+    ("25 SW 12", form),
+  )
+  tab = open_tab("/")
+  type_forecast(tab, text)
+  expect tab.texts(css("dialog .alert")) == [message]
+}
