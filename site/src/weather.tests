@@ -84,10 +84,48 @@ test "the earliest turn right about is named, even in a calm, once every line is
 test "a mistake is named with its line" {
   expect parse(" \n") fails :empty
   expect parse("18 SW 12\n\n19 SWW 12") fails :unreadable(3)
-  expect parse(each("18:30 SW 12", "18 SW", "18 SW -3", "18 SW 12 20")) fails :unreadable(1)
-  expect parse(each("10 SW 12", "15 SW 12", "42 SW 12")) fails :outside_night(1)
+  expect parse(
+    each("18:30 SW 12", "18 SW", "18 SW -3", "18 SW 12 20", "42 SW 12")
+  ) fails :unreadable(1)
+  expect parse(each("10 SW 12", "15 SW 12")) fails :outside_night(1)
   expect parse("18 SW 51") fails :too_strong(1)
   expect parse("18 SW 12\n18:00 N 30") fails :repeated(2)
+}
+
+// The hour of the night that a line with this time is for.
+fn hour_read(time: Str) -> Int { parse_reading("{time} SW 12", 1).hour }
+
+test "each way to write an hour means that hour, and only the daytime isn't tonight" {
+  hour = each(0..=24)
+  for time in [
+    "{hour}",
+    hour.zero_pad(2),
+    "{hour}:00",
+    "{hour.zero_pad(2)}:00",
+    "{hour.zero_pad(2)}00",
+  ] {
+    if 10 <= hour <= 15 {
+      expect hour_read(time) fails :outside_night(1)
+    } else {
+      expect hour_read(time) == (hour + 8) % 24
+    }
+  }
+}
+
+test "no other time or number is taken for an hour, or said not to be tonight" {
+  for hour in 0..100 {
+    for minute in 0..100 {
+      if hour <= 24 and minute == 0 { continue }
+      for mark in ["", ":"] {
+        expect hour_read("{hour.zero_pad(2)}{mark}{minute.zero_pad(2)}") fails :unreadable(1)
+      }
+    }
+  }
+
+  for number in 25..1000 { expect hour_read("{number}") fails :unreadable(1) }
+  for time in ["18000", "01800", "1800:00", "+600", "-100", "99999999999999999900"] {
+    expect hour_read(time) fails :unreadable(1)
+  }
 }
 
 test "a forecast reads back as it was written" (blowing: [Wind; 18]) {
