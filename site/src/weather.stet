@@ -63,14 +63,21 @@ fn parse_reading(line: Str, number: Int) -> Reading {
   lowered = line.lower_ascii()
   [time, direction, speed] = (lowered.trim().strip_suffix("kn") else lowered).words().list()
     else fail Trouble.unreadable(number)
-  clock_hour =
-    (time.strip_suffix(":00") else time).parse_digits(10) else fail Trouble.unreadable(number)
+  clock_hour = parse_clock_hour(time) else fail Trouble.unreadable(number)
   from = Point.from_name(direction) else fail Trouble.unreadable(number)
   knots = speed.parse_digits(10) else fail Trouble.unreadable(number)
   Reading {
     hour: clock.hour_at(clock_hour) else fail Trouble.outside_night(number),
     wind: Wind { from, knots: wind.Knots.of(knots) else fail Trouble.too_strong(number) },
   }
+}
+
+// Reads "18", "18:00" or "1800" as an hour from 0 to 23. Midnight may be written as 24.
+fn parse_clock_hour(time: Str) -> Int? {
+  digits = time.strip_suffix(":00")
+    else if time.size == 4 { try time.strip_suffix("00") } else { time }
+  hour = try digits.parse_digits(10)
+  if hour <= 24 { hour % 24 } else { none }
 }
 
 pub fn write(forecast: Forecast) -> Text {
