@@ -1,3 +1,4 @@
+import codec
 import test_tabs { BrowserTab, css, open_tab, role, wait }
 
 with test_tabs
@@ -105,4 +106,36 @@ test "a link that opens in a new tab keeps the plan from the old one" {
   first.click("Earlier plans")
   first.click(role(:menuitem))
   expect first.value("Safety margin") == "45"
+}
+
+// The text is written out, so that it stays as an earlier version of the page left it.
+test "a plan from a save, a link or the earlier plans is judged by today's rules" {
+  winds = List.filled(18, `{"from":"sse","knots":13}`).join(",")
+  friends =
+    List.filled(4, `{"name":"Al","furthest":30,"wants":[],"votes":["port_ellery"]}`).join(",")
+  text = `{"boat":{"draft":170,"chain":55,"length":10},"caution":{"margin":20,"wave_limit":35},`
+    + `"stay":{"arrive":2,"leave":16},"tide":{"high_at":30,"low":50,"high":380},`
+    + `"forecast":[`
+    + winds
+    + `],"crew":[`
+    + friends
+    + `]}`
+  tab = open_tab("/")
+  match each("save", "link", "shelf") {
+    "link" => tab.visit("/#plan={codec.base64_url(text)}")
+    "save" => {
+      tab.store(:local, "anchorage-plan", text)
+      tab.reload()
+    }
+    else => {
+      shelf = `{"items":[{"replaced_at":"2027-01-01T18:00:00Z","plan":` + text + `}]}`
+      tab.store(:local, "anchorage-shelf", shelf)
+      tab.reload()
+      tab.click("Earlier plans")
+      tab.click(role(:menuitem))
+    }
+  }
+
+  expect tab.texts(css("[data-cove=port_ellery] :is(time, .reason)")) == ["18:00", "Too exposed"]
+  expect tab.texts(css(".agreement strong")) == ["Not agreed yet"]
 }
