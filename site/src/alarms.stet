@@ -96,6 +96,7 @@ proof fn swing_is_exact(plan: Plan, cove: Cove, hour: Hour) {
   berth = plan.berth(cove)
   low = berth.night.waters[hour].low
   if berth.passes(:swing, hour) {
+    // The boat keeps its anchor on the bottom, and its stern clear of the shallows.
     prove every minute in hour * 60..=hour * 60 + 60 { not drifts(plan, cove, minute) }
     prove every minute in hour * 60..=hour * 60 + 60 {
       not overhangs(plan, cove, hour, minute)
