@@ -1,0 +1,59 @@
+// The winds that may really blow, if the forecast is a little out.
+import ./clock { Hour, Stay, hour_count }
+import ./wind { Centimetres, Fetches, Forecast, Point, Speed }
+
+pub type Points = Int where 0 <= it <= 4
+pub type ExtraKnots = Int where 0 <= it <= 15
+pub type Hours = Int where 0 <= it <= 3
+
+// How far out the forecast may be: in points either way, in knots more, and in hours early or late.
+pub data Allowances { direction: Points = 0, strength: ExtraKnots = 0, timing: Hours = 0 }
+
+// The strongest wind that's possible in any hour of the stay.
+pub fn Allowances.strongest(self, forecast: Forecast, stay: Stay) -> Speed {
+  var knots: wind.Knots = 0
+  for source in max(stay.arrive - @timing, 0)..min(stay.leave + @timing, hour_count) {
+    knots = max(knots, forecast[source].knots)
+  }
+
+  knots + @strength
+}
+
+// Points clockwise.
+pub type Turn = Int where -4 <= it <= 4
+
+// A wind that's possible, with the waves that it raises in some cove. It's the one that's forecast
+// for the hour `source`, turned by `turn`, with the strength added.
+pub data Blow { from: Point, knots: Speed, waves: Centimetres, source: Hour, turn: Turn }
+
+pub fn Blow.text(self) -> Text { "{@from.label} {@knots} kn" }
+
+fn Allowances.blow(self, forecast: Forecast, fetches: Fetches, source: Hour, turn: Turn) -> Blow {
+  from = forecast[source].from.turned(turn)
+  knots = forecast[source].knots + @strength
+  Blow { from, knots, waves: wind.wave_height(knots, fetches[Int(from)]), source, turn }
+}
+
+// Whether this hour should be judged on this wind rather than the other.
+fn Blow.outranks(self, other: Blow, hour: Hour) -> Bool {
+  if @waves != other.waves { return @waves > other.waves }
+  if @knots != other.knots { return @knots > other.knots }
+  if @source != other.source {
+    return ((@source - hour).abs(), @source) < ((other.source - hour).abs(), other.source)
+  }
+
+  (@turn.abs(), -@turn) < (other.turn.abs(), -other.turn)
+}
+
+// The wind that an hour is judged on, in a cove that has these fetches.
+pub fn Allowances.judge(self, forecast: Forecast, fetches: Fetches, hour: Hour) -> Blow {
+  var worst = @blow(forecast, fetches, hour, 0)
+  for source in max(hour - @timing, 0)..=min(hour + @timing, hour_count - 1) {
+    for turn in -@direction..=@direction {
+      blow = @blow(forecast, fetches, source, turn)
+      if blow.outranks(worst, hour) { worst = blow }
+    }
+  }
+
+  worst
+}
