@@ -1,8 +1,9 @@
 // Whether a boat can lie at one anchorage all night. Lengths here are in centimetres.
-import ./clock { Hour }
+import ./allowances { Allowances, Blow }
+import ./clock { Hour, hour_count }
 import ./night { Night }
 import ./tide { Height }
-import ./wind { Fetch, Point }
+import ./wind { Fetch, Fetches, Point, Speed }
 
 pub type Draft = Int where 30 <= it <= 400
 pub type ChainMetres = Int where 5 <= it <= 150, "The chain has to be from 5 to 150 m."
@@ -20,15 +21,14 @@ pub type Percent = Int where 0 <= it <= 100
 pub type WaveLimit = Int where 10 <= it <= 100
 
 // How careful the crew want to be.
-pub data Caution { margin: Percent, wave_limit: WaveLimit }
+pub data Caution { margin: Percent, wave_limit: WaveLimit, allowances: Allowances = Allowances {} }
 
 pub type Depth = Int where 10 <= it <= 3000
 pub type Distance = Int where 0 <= it <= 100_000
 
 // The place where the anchor goes down. The seabed is level at `depth` below chart datum for half
 // of the way to the nearest shore, and then rises evenly to datum.
-pub data Site { depth: Depth, shore: Distance, fetches: List<Fetch> }
-  where fetches.size == wind.point_count
+pub data Site { depth: Depth, shore: Distance, fetches: Fetches }
 
 pub fn Site.fetch(self, from: Point) -> Fetch { @fetches[Int(from)] }
 
@@ -69,7 +69,32 @@ pub data Measure { need: Int, have: Int }
 pub fn Measure.is_met(self) -> Bool { @need <= @have }
 
 // Everything that bears on whether a boat can lie at a site.
-pub data Berth { site: Site, boat: Boat, night: Night, caution: Caution }
+pub type Berth {
+  pub readonly site: Site,
+  pub readonly boat: Boat,
+  pub readonly night: Night,
+  pub readonly caution: Caution,
+
+  // The wind that each hour is judged on here.
+  pub readonly winds: List<Blow>,
+
+  // The strongest wind that's possible in the stay, which may be none of those.
+  pub readonly strongest: Speed,
+} where winds.size == hour_count
+  claim every hour in 0..hour_count {
+    @winds[hour] == @caution.allowances.judge(@night.winds, @site.fetches, hour)
+  }
+  claim @strongest == @caution.allowances.strongest(@night.winds, @night.stay)
+
+pub fn Berth.new(site: Site, boat: Boat, night: Night, caution: Caution) -> Berth {
+  claim result.site == site and result.boat == boat
+  claim result.night == night and result.caution == caution
+
+  winds =
+    List.filled_by(hour_count, hour => caution.allowances.judge(night.winds, site.fetches, hour))
+  strongest = caution.allowances.strongest(night.winds, night.stay)
+  Berth { site, boat, night, caution, winds, strongest }
+}
 
 // How far the boat drops in the trough of this hour's waves, which is half of them, rounded up.
 pub fn Berth.trough(self, hour: Hour) -> Int { @waves(hour).ceil_div(2) }
@@ -78,8 +103,8 @@ pub fn Berth.depth_needed(self, hour: Hour) -> Amount {
   padded(@boat.draft + least_clearance + @trough(hour), @caution.margin)
 }
 
-// The chain is set once, on arrival, so its scope has to suit the night's strongest wind.
-pub fn Berth.scope(self) -> wind.Scope { wind.scope_for(@night.strongest()) }
+// The chain is set once, on arrival, so its scope has to suit the strongest possible wind.
+pub fn Berth.scope(self) -> wind.Scope { wind.scope_for(@strongest) }
 
 pub fn Berth.chain_needed(self, tide_height: Height) -> Amount {
   padded(@scope() * (@site.depth + tide_height + bow_height), @caution.margin)
@@ -103,10 +128,7 @@ pub fn Berth.is_adrift(self, hour: Hour) -> Bool {
   @chain_out() < @site.depth + @night.waters[hour].high + bow_height
 }
 
-pub fn Berth.waves(self, hour: Hour) -> wind.Centimetres {
-  blowing = @night.winds[hour]
-  wind.wave_height(blowing.knots, @site.fetch(blowing.from))
-}
+pub fn Berth.waves(self, hour: Hour) -> wind.Centimetres { @winds[hour].waves }
 
 pub fn Berth.measure(self, check: Check, hour: Hour) -> Measure {
   water = @night.waters[hour]
@@ -170,12 +192,11 @@ pub fn Berth.worst_hour(self) -> Hour {
   claim every hour in @night.stay.arrive..@night.stay.leave { @waves(hour) <= @waves(result) }
   claim every hour in @night.stay.arrive..@night.stay.leave {
     if @waves(hour) == @waves(result) {
-      (knots, worst) = (@night.winds[hour].knots, @night.winds[result].knots)
+      (knots, worst) = (@winds[hour].knots, @winds[result].knots)
       knots < worst or knots == worst and hour >= result
     }
   }
 
-  discomfort =
-    List.filled_by(clock.hour_count, hour => @waves(hour) * 100 + @night.winds[hour].knots)
+  discomfort = List.filled_by(hour_count, hour => @waves(hour) * 100 + @winds[hour].knots)
   night.peak_hour(@night.stay, discomfort)
 }

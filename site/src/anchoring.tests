@@ -9,16 +9,16 @@ fn breeze() -> wind.Forecast { List.filled(clock.hour_count, Wind { from: :w, kn
 
 // A cove that's open only to the north, from 20:00 to 08:00.
 fn snug(winds: wind.Forecast = breeze()) -> Berth {
-  Berth {
-    site: Site {
+  Berth(
+    Site {
       depth: 300,
       shore: 20_000,
       fetches: Point.all.map(p => if p == :n { 10_000 } else { 100 }),
     },
-    boat: Boat { draft: 170, chain: 50, length: 10 },
-    night: Night(Stay { arrive: 4, leave: 16 }, springs, winds),
-    caution: Caution { margin: 0, wave_limit: 40 },
-  }
+    Boat { draft: 170, chain: 50, length: 10 },
+    Night(Stay { arrive: 4, leave: 16 }, springs, winds),
+    Caution { margin: 0, wave_limit: 40 },
+  )
 }
 
 test "each check compares the figures that a skipper would work out" {
@@ -91,4 +91,21 @@ test "the worst hour has the highest waves, and then the strongest wind, and the
   winds[11] = Wind { from: :w, knots: 30 }
   winds[17] = Wind { from: :n, knots: 30 }
   expect snug(winds).worst_hour() == 10
+}
+
+test "the chain is set for the strongest possible wind, though another raises the waves" {
+  var winds = breeze()
+  winds[16] = Wind { from: :w, knots: 19 }
+  winds[15] = Wind { from: :n, knots: 5 }
+  Berth { site, boat, night, caution, .. } = snug(winds)
+  berth = Berth(site, boat, night, Caution {
+    ..caution,
+    allowances: Allowances { strength: 2, timing: 1 },
+  })
+
+  // N 7 kn raises 19 cm in the last hour, and W 21 kn only 6 cm. The chain is 5 × (3.0 + 4.4 +
+  // 1.0).
+  expect (berth.winds[15].text(), berth.waves(15)) == ("N 7 kn", 19)
+  expect (berth.strongest, berth.chain_out()) == (21, 4200)
+  expect berth.worst_hour() == 14
 }

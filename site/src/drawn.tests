@@ -1,6 +1,7 @@
 // Plans that are drawn at random, and have coves that pass. A plan that's generated from its type
 // seldom has any, so it says little about the list, the strips or the vote.
 import random { Rng }
+import ./allowances { Allowances }
 import ./anchoring { Boat, Caution }
 import ./clock { Stay, hour_count }
 import ./coves { Comfort, Cove }
@@ -15,6 +16,21 @@ pub fn plan_with_a_choice(seed: Int) -> Plan {
   var rng = random.new(seed)
   loop {
     given = draw_plan(edit rng)
+    if reckon(given).kept.size >= 2 { return given }
+  }
+}
+
+// The same, with allowances, of which each is often zero.
+pub fn plan_with_allowances(seed: Int) -> Plan {
+  var rng = random.new(seed)
+  loop {
+    var given = draw_plan(edit rng)
+    given.caution.allowances = Allowances {
+      direction: if rng.chance(0.7) { rng.between(1, 4) } else { 0 },
+      strength: if rng.chance(0.7) { rng.between(1, 15) } else { 0 },
+      timing: if rng.chance(0.7) { rng.between(1, 3) } else { 0 },
+    }
+
     if reckon(given).kept.size >= 2 { return given }
   }
 }

@@ -43,7 +43,7 @@ pub fn Plan.berth(self, cove: Cove) -> Berth {
   claim result.night.stay == @stay and result.night.tide == @tide
   claim result.night.winds == @forecast
 
-  Berth { site: cove.site(), boat: @boat, night: @night(), caution: @caution }
+  Berth(cove.site(), @boat, @night(), @caution)
 }
 
 // The plan as text that's safe in a link.
@@ -67,6 +67,13 @@ test "a code is refused if any part of its plan is out of range" {
     (`"length":10`, `"length":0`),
     (`"margin":20`, `"margin":-5`),
     (`"wave_limit":35`, `"wave_limit":0`),
+    (`"direction":0`, `"direction":-1`),
+    (`"direction":0`, `"direction":5`),
+    (`"strength":0`, `"strength":-1`),
+    (`"strength":0`, `"strength":16`),
+    (`"strength":0`, `"strength":1.5`),
+    (`"timing":0`, `"timing":-1`),
+    (`"timing":0`, `"timing":4`),
     (`"leave":16`, `"leave":2`),
     (`"low":50`, `"low":381`),
     (`"knots":24`, `"knots":51`),

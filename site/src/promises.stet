@@ -147,7 +147,7 @@ pub proof fn larger_margin_adds_no_cove(plan: Plan, larger: Percent, cove: Cove)
 }
 
 spec fn with_margin(berth: Berth, margin: Percent) -> Berth {
-  Berth { ..berth, caution: Caution { ..berth.caution, margin } }
+  Berth(berth.site, berth.boat, berth.night, Caution { ..berth.caution, margin })
 }
 
 // A check that passes with some margin also passes with any smaller one.

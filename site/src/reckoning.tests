@@ -3,8 +3,18 @@
 // tests.
 import ./coves { Cove }
 import ./plan { Plan }
+import ./wind { Point }
 
-pub data Kept { cove: Cove, waves: List<Int>, worst_hour: Int, worst_waves: Int, chain_metres: Int }
+pub data Possible { from: Point, knots: Int, source: Int, turn: Int }
+
+pub data Kept {
+  cove: Cove,
+  waves: List<Int>,
+  worst_hour: Int,
+  worst_waves: Int,
+  chain_metres: Int,
+}
+
 pub data Refused { cove: Cove, hour: Int, why: Text }
 pub data Reckoning { kept: List<Kept>, refused: List<Refused> }
 
@@ -19,8 +29,8 @@ pub fn reckon(given: Plan) -> Reckoning {
     }
 
     hours = List.filled_by(given.stay.leave - given.stay.arrive, i => given.stay.arrive + i)
-    worst_hour =
-      hours.sorted_by(hour => (-waves(given, cove, hour), -given.forecast[hour].knots, hour))[0]
+    worst_hour = hours.min_by(hour => (-waves(given, cove, hour), -judged(given, cove, hour).knots, hour))
+      else panic("a stay has hours")
     kept.push(Kept {
       cove,
       waves: hours.map(hour => waves(given, cove, hour)),
@@ -55,11 +65,13 @@ fn refusal(given: Plan, cove: Cove, tides: [Int], chain_metres: Int) -> Refused?
 
   percent = 100 + given.caution.margin
   shore = cove.site().shore
+  to_one = scope(given)
   for hour in given.stay.arrive..given.stay.leave {
     low = tides[hour * 60..hour * 60 + 61].min() else panic("an hour has minutes")
     high = tides[hour * 60..hour * 60 + 61].max() else panic("an hour has minutes")
 
-    trough = (F64(waves(given, cove, hour)) / 2.0).ceil().to_int_clamped()
+    height = waves(given, cove, hour)
+    trough = (F64(height) / 2.0).ceil().to_int_clamped()
     depth_needed = ((given.boat.draft + 30 + trough) * percent).ceil_div(100)
 
     // This is the first whole centimetre that the stern can't get to.
@@ -67,11 +79,11 @@ fn refusal(given: Plan, cove: Cove, tides: [Int], chain_metres: Int) -> Refused?
     beyond = F64(max(squared, 0)).sqrt().floor().to_int_clamped() + 1 + given.boat.length * 100
     why = if cove.depth + low < depth_needed {
       "Too shallow"
-    } else if scope(given) * (cove.depth + high + 100) * percent > given.boat.chain * 10_000 {
+    } else if to_one * (cove.depth + high + 100) * percent > given.boat.chain * 10_000 {
       "Not enough chain"
     } else if beyond > shore or 2 * cove.depth * (shore - beyond) < (depth_needed - low) * shore {
       "No room to swing"
-    } else if waves(given, cove, hour) * percent > given.caution.wave_limit * 100 {
+    } else if height * percent > given.caution.wave_limit * 100 {
       "Too exposed"
     } else {
       continue
@@ -84,9 +96,12 @@ fn refusal(given: Plan, cove: Cove, tides: [Int], chain_metres: Int) -> Refused?
 }
 
 fn scope(given: Plan) -> Int {
-  winds = given.forecast[given.stay.arrive..given.stay.leave]
-  strongest = winds.map(it => Int(it.knots)).max() else panic("a stay has hours")
-  [3, 4, 5, 7, 8][max(strongest - 1, 0) / 10]
+  var strongest = 0
+  for hour in given.stay.arrive..given.stay.leave {
+    for blowing in possible_winds(given, hour) { strongest = max(strongest, blowing.knots) }
+  }
+
+  [3, 4, 5, 7, 8, 8, 8][max(strongest - 1, 0) / 10]
 }
 
 fn chain_to_let_out(given: Plan, cove: Cove, tides: [Int]) -> Int {
@@ -95,8 +110,29 @@ fn chain_to_let_out(given: Plan, cove: Cove, tides: [Int]) -> Int {
   min(needed.ceil_div(10_000), given.boat.chain)
 }
 
-fn waves(given: Plan, cove: Cove, hour: Int) -> Int {
-  blowing = given.forecast[hour]
+pub fn possible_winds(given: Plan, hour: Int) -> List<Possible> {
+  allowed = given.caution.allowances
+  var winds = List<Possible>()
+  for source, forecast in given.forecast {
+    if (source - hour).abs() > allowed.timing { continue }
+    for turn in -allowed.direction..=allowed.direction {
+      from = Point.all[(Int(forecast.from) + 16 + turn) % 16]
+      winds.push(Possible { from, knots: forecast.knots + allowed.strength, source, turn })
+    }
+  }
+
+  winds
+}
+
+pub fn judged(given: Plan, cove: Cove, hour: Int) -> Possible {
+  possible_winds(given, hour).min_by(it => {
+    (-raised(cove, it), -it.knots, (it.source - hour).abs(), it.source, it.turn.abs(), it.turn < 0)
+  }) else panic("an hour has a wind")
+}
+
+fn waves(given: Plan, cove: Cove, hour: Int) -> Int { raised(cove, judged(given, cove, hour)) }
+
+pub fn raised(cove: Cove, blowing: Possible) -> Int {
   fetch = F64(cove.site().fetches[Int(blowing.from)])
   (F64(blowing.knots) * fetch.sqrt() / 38.0).ceil().to_int_clamped()
 }

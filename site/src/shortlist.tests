@@ -1,6 +1,7 @@
+import ./allowances { Allowances }
 import ./anchoring { Boat, Caution }
 import ./clock { Stay }
-import ./drawn { plan_with_a_choice }
+import ./drawn { plan_with_a_choice, plan_with_allowances }
 import ./reckoning { reckon }
 import ./tide { Tide }
 import ./weather
@@ -64,6 +65,32 @@ test "each sample night gives the coves that a plain reckoning gives, at every m
 
 test "a plan with a choice of coves gives what a plain reckoning gives" (seed: u32) {
   expect_plain_answer(plan_with_a_choice(seed))
+}
+
+test "with allowances, the coves and each hour's wind are those of a plain reckoning" (seed: u32) {
+  set_time_limit(120s)
+  given = plan_with_allowances(seed)
+  expect_plain_answer(given)
+  for cove in Cove.all {
+    for hour, blow in given.berth(cove).winds {
+      expect reckoning.judged(given, cove, hour) == reckoning.Possible {
+        from: blow.from,
+        knots: blow.knots,
+        source: blow.source,
+        turn: blow.turn,
+      }
+    }
+  }
+}
+
+test "the example gives the coves that a plain reckoning gives, at every allowance" {
+  set_time_limit(120s)
+  var given = plan.example
+  (direction, timing) = (each(0..=4), each(0..=3))
+  for strength in 0..=15 {
+    given.caution.allowances = Allowances { direction, strength, timing }
+    expect_plain_answer(given)
+  }
 }
 
 type Limit = draft | chain | length | margin | wave_limit | low_water
