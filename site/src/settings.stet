@@ -1,5 +1,6 @@
-// The fields for the boat, the safety margin, the stay and the tide.
+// The fields for the boat, the safety margin, the allowances, the stay and the tide.
 import widgets/range_slider { Range }
+import ./allowances { Allowances }
 import ./anchoring { Boat, Caution }
 import ./clock { Stay, hour_text, minute_text }
 import ./planner
@@ -78,7 +79,39 @@ pub view CautionSettings() {
       at={@caution.wave_limit}
       on.slide={planner.set_caution(Caution { ..@caution, wave_limit: value })}
     />
+    <AllowanceSliders
+      allowed={@caution.allowances}
+      on.allow={planner.set_caution(Caution { ..@caution, allowances: value })}
+    />
   </section>
+}
+
+view AllowanceSliders(allowed: Allowances, on.allow: Allowances) {
+  <small>"Allow for a forecast that's out by as much as this:"</small>
+  <Slider
+    label="Direction"
+    shown="{allowed.direction.with_noun("point", "points")} either way"
+    min="0"
+    max="4"
+    at={allowed.direction}
+    on.slide={on.allow(Allowances { ..allowed, direction: value })}
+  />
+  <Slider
+    label="Strength"
+    shown="{allowed.strength} kn more"
+    min="0"
+    max="15"
+    at={allowed.strength}
+    on.slide={on.allow(Allowances { ..allowed, strength: value })}
+  />
+  <Slider
+    label="Timing"
+    shown="{allowed.timing.with_noun("hour", "hours")} early or late"
+    min="0"
+    max="3"
+    at={allowed.timing}
+    on.slide={on.allow(Allowances { ..allowed, timing: value })}
+  />
 }
 
 pub view StaySettings() {

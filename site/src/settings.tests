@@ -77,7 +77,15 @@ test "a later tide moves a rejection, and a smaller one removes it" {
   tab.type("Low water", "8")
   tab.type("High water", "35")
   expect kept(tab).has("Oyster Lagoon") and kept(tab).has("Priest's Deep")
-  expect tab.texts(css(".caption output")) == ["20%", "35 cm", "18:30", "0.80 m to 3.50 m"]
+  expect tab.texts(css(".caption output")) == [
+    "20%",
+    "35 cm",
+    "0 points either way",
+    "0 kn more",
+    "0 hours early or late",
+    "18:30",
+    "0.80 m to 3.50 m",
+  ]
 }
 
 test "the plan outlasts a reload, and two tabs keep each other's changes" {
@@ -106,4 +114,34 @@ test "the keyboard can find out what the draft is" {
   test_tabs.wait(1s)
   expect tab.is_focused("Draft")
   expect tab.texts(test_tabs.role(:tooltip)) == ["How deep the keel reaches below the water"]
+}
+
+test "sliding an allowance up to its end only takes coves away" {
+  (slider, most, shown) = each(
+    ("Direction", 4, "4 points either way"),
+    ("Strength", 15, "15 kn more"),
+    ("Timing", 3, "3 hours early or late"),
+  )
+  tab = open_tab("/")
+  expect tab.attribute(slider, "min") == "0" and tab.attribute(slider, "max") == "{most}"
+  var before = kept(tab)
+  for allowed in 1..=most {
+    tab.type(slider, "{allowed}")
+    expect kept(tab).all(cove => before.has(cove))
+    before = kept(tab)
+  }
+
+  expect tab.attribute(slider, "aria-valuetext") == shown
+}
+
+test "two tabs keep each other's allowances" {
+  (first, second) = (open_tab("/"), open_tab("/"))
+  first.type("Direction", "2")
+  second.type("Strength", "5")
+  first.type("Timing", "1")
+  second.type("Safety margin", "10")
+  for tab in [first, second] {
+    expect ["Direction", "Strength", "Timing", "Safety margin"].map(it => tab.value(it))
+      == ["2", "5", "1", "10"]
+  }
 }

@@ -1,4 +1,5 @@
 import codec
+import json
 import test_tabs { BrowserTab, css, open_tab, role, wait }
 
 with test_tabs
@@ -8,6 +9,10 @@ fn shared_address(tab: BrowserTab) -> Text {
   link = tab.copied() else panic("nothing was copied")
   (_, some(fragment)) = link.cut('#') else panic("the link has no plan")
   "/#{fragment}"
+}
+
+fn allowances_in(tab: BrowserTab) -> List<Text> {
+  ["Direction", "Strength", "Timing"].map(slider => tab.value(slider))
 }
 
 test "a link carries the plan and its votes to a friend, who can then change it for good" {
@@ -121,6 +126,7 @@ test "a plan from a save, a link or the earlier plans is judged by today's rules
     + friends
     + `]}`
   tab = open_tab("/")
+  for slider in ["Direction", "Strength", "Timing"] { tab.type(slider, "2") }
   match each("save", "link", "shelf") {
     "link" => tab.visit("/#plan={codec.base64_url(text)}")
     "save" => {
@@ -138,4 +144,29 @@ test "a plan from a save, a link or the earlier plans is judged by today's rules
 
   expect tab.texts(css("[data-cove=port_ellery] :is(time, .reason)")) == ["18:00", "Too exposed"]
   expect tab.texts(css(".agreement strong")) == ["Not agreed yet"]
+  expect allowances_in(tab) == ["0", "0", "0"]
+}
+
+test "the allowances outlast a reload, a link and a new forecast, but not starting over" {
+  tab = open_tab("/")
+  tab.type("Direction", "1")
+  tab.type("Strength", "5")
+  tab.type("Timing", "1")
+  tab.reload()
+  expect allowances_in(tab) == ["1", "5", "1"]
+  expect allowances_in(open_tab(shared_address(tab), browser: "phone")) == ["1", "5", "1"]
+  tab.click("Sample winds")
+  tab.click("Settled night")
+  expect allowances_in(tab) == ["1", "5", "1"]
+  tab.click("Start over")
+  expect allowances_in(tab) == ["0", "0", "0"]
+}
+
+test "a link with an allowance that's out of range is refused" {
+  (good, bad) = each((`"strength":0`, `"strength":16`), (`"timing":0`, `"timing":-1`))
+  tab = open_tab("/")
+  tab.type("Direction", "3")
+  tab.visit("/#plan={codec.base64_url(json.encode(plan.example).replace(good, bad))}")
+  expect tab.is_visible("That link is damaged, so your own plan is still here.")
+  expect allowances_in(tab) == ["3", "0", "0"]
 }
