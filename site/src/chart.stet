@@ -17,10 +17,11 @@ pub view Chart() {
       <Land shading={15.0}/>
       <Lettering/>
       for cove in Cove.all {
+        berth = planner.current.berth(cove)
         <Fan
           cove={cove}
-          from={spotlight.blowing.from}
-          is_rough={not planner.current.berth(cove).passes(:shelter, spotlight.hour)}
+          from={berth.winds[spotlight.hour].from}
+          is_rough={not berth.passes(:shelter, spotlight.hour)}
           is_faint={cove != spotlight.cove}
         />
       }

@@ -3,7 +3,7 @@ import json
 import test_tabs { BrowserTab, css, open_tab }
 import ./anchoring { Check }
 import ./coves { Cove }
-import ./drawn { plan_with_a_choice }
+import ./drawn { plan_with_a_choice, plan_with_allowances }
 import ./plan { Plan }
 import ./reckoning { Refused, reckon }
 import ./tide
@@ -73,6 +73,29 @@ test "each strip has its own cove's waves, with the worst hour picked out" {
       expect tab.attribute(css("{hour} .bar"), "style")
         == "height: {waves * 100 / given.caution.wave_limit}%;"
     }
+  }
+}
+
+test "with allowances, each strip and the table give the cove's own judged winds" {
+  set_time_limit(120s)
+  given = plan_with_allowances(each(0..8))
+  tab = open_with(given)
+  expect_lists(tab, given)
+  tab.click("Hour by hour")
+  for kept in reckon(given).kept {
+    winds = List.filled_by(18, hour => reckoning.judged(given, kept.cove, hour))
+    texts = winds.map(it => "{it.from.label} {it.knots} kn")
+    (worst, source) = (kept.worst_hour, winds[kept.worst_hour].source)
+    origin = if texts[worst] == given.forecast[worst].text() {
+      ""
+    } else {
+      ", from the forecast's {given.forecast[source].text()} at {time(source)}"
+    }
+
+    expect tab.texts(css("[data-cove={kept.cove.name}] figcaption"))
+      == ["Worst at {time(worst)}: {kept.worst_waves} cm waves in {texts[worst]}{origin}"]
+    tab.type("Cove", kept.cove.title)
+    expect tab.texts(css("tbody td:nth-child(2)")) == texts[given.stay.arrive..given.stay.leave]
   }
 }
 

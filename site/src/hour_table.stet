@@ -64,7 +64,7 @@ view Cell(hour: Hour, field: Str) {
       }
     </span>
   } else if field == "wind" {
-    {spotlight.berth.night.winds[hour].text()}
+    {spotlight.berth.winds[hour].text()}
   } else {
     <time class.now={hour == spotlight.hour}>{hour_text(hour)}</time>
   }

@@ -1,6 +1,7 @@
 // A cove's night at a glance: a bar for the waves in each hour, with the worst one picked out.
 import ./anchoring { Berth }
 import ./clock { hour_text }
+import ./wording
 
 pub view Strip(berth: Berth, on.pick: Int) {
   live stay = berth.night.stay
@@ -28,7 +29,8 @@ pub view Strip(berth: Berth, on.pick: Int) {
     </div>
     <figcaption>
       <strong>"Worst at {hour_text(@worst)}"</strong>
-      ": {berth.waves(@worst)} cm waves in {berth.night.winds[@worst].text()}"
+      ": {berth.waves(@worst)} cm waves in {berth.winds[@worst].text()}"
+      {wording.origin(berth, @worst)}
     </figcaption>
   </figure>
 }

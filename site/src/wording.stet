@@ -51,6 +51,13 @@ pub fn figures(berth: Berth, check: Check, hour: Hour) -> Figures {
   }
 }
 
+// Where an hour's judged wind came from, to put after it. That's nothing if it's just as forecast.
+pub fn origin(berth: Berth, hour: Hour) -> Text {
+  (judged, forecast) = (berth.winds[hour], berth.night.winds[hour])
+  if judged.from == forecast.from and judged.knots == forecast.knots { return "" }
+  ", from the forecast's {berth.night.winds[judged.source].text()} at {clock.hour_text(judged.source)}"
+}
+
 // Enough to tell one plan from another.
 pub fn summary(given: Plan) -> Text {
   votes = given.crew.sum(friend => friend.votes.size).with_noun("vote", "votes")
@@ -107,17 +114,20 @@ pub fn finding(berth: Berth, check: Check, hour: Hour) -> Text {
     :chain => {
       most = figures(berth, check, berth.night.high_hour).need
       aside = if most == need { "" } else { ", and {most} at the night's highest water" }
-      "Set for {berth.night.strongest()} kn, this hour takes {need} of chain{aside}. You carry {have}."
+      allowed = if berth.strongest == berth.night.strongest() { "" } else { ", which includes an allowance" }
+      "Set for {berth.strongest} kn{allowed}, this hour takes {need} of chain{aside}. You carry {have}."
     }
     :swing if berth.is_adrift(hour) =>
       "The chain can't reach the bottom at this hour's highest water, so the boat would drift."
     :swing => "The boat swings {need} from its anchor, and the shallows begin at {have}."
     :shelter => {
-      blowing = berth.night.winds[hour]
+      blowing = berth.winds[hour]
+      source = origin(berth, hour)
+      subject = if source.is_empty() { blowing.text() } else { "{blowing.text()}{source}," }
       fetch = open_water(berth.site.fetch(blowing.from))
       waves = "{berth.waves(hour)} cm"
       aside = if waves == need { "" } else { ", or {need} with the margin" }
-      "{blowing.text()} over {fetch} of open water raises waves of {waves}{aside}. Your limit is {have}."
+      "{subject} over {fetch} of open water raises waves of {waves}{aside}. Your limit is {have}."
     }
   }
 }

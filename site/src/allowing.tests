@@ -1,0 +1,150 @@
+// What the page says and draws when the crew allow for a forecast that's a little out.
+import test_tabs { BrowserTab, css, open_tab }
+import ./coves { Cove }
+
+with test_tabs
+
+fn allowing(direction: Int = 0, strength: Int = 0, timing: Int = 0) -> BrowserTab {
+  tab = open_tab("/")
+  tab.type("Direction", "{direction}")
+  tab.type("Strength", "{strength}")
+  tab.type("Timing", "{timing}")
+  tab
+}
+
+fn enter(tab: BrowserTab, field: Str, text: Str) {
+  tab.type(field, text)
+  tab.press("enter")
+}
+
+fn type_forecast(tab: BrowserTab, readings: Str) {
+  tab.click("Type a forecast")
+  tab.type("Readings", readings)
+  tab.click("Use this forecast")
+}
+
+fn kept(tab: BrowserTab) -> List<Text> { tab.texts(css(".kept h3")) }
+
+fn caption(tab: BrowserTab, cove: Cove) -> Text {
+  tab.texts(css("[data-cove={cove.name}] figcaption")).join("")
+}
+
+fn rejection(tab: BrowserTab, cove: Cove) -> List<Text> {
+  tab.texts(css(".rejected [data-cove={cove.name}] :is(time, .reason, p)"))
+}
+
+test "two points of direction let the wind into Port Ellery" {
+  tab = allowing(direction: 2)
+  expect kept(tab) == ["Kettle Pool", "Lantern Bay", "Curlew Bight"]
+  expect caption(tab, :curlew_bight)
+    == "Worst at 01:00: 28 cm waves in NW 24 kn, from the forecast's W 24 kn at 01:00"
+  expect rejection(tab, :port_ellery) == [
+    "18:00",
+    "Too exposed",
+    "SSE 12 kn, from the forecast's SSW 12 kn at 18:00, over 20.0 km of open water raises waves of 45 cm, or 54 cm with the margin. Your limit is 35 cm.",
+  ]
+}
+
+test "a cove is drawn in its judged wind, while the timeline and the compass show the forecast" {
+  fan = css("[data-fan=port_ellery] polygon")
+  exact = open_tab("/", browser: "phone")
+  in_forecast_wind = exact.attribute(fan, "points")
+  exact.type("Wind direction at 18:00", "SSE")
+
+  tab = allowing(direction: 2)
+  tab.click("Port Ellery")
+  expect tab.value("Wind direction at 18:00") == "ssw" and tab.value("Knots at 18:00") == "12"
+  expect tab.texts(css(".rose .reading")) == ["SSW 12 kn"]
+  expect tab.attribute(css(".rose .wind-arrow"), "transform") == "rotate(202.5)"
+  for scene in ["Chart", "At anchor"] {
+    tab.click(scene)
+    expect tab.attribute(fan, "points") == exact.attribute(fan, "points")
+    expect tab.attribute(fan, "points") != in_forecast_wind
+  }
+
+  expect tab.attribute(css(".lying"), "transform") == "rotate(157.5)"
+}
+
+test "with all three allowances, the depth follows the highest waves and not the strongest wind" {
+  tab = allowing(direction: 1, strength: 5, timing: 1)
+  expect kept(tab) == ["Kettle Pool", "Lantern Bay"]
+  expect caption(tab, :lantern_bay)
+    == "Worst at 00:00: 12 cm waves in WNW 29 kn, from the forecast's W 24 kn at 01:00"
+  expect rejection(tab, :port_ellery)[..2] == ["18:00", "Too exposed"]
+  expect rejection(tab, :curlew_bight)[..2] == ["01:00", "Too exposed"]
+  expect rejection(tab, :heron_creek) == [
+    "19:00",
+    "Too shallow",
+    "The water is down to 2.42 m in this hour, and 1.10 m at the night's lowest. You need 2.49 m, of which 7 cm is for waves.",
+  ]
+  tab.click("Heron Creek")
+  tab.click("At anchor")
+  shelter = tab.texts(css("dd"))[3]
+  expect shelter.starts_with("S 17 kn, from the forecast's SSW 12 kn at 18:00, over ")
+  expect shelter.contains("raises waves of 13 cm")
+}
+
+test "a seventh knot of strength calls for more chain than is aboard" {
+  tab = allowing(strength: 6)
+  expect kept(tab) == ["Kettle Pool", "Port Ellery", "Lantern Bay"]
+  tab.type("Strength", "7")
+  expect kept(tab).is_empty()
+  expect rejection(tab, :kettle_pool) == [
+    "18:00",
+    "Not enough chain",
+    "Set for 31 kn, which includes an allowance, this hour takes 65.1 m of chain, and 68.9 m at the night's highest water. You carry 55 m.",
+  ]
+}
+
+test "an hour of timing brings in a wind that's forecast for after the boat has left" {
+  tab = open_tab("/")
+  type_forecast(tab, "18 W 10\n07 W 10\n08 N 18")
+  expect kept(tab).size == 8
+  tab.type("Timing", "1")
+  expect kept(tab).size == 6
+  north_wick = rejection(tab, :north_wick)
+  expect north_wick[..2] == ["07:00", "Too exposed"]
+  expect north_wick[2].starts_with("N 18 kn, from the forecast's N 18 kn at 08:00, over ")
+  expect north_wick[2].contains("raises waves of 67 cm")
+  expect rejection(tab, :smugglers_hole) == [
+    "21:00",
+    "No room to swing",
+    "The boat swings 45.8 m from its anchor, and the shallows begin at 43.6 m.",
+  ]
+  tab.click("At anchor")
+  expect tab.texts(css("dd"))[1]
+    .starts_with("Set for 18 kn, which includes an allowance, this hour")
+}
+
+test "a chain sentence says nothing of allowances that don't add to its knots" {
+  tab = allowing(direction: 4, timing: 3)
+  tab.click("At anchor")
+  expect tab.texts(css("dd"))[1].starts_with("Set for 24 kn, this hour")
+}
+
+test "a possible wind may be over 50 kn" {
+  tab = allowing(strength: 15)
+  enter(tab, "Chain", "100")
+  type_forecast(tab, "18 W 50")
+  expect kept(tab).size == 7 and kept(tab)[0] == "Kettle Pool"
+  expect caption(tab, :kettle_pool)
+    == "Worst at 18:00: 23 cm waves in W 65 kn, from the forecast's W 50 kn at 18:00"
+}
+
+test "the agreed cove follows the allowances, and the votes are kept" {
+  tab = open_tab("/")
+  for name in ["Ines", "Theo", "Maya", "Joss"] {
+    for cove in ["Port Ellery", "Lantern Bay"] { tab.click("{name} votes for {cove}") }
+  }
+
+  standing = css(".agreement strong")
+  expect tab.texts(standing) == ["Agreed: Port Ellery"]
+  tab.type("Direction", "1")
+  expect tab.texts(standing) == ["Agreed: Lantern Bay"]
+  expect caption(tab, :lantern_bay).contains(": 10 cm waves")
+  expect caption(tab, :port_ellery).contains(": 23 cm waves")
+  tab.type("Direction", "4")
+  expect tab.count(css(".agreed")) == 0
+  tab.type("Direction", "0")
+  expect tab.texts(standing) == ["Agreed: Port Ellery"] and tab.count(css(".agreed")) == 1
+}
