@@ -2,8 +2,10 @@
 import ./clock { Hour, Stay, hour_count }
 import ./wind { Centimetres, Fetches, Forecast, Point, Speed }
 
+pub const max_strength = 15
+
 pub type Points = Int where 0 <= it <= 4
-pub type ExtraKnots = Int where 0 <= it <= 15
+pub type ExtraKnots = Int where 0 <= it <= max_strength
 pub type Hours = Int where 0 <= it <= 3
 
 // How far out the forecast may be: in points either way, in knots more, and in hours early or late.

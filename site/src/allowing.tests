@@ -33,11 +33,23 @@ fn rejection(tab: BrowserTab, cove: Cove) -> List<Text> {
   tab.texts(css(".rejected [data-cove={cove.name}] :is(time, .reason, p)"))
 }
 
+fn card(tab: BrowserTab, cove: Cove) -> List<Text> {
+  tab.texts(css("[data-cove={cove.name}] .holding > *"))
+}
+
+test "each card gives the chain to let out, and the wind to spare" {
+  tab = open_tab("/")
+  expect kept(tab) == ["Kettle Pool", "Port Ellery", "Lantern Bay", "Curlew Bight"]
+  expect tab.texts(css(".chain-out")) == [50, 48, 46, 47].map(it => "Let out {it} m of chain")
+  expect tab.texts(css(".spare")) == [6, 6, 6, 3].map(it => "Holds up to {it} kn over the forecast")
+}
+
 test "two points of direction let the wind into Port Ellery" {
   tab = allowing(direction: 2)
   expect kept(tab) == ["Kettle Pool", "Lantern Bay", "Curlew Bight"]
   expect caption(tab, :curlew_bight)
     == "Worst at 01:00: 28 cm waves in NW 24 kn, from the forecast's W 24 kn at 01:00"
+  expect card(tab, :curlew_bight)[1] == "Holds up to 0 kn over the forecast"
   expect rejection(tab, :port_ellery) == [
     "18:00",
     "Too exposed",
@@ -87,6 +99,7 @@ test "with all three allowances, the depth follows the highest waves and not the
 test "a seventh knot of strength calls for more chain than is aboard" {
   tab = allowing(strength: 6)
   expect kept(tab) == ["Kettle Pool", "Port Ellery", "Lantern Bay"]
+  expect card(tab, :kettle_pool)[1] == "Holds up to 6 kn over the forecast"
   tab.type("Strength", "7")
   expect kept(tab).is_empty()
   expect rejection(tab, :kettle_pool) == [
@@ -100,8 +113,11 @@ test "an hour of timing brings in a wind that's forecast for after the boat has 
   tab = open_tab("/")
   type_forecast(tab, "18 W 10\n07 W 10\n08 N 18")
   expect kept(tab).size == 8
+  expect card(tab, :kettle_pool)
+    == ["Let out 30 m of chain", "Holds up to 15 kn or more over the forecast"]
   tab.type("Timing", "1")
   expect kept(tab).size == 6
+  expect card(tab, :kettle_pool) == ["Let out 40 m of chain", "Holds up to 12 kn over the forecast"]
   north_wick = rejection(tab, :north_wick)
   expect north_wick[..2] == ["07:00", "Too exposed"]
   expect north_wick[2].starts_with("N 18 kn, from the forecast's N 18 kn at 08:00, over ")
@@ -127,6 +143,7 @@ test "a possible wind may be over 50 kn" {
   enter(tab, "Chain", "100")
   type_forecast(tab, "18 W 50")
   expect kept(tab).size == 7 and kept(tab)[0] == "Kettle Pool"
+  expect card(tab, :kettle_pool)[0] == "Let out 79 m of chain"
   expect caption(tab, :kettle_pool)
     == "Worst at 18:00: 23 cm waves in W 65 kn, from the forecast's W 50 kn at 18:00"
 }

@@ -25,6 +25,15 @@ h3 { margin: 0 auto 0 0; font: 600 1.05rem/1.3 var(--font-heading); }
 
 .distance { font-size: 0.8125rem; font-variant-numeric: tabular-nums; white-space: nowrap; }
 
+.holding {
+  display: flex;
+  flex-wrap: wrap;
+  justify-content: space-between;
+  gap: 0 0.5rem;
+  margin: 0;
+  font-size: 0.8125rem;
+}
+
 .rejected li {
   display: grid;
   grid-template-columns: auto 1fr;

@@ -3,6 +3,7 @@ import ./clock { hour_text }
 import ./comforts { Ashore }
 import ./coves { Cove }
 import ./crew_views { Votes }
+import ./leeway
 import ./planner
 import ./shortlist { Rejection }
 import ./spotlight
@@ -30,13 +31,20 @@ pub view CoveList() {
 }
 
 view KeptCove(cove: Cove) {
+  live berth = planner.current.berth(cove)
+  live spare = leeway.wind_to_spare(planner.current, cove)
+
   <li data-cove={cove} class.chosen={cove == spotlight.cove}>
     <header>
       <CoveName cove={cove}/>
       <Ashore cove={cove}/>
       <span class="distance">{wording.miles(cove.distance())}</span>
     </header>
-    <Strip berth={planner.current.berth(cove)} on.pick={show(cove, value)}/>
+    <Strip berth={@berth} on.pick={show(cove, value)}/>
+    <p class="holding">
+      <span class="chain-out">"Let out {wording.chain_out(@berth)} of chain"</span>
+      <span class="spare">{wording.wind_to_spare(@spare)}</span>
+    </p>
     <Votes cove={cove}/>
   </li>
 }

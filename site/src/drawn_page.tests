@@ -94,6 +94,8 @@ test "with allowances, each strip and the table give the cove's own judged winds
 
     expect tab.texts(css("[data-cove={kept.cove.name}] figcaption"))
       == ["Worst at {time(worst)}: {kept.worst_waves} cm waves in {texts[worst]}{origin}"]
+    expect tab.texts(css("[data-cove={kept.cove.name}] .chain-out"))
+      == ["Let out {kept.chain_metres} m of chain"]
     tab.type("Cove", kept.cove.title)
     expect tab.texts(css("tbody td:nth-child(2)")) == texts[given.stay.arrive..given.stay.leave]
   }

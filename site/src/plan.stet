@@ -1,6 +1,7 @@
 // Everything that the crew enter.
 import codec
 import json { Json }
+import ./allowances { Allowances }
 import ./anchoring { Berth, Boat, Caution }
 import ./clock { Stay }
 import ./coves { Cove }
@@ -34,6 +35,10 @@ pub const example = Plan {
     Friend { name: "Maya", furthest: 30, wants: [:walk] },
     Friend { name: "Joss", furthest: 30 },
   ],
+}
+
+pub fn Plan.with_allowances(self, allowances: Allowances) -> Plan {
+  Plan { ..self, caution: Caution { ..@caution, allowances } }
 }
 
 pub fn Plan.night(self) -> Night { Night(@stay, @tide, @forecast) }

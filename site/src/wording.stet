@@ -1,4 +1,5 @@
 // Puts figures and rejections into words.
+import ./allowances { ExtraKnots }
 import ./anchoring { Berth, Check, Measure }
 import ./clock { Hour }
 import ./coves { Tenths }
@@ -21,6 +22,11 @@ pub fn chain_out(berth: Berth) -> Text {
   claim any told in 1..=150 { result == "{told} m" and told * 100 == berth.chain_out() }
 
   "{berth.chain_out() / 100} m"
+}
+
+pub fn wind_to_spare(knots: ExtraKnots) -> Text {
+  or_more = if knots == allowances.max_strength { " or more" } else { "" }
+  "Holds up to {knots} kn{or_more} over the forecast"
 }
 
 pub fn open_water(fetch: Fetch) -> Text {
