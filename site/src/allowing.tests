@@ -37,11 +37,14 @@ fn card(tab: BrowserTab, cove: Cove) -> List<Text> {
   tab.texts(css("[data-cove={cove.name}] .holding > *"))
 }
 
+fn marked(tab: BrowserTab) -> List<Text> { tab.texts(css("li:has(.if-right) h3")).sorted() }
+
 test "each card gives the chain to let out, and the wind to spare" {
   tab = open_tab("/")
   expect kept(tab) == ["Kettle Pool", "Port Ellery", "Lantern Bay", "Curlew Bight"]
   expect tab.texts(css(".chain-out")) == [50, 48, 46, 47].map(it => "Let out {it} m of chain")
   expect tab.texts(css(".spare")) == [6, 6, 6, 3].map(it => "Holds up to {it} kn over the forecast")
+  expect marked(tab).is_empty()
 }
 
 test "two points of direction let the wind into Port Ellery" {
@@ -50,6 +53,8 @@ test "two points of direction let the wind into Port Ellery" {
   expect caption(tab, :curlew_bight)
     == "Worst at 01:00: 28 cm waves in NW 24 kn, from the forecast's W 24 kn at 01:00"
   expect card(tab, :curlew_bight)[1] == "Holds up to 0 kn over the forecast"
+  expect marked(tab) == ["Port Ellery"]
+  expect tab.texts(css(".if-right")) == ["Passes if the forecast is right"]
   expect rejection(tab, :port_ellery) == [
     "18:00",
     "Too exposed",
@@ -84,6 +89,7 @@ test "with all three allowances, the depth follows the highest waves and not the
     == "Worst at 00:00: 12 cm waves in WNW 29 kn, from the forecast's W 24 kn at 01:00"
   expect rejection(tab, :port_ellery)[..2] == ["18:00", "Too exposed"]
   expect rejection(tab, :curlew_bight)[..2] == ["01:00", "Too exposed"]
+  expect marked(tab) == ["Curlew Bight", "Port Ellery"]
   expect rejection(tab, :heron_creek) == [
     "19:00",
     "Too shallow",
@@ -102,6 +108,7 @@ test "a seventh knot of strength calls for more chain than is aboard" {
   expect card(tab, :kettle_pool)[1] == "Holds up to 6 kn over the forecast"
   tab.type("Strength", "7")
   expect kept(tab).is_empty()
+  expect marked(tab) == ["Curlew Bight", "Kettle Pool", "Lantern Bay", "Port Ellery"]
   expect rejection(tab, :kettle_pool) == [
     "18:00",
     "Not enough chain",
@@ -118,6 +125,7 @@ test "an hour of timing brings in a wind that's forecast for after the boat has 
   tab.type("Timing", "1")
   expect kept(tab).size == 6
   expect card(tab, :kettle_pool) == ["Let out 40 m of chain", "Holds up to 12 kn over the forecast"]
+  expect marked(tab) == ["North Wick", "Smuggler's Hole"]
   north_wick = rejection(tab, :north_wick)
   expect north_wick[..2] == ["07:00", "Too exposed"]
   expect north_wick[2].starts_with("N 18 kn, from the forecast's N 18 kn at 08:00, over ")
@@ -161,6 +169,7 @@ test "the agreed cove follows the allowances, and the votes are kept" {
   expect caption(tab, :lantern_bay).contains(": 10 cm waves")
   expect caption(tab, :port_ellery).contains(": 23 cm waves")
   tab.type("Direction", "4")
+  expect marked(tab).has("Port Ellery") and marked(tab).has("Lantern Bay")
   expect tab.count(css(".agreed")) == 0
   tab.type("Direction", "0")
   expect tab.texts(standing) == ["Agreed: Port Ellery"] and tab.count(css(".agreed")) == 1

@@ -53,6 +53,8 @@ h3 { margin: 0 auto 0 0; font: 600 1.05rem/1.3 var(--font-heading); }
   color: var(--muted-foreground);
 }
 
+.if-right { grid-column: 2; font-size: 0.8125rem; color: var(--worst-text); }
+
 time, .reason {
   align-self: center;
   font-size: 0.8125rem;

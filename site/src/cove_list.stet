@@ -57,6 +57,9 @@ view RejectedCove(rejection: Rejection) {
       <strong class="reason">{wording.headline(rejection.reason)}</strong>
     </header>
     <p>{wording.explanation(planner.current, rejection)}</p>
+    if leeway.passes_only_as_forecast(planner.current, rejection.cove) {
+      <strong class="if-right">"Passes if the forecast is right"</strong>
+    }
   </li>
 }
 

@@ -1,6 +1,7 @@
 // The page is opened on drawn plans, and what it shows is compared with the plain reckoning.
 import json
 import test_tabs { BrowserTab, css, open_tab }
+import ./allowances { Allowances }
 import ./anchoring { Check }
 import ./coves { Cove }
 import ./drawn { plan_with_a_choice, plan_with_allowances }
@@ -76,11 +77,14 @@ test "each strip has its own cove's waves, with the worst hour picked out" {
   }
 }
 
-test "with allowances, each strip and the table give the cove's own judged winds" {
+test "with allowances, the marks, the cards and the table's winds are those of the reckoning" {
   set_time_limit(120s)
   given = plan_with_allowances(each(0..8))
   tab = open_with(given)
   expect_lists(tab, given)
+  exact = reckon(given.with_allowances(Allowances {}))
+  expect tab.texts(css("li:has(.if-right) h3"))
+    == reckon(given).refused.filter(it => exact.keeps(it.cove)).map(it => "{it.cove.title}")
   tab.click("Hour by hour")
   for kept in reckon(given).kept {
     winds = List.filled_by(18, hour => reckoning.judged(given, kept.cove, hour))
