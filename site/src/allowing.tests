@@ -109,6 +109,8 @@ test "a seventh knot of strength calls for more chain than is aboard" {
   tab.type("Strength", "7")
   expect kept(tab).is_empty()
   expect marked(tab) == ["Curlew Bight", "Kettle Pool", "Lantern Bay", "Port Ellery"]
+  expect tab.texts(css(".nowhere"))
+    == ["None tonight. The nearest miss is Kettle Pool. It passes only if the forecast is right."]
   expect rejection(tab, :kettle_pool) == [
     "18:00",
     "Not enough chain",
@@ -173,4 +175,25 @@ test "the agreed cove follows the allowances, and the votes are kept" {
   expect tab.count(css(".agreed")) == 0
   tab.type("Direction", "0")
   expect tab.texts(standing) == ["Agreed: Port Ellery"] and tab.count(css(".agreed")) == 1
+}
+
+test "in a gale, the nearest miss needs a smaller margin, and is neither counted nor agreed" {
+  tab = open_tab("/")
+  for name in ["Ines", "Theo", "Maya", "Joss"] { tab.click("{name} votes for Lantern Bay") }
+  expect tab.count(css(".nowhere")) == 0
+  tab.click("Sample winds")
+  tab.click("Rising gale")
+  expect kept(tab).is_empty() and marked(tab).is_empty()
+  expect tab.texts(css(".nowhere")) == [
+    "None tonight. The nearest miss is Oyster Lagoon. It passes only if the forecast is right, and with a margin of 6%.",
+  ]
+  enter(tab, "Draft", "1.90")
+  expect tab.texts(css(".nowhere")) == [
+    "None tonight. The nearest miss is Lantern Bay. It passes only if the forecast is right, and with a margin of 3%.",
+  ]
+  expect tab.texts(css(".verdict strong")) == ["None of 12 coves"]
+  expect tab.texts(css(".agreement strong")) == ["Nothing to vote on"]
+  enter(tab, "Draft", "1.70")
+  enter(tab, "Chain", "45")
+  expect tab.texts(css(".nowhere")) == ["None tonight. No cove passes even with no margin."]
 }

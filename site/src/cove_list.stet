@@ -14,7 +14,9 @@ pub view CoveList() {
   <section aria-labelledby="kept-title">
     <h2 id="kept-title">"Good all night " <small>"calmest first"</small></h2>
     if planner.list.kept.is_empty() {
-      <p class="nowhere">"None tonight. The coves at the bottom of the list lasted longest."</p>
+      <p class="nowhere">
+        "None tonight. {wording.nearest_miss(planner.current, leeway.nearest_miss(planner.current))}"
+      </p>
     }
     <ol class="kept">
       for cove in planner.list.kept { <KeptCove cove={cove}/> }

@@ -24,14 +24,25 @@ pub fn plan_with_a_choice(seed: Int) -> Plan {
 pub fn plan_with_allowances(seed: Int) -> Plan {
   var rng = random.new(seed)
   loop {
-    var given = draw_plan(edit rng)
-    given.caution.allowances = Allowances {
+    given = draw_plan(edit rng).with_allowances(draw_allowances(edit rng))
+    if reckon(given).kept.size >= 2 { return given }
+  }
+}
+
+// No cove passes, though some may if the forecast is right.
+pub fn plan_with_no_choice(seed: Int) -> Plan {
+  var rng = random.new(seed)
+  loop {
+    given = draw_plan(edit rng).with_allowances(draw_allowances(edit rng))
+    if reckon(given).kept.is_empty() { return given }
+  }
+}
+
+fn draw_allowances(edit rng: Rng) -> Allowances {
+  Allowances {
       direction: if rng.chance(0.7) { rng.between(1, 4) } else { 0 },
       strength: if rng.chance(0.7) { rng.between(1, 15) } else { 0 },
       timing: if rng.chance(0.7) { rng.between(1, 3) } else { 0 },
-    }
-
-    if reckon(given).kept.size >= 2 { return given }
   }
 }
 

@@ -1,4 +1,4 @@
-import ./drawn { plan_with_allowances }
+import ./drawn { plan_with_allowances, plan_with_no_choice }
 import ./reckoning { reckon }
 
 test "the wind to spare is the most strength at which a plain reckoning keeps the cove" {
@@ -21,4 +21,32 @@ test "the wind to spare is the most strength at which a plain reckoning keeps th
   }
 
   expect found.size == 16
+}
+
+fn plain_miss(take given: Plan) -> Miss? {
+  given.caution.allowances = Allowances { direction: 0, strength: 0, timing: 0 }
+  for margin in reverse 0..=given.caution.margin {
+    given.caution.margin = margin
+    if reckon(given).kept.first() is some(best) { return Miss { cove: best.cove, margin } }
+  }
+
+  none
+}
+
+test "the nearest miss is the one that's found by trying each margin in turn" {
+  set_time_limit(120s)
+  var kinds = Set<Text>()
+  for seed in 0..300 {
+    given = plan_with_no_choice(seed)
+    miss = plain_miss(given)
+    expect nearest_miss(given) == miss
+    kinds.add(match miss {
+      none => "none"
+      some(it) if it.margin == given.caution.margin => "the crew's margin"
+      some(it) if it.margin == 0 => "no margin"
+      some(_) => "a smaller margin"
+    })
+  }
+
+  expect kinds.size == 4
 }

@@ -2,7 +2,7 @@
 import codec
 import json { Json }
 import ./allowances { Allowances }
-import ./anchoring { Berth, Boat, Caution }
+import ./anchoring { Berth, Boat, Caution, Percent }
 import ./clock { Stay }
 import ./coves { Cove }
 import ./crew { Crew, Friend }
@@ -35,6 +35,10 @@ pub const example = Plan {
     Friend { name: "Maya", furthest: 30, wants: [:walk] },
     Friend { name: "Joss", furthest: 30 },
   ],
+}
+
+pub fn Plan.with_margin(self, margin: Percent) -> Plan {
+  Plan { ..self, caution: Caution { ..@caution, margin } }
 }
 
 pub fn Plan.with_allowances(self, allowances: Allowances) -> Plan {

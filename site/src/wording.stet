@@ -4,6 +4,7 @@ import ./anchoring { Berth, Check, Measure }
 import ./clock { Hour }
 import ./coves { Tenths }
 import ./crew
+import ./leeway { Miss }
 import ./plan { Plan }
 import ./shortlist { Reason, Rejection }
 import ./wind { Fetch }
@@ -92,6 +93,12 @@ pub table praise(check: Check) -> Str {
 pub fn outcome(rejection: Rejection?) -> Text {
   found = rejection else return "Good all night"
   "{headline(found.reason)} at {clock.hour_text(found.hour)}"
+}
+
+pub fn nearest_miss(given: Plan, miss: Miss?) -> Text {
+  Miss { cove, margin } = miss else return "No cove passes even with no margin."
+  smaller = if margin < given.caution.margin { ", and with a margin of {margin}%" } else { "" }
+  "The nearest miss is {cove.title}. It passes only if the forecast is right{smaller}."
 }
 
 pub fn explanation(given: Plan, rejection: Rejection) -> Text {
