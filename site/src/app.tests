@@ -1,6 +1,9 @@
-import test_tabs { css, open_tab }
+import test_tabs { BrowserTab, css, open_tab }
+import ./allowances { Allowances }
+import ./anchoring { Boat, Caution }
 import ./coves
 import ./plan
+import ./weather
 
 with test_tabs
 
@@ -85,5 +88,44 @@ test "every tip is on something that takes the focus, or is in the close-up's wo
   for cove in coves.Cove.all {
     tab.type("Cove", cove.title)
     expect tab.texts(css(".close-up .ashore > *")) == cove.comforts().map(it => "{it.label}")
+  }
+}
+
+fn is_inside(tab: BrowserTab, parts: Str, frame: Str) -> Bool {
+  outer = tab.bounding_box(css(frame))
+  tab.bounding_boxes(css(parts))
+    .all(it => outer.x <= it.x and it.x + it.width <= outer.x + outer.width)
+}
+
+test "on a desktop the timeline shows all its hours, without scrolling sideways" {
+  set_time_limit(120s)
+  tab = open_tab("/")
+  for width in [800, 1200, 1280, 1366, 1376, 1920] {
+    tab.resize(width, 720)
+    expect not tab.overflows_horizontally(css("#hours"))
+    expect tab.count(css(".column")) == 18 and is_inside(tab, ".column", "#hours")
+  }
+}
+
+// The second plan has the longest figures, and crosses in every column.
+test "Hour by hour shows all its columns on a phone, without scrolling sideways" {
+  set_time_limit(120s)
+  var given = plan.example
+  if each(false, true) {
+    given.boat = Boat { draft: 400, chain: 140, length: 20 }
+    given.caution = Caution { margin: 100, wave_limit: 10, allowances: Allowances { strength: 15 } }
+    given.tide.high = 500
+    given.forecast = weather.parse("18 WSW 50\n22 WNW 50\n02 NNE 50\n06 SSE 50")
+  }
+
+  tab = open_tab("/#plan={given.to_code()}")
+  tab.click("Hour by hour")
+  for width in [320, 360, 390, 1200, 1280] {
+    tab.resize(width, 800)
+    for cove in ["Priest's Deep", "Seal Haven"] {
+      tab.type("Cove", cove)
+      expect not tab.overflows_horizontally(css(".rows"))
+      expect tab.count(css("th")) == 6 and is_inside(tab, ".rows :is(th, td)", ".stage")
+    }
   }
 }

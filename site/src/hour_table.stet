@@ -58,13 +58,17 @@ view Cell(hour: Hour, field: Str) {
         <span role="img" aria-label="Fails"><Icon name={icons.x}/></span>
       }
       match check {
-        :chain | :shelter => "{figures.need}"
+        :chain | :shelter => <span class="whole">{figures.need}</span>
         :swing if spotlight.berth.is_adrift(hour) => "Adrift"
-        :depth | :swing => "{figures.need} / {figures.have}"
+        :depth | :swing => {
+          <span class="whole">"{figures.need} /"</span> " "
+          <span class="whole">{figures.have}</span>
+        }
       }
     </span>
   } else if field == "wind" {
-    {spotlight.berth.winds[hour].text()}
+    blowing = spotlight.berth.winds[hour]
+    "{blowing.from.label} " <span class="whole">"{blowing.knots} kn"</span>
   } else {
     <time class.now={hour == spotlight.hour}>{hour_text(hour)}</time>
   }

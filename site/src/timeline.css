@@ -23,6 +23,12 @@ header .primary { min-width: 8.5rem; margin-right: auto; }
   font-size: 0.75rem;
 }
 
+/* Between the page's other two columns, the hours share what room there is. */
+@media (75rem <= width < 86rem) {
+  .timeline { grid-template-columns: 2.9rem 1fr; min-width: 0; }
+  .labels { line-height: 1; }
+}
+
 .labels {
   position: sticky;
   left: 0;
@@ -78,7 +84,7 @@ header .primary { min-width: 8.5rem; margin-right: auto; }
 
 .left.fewer { background: var(--out); color: var(--card); font-weight: 700; }
 
-.direction { position: relative; }
+.direction { position: relative; container-type: inline-size; }
 
 .direction svg {
   position: absolute;
@@ -105,7 +111,7 @@ select, input {
 
 select {
   padding-top: 1.25rem;
-  font-size: 0.6875rem;
+  font-size: min(0.6875rem, 34cqw);
   text-align-last: center;
   cursor: pointer;
 }
