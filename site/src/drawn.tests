@@ -40,9 +40,9 @@ pub fn plan_with_no_choice(seed: Int) -> Plan {
 
 fn draw_allowances(edit rng: Rng) -> Allowances {
   Allowances {
-      direction: if rng.chance(0.7) { rng.between(1, 4) } else { 0 },
-      strength: if rng.chance(0.7) { rng.between(1, 15) } else { 0 },
-      timing: if rng.chance(0.7) { rng.between(1, 3) } else { 0 },
+    direction: if rng.chance(0.7) { rng.between(1, 4) } else { 0 },
+    strength: if rng.chance(0.7) { rng.between(1, 15) } else { 0 },
+    timing: if rng.chance(0.7) { rng.between(1, 3) } else { 0 },
   }
 }
 

@@ -7,13 +7,7 @@ import ./wind { Point }
 
 pub data Possible { from: Point, knots: Int, source: Int, turn: Int }
 
-pub data Kept {
-  cove: Cove,
-  waves: List<Int>,
-  worst_hour: Int,
-  worst_waves: Int,
-  chain_metres: Int,
-}
+pub data Kept { cove: Cove, waves: List<Int>, worst_hour: Int, worst_waves: Int, chain_metres: Int }
 
 pub data Refused { cove: Cove, hour: Int, why: Text }
 pub data Reckoning { kept: List<Kept>, refused: List<Refused> }
@@ -29,8 +23,9 @@ pub fn reckon(given: Plan) -> Reckoning {
     }
 
     hours = List.filled_by(given.stay.leave - given.stay.arrive, i => given.stay.arrive + i)
-    worst_hour = hours.min_by(hour => (-waves(given, cove, hour), -judged(given, cove, hour).knots, hour))
-      else panic("a stay has hours")
+    worst_hour = hours.min_by(
+      hour => (-waves(given, cove, hour), -judged(given, cove, hour).knots, hour)
+    ) else panic("a stay has hours")
     kept.push(Kept {
       cove,
       waves: hours.map(hour => waves(given, cove, hour)),

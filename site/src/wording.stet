@@ -127,7 +127,12 @@ pub fn finding(berth: Berth, check: Check, hour: Hour) -> Text {
     :chain => {
       most = figures(berth, check, berth.night.high_hour).need
       aside = if most == need { "" } else { ", and {most} at the night's highest water" }
-      allowed = if berth.strongest == berth.night.strongest() { "" } else { ", which includes an allowance" }
+      allowed = if berth.strongest == berth.night.strongest() {
+        ""
+      } else {
+        ", which includes an allowance"
+      }
+
       "Set for {berth.strongest} kn{allowed}, this hour takes {need} of chain{aside}. You carry {have}."
     }
     :swing if berth.is_adrift(hour) =>
