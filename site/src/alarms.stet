@@ -3,6 +3,7 @@
 import ./anchoring { Amount, Berth, Check, Site, reach }
 import ./clock { Hour, Minute }
 import ./coves { Cove }
+import ./judging { strongest_sets_the_scope }
 import ./plan { Plan }
 import ./promises { reach_covers }
 import ./rules { can_reach, floats_at, floats_in, gives_scope, is_in_stay, is_sheltered, water_at }
@@ -75,6 +76,24 @@ pub proof fn no_spare_metre_is_let_out(plan: Plan, cove: Cove) {
   claim any minute in plan.stay.arrive * 60..=plan.stay.leave * 60 {
     not gives_scope(plan, cove, minute, plan.berth(cove).chain_out() - 100)
   }
+
+  spec berth = plan.berth(cove)
+  spec start = berth.night.high_hour * 60
+  prove every minute in start..=start + 60 {
+    if plan.tide.height(minute) == berth.night.highest() {
+      not gives_scope(plan, cove, minute, berth.chain_out() - 100)
+    }
+  } by {
+    scope_is_exact(plan, cove, minute, berth.chain_out() - 100)
+  }
+}
+
+// Chain gives the scope if there's as much as the check asks for, and not otherwise.
+proof fn scope_is_exact(plan: Plan, cove: Cove, minute: Minute, chain: Int) {
+  claim gives_scope(plan, cove, minute, chain)
+    == (plan.berth(cove).chain_needed(plan.tide.height(minute)) <= chain)
+
+  strongest_sets_the_scope(plan, cove, minute, chain)
 }
 
 proof fn depth_is_exact(plan: Plan, cove: Cove, hour: Hour) {
@@ -83,6 +102,14 @@ proof fn depth_is_exact(plan: Plan, cove: Cove, hour: Hour) {
 
 proof fn chain_is_exact(plan: Plan, cove: Cove, hour: Hour) {
   claim plan.berth(cove).passes(:chain, hour) != is_broken(plan, cove, :chain, hour)
+
+  spec berth = plan.berth(cove)
+  prove every minute in hour * 60..=hour * 60 + 60 {
+    gives_scope(plan, cove, minute, plan.boat.chain * 100)
+      == (berth.chain_needed(plan.tide.height(minute)) <= plan.boat.chain * 100)
+  } by {
+    scope_is_exact(plan, cove, minute, plan.boat.chain * 100)
+  }
 }
 
 proof fn shelter_is_exact(plan: Plan, cove: Cove, hour: Hour) {

@@ -13,6 +13,17 @@ pub data Allowances { direction: Points = 0, strength: ExtraKnots = 0, timing: H
 
 // The strongest wind that's possible in any hour of the stay.
 pub fn Allowances.strongest(self, forecast: Forecast, stay: Stay) -> Speed {
+  claim every source in 0..hour_count {
+    if stay.arrive - @timing <= source < stay.leave + @timing {
+      forecast[source].knots + @strength <= result
+    }
+  }
+
+  claim any source in 0..hour_count {
+    stay.arrive - @timing <= source < stay.leave + @timing
+      and forecast[source].knots + @strength == result
+  }
+
   var knots: wind.Knots = 0
   for source in max(stay.arrive - @timing, 0)..min(stay.leave + @timing, hour_count) {
     knots = max(knots, forecast[source].knots)
@@ -49,13 +60,55 @@ fn Blow.outranks(self, other: Blow, hour: Hour) -> Bool {
 
 // The wind that an hour is judged on, in a cove that has these fetches.
 pub fn Allowances.judge(self, forecast: Forecast, fetches: Fetches, hour: Hour) -> Blow {
-  var worst = @blow(forecast, fetches, hour, 0)
-  for source in max(hour - @timing, 0)..=min(hour + @timing, hour_count - 1) {
-    for turn in -@direction..=@direction {
-      blow = @blow(forecast, fetches, source, turn)
-      if blow.outranks(worst, hour) { worst = blow }
+  claim @allow(hour, result.source, result.turn)
+  claim result == @blow(forecast, fetches, result.source, result.turn)
+  claim every source: Hour {
+    every turn: Turn {
+      if @allow(hour, source, turn) {
+        not @blow(forecast, fetches, source, turn).outranks(result, hour)
+      }
     }
   }
 
+  var worst = @blow(forecast, fetches, hour, 0)
+  for source in max(hour - @timing, 0)..=min(hour + @timing, hour_count - 1) {
+    // None of the winds from earlier hours outranks the worst so far.
+    invariant every earlier: Hour {
+      every turn: Turn {
+        if earlier < source and @allow(hour, earlier, turn) {
+          not @blow(forecast, fetches, earlier, turn).outranks(worst, hour)
+        }
+      }
+    }
+
+    blow = @roughest_turn(forecast, fetches, source, hour)
+    if blow.outranks(worst, hour) { worst = blow }
+  }
+
   worst
+}
+
+fn Allowances.roughest_turn(
+  self,
+  forecast: Forecast,
+  fetches: Fetches,
+  source: Hour,
+  hour: Hour,
+) -> Blow {
+  claim result.turn.abs() <= @direction and result == @blow(forecast, fetches, source, result.turn)
+  claim every turn in -@direction..=@direction {
+    not @blow(forecast, fetches, source, turn).outranks(result, hour)
+  }
+
+  var worst = @blow(forecast, fetches, source, -@direction)
+  for turn in 1 - @direction..=@direction {
+    blow = @blow(forecast, fetches, source, turn)
+    if blow.outranks(worst, hour) { worst = blow }
+  }
+
+  worst
+}
+
+spec fn Allowances.allow(self, hour: Hour, source: Hour, turn: Turn) -> Bool {
+  (source - hour).abs() <= @timing and turn.abs() <= @direction
 }

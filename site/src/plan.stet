@@ -3,10 +3,12 @@ import codec
 import json { Json }
 import ./allowances { Allowances }
 import ./anchoring { Berth, Boat, Caution, Percent }
-import ./clock { Stay }
+import ./clock { Hour, Stay }
 import ./coves { Cove }
 import ./crew { Crew, Friend }
+import ./judging
 import ./night { Night }
+import ./rules
 import ./tide { Tide }
 import ./weather
 import ./wind { Forecast }
@@ -51,8 +53,14 @@ pub fn Plan.berth(self, cove: Cove) -> Berth {
   claim result.site == cove.site() and result.boat == @boat and result.caution == @caution
   claim result.night.stay == @stay and result.night.tide == @tide
   claim result.night.winds == @forecast
+  claim every hour: Hour { result.waves(hour) == rules.waves_at(self, cove, hour) }
 
-  Berth(cove.site(), @boat, @night(), @caution)
+  berth = Berth(cove.site(), @boat, @night(), @caution)
+  prove every hour: Hour { berth.waves(hour) == rules.waves_at(self, cove, hour) } by {
+    judging.waves_are_the_highest(self, cove, hour)
+  }
+
+  berth
 }
 
 // The plan as text that's safe in a link.

@@ -3,6 +3,7 @@
 import ./anchoring { Amount, Berth, Caution, Check, Percent, Site, padded, reach }
 import ./clock { Hour, Minute }
 import ./coves { Cove }
+import ./judging
 import ./plan { Plan }
 import ./rules {
   can_reach, covers, floats_at, floats_in, gives_scope, is_at_anchor, is_in_hour, is_in_stay,
@@ -22,7 +23,7 @@ pub proof fn keel_stays_clear(plan: Plan, cove: Cove, hour: Hour, minute: Minute
 }
 
 // The chain that the crew are told to let out is aboard, and at every minute it gives the scope for
-// any hour's wind.
+// any wind that's possible in the stay.
 pub proof fn chain_is_long_enough(plan: Plan, cove: Cove, minute: Minute) {
   require narrow(plan).kept.has(cove) and is_at_anchor(plan, minute)
 
@@ -33,20 +34,8 @@ pub proof fn chain_is_long_enough(plan: Plan, cove: Cove, minute: Minute) {
   prove berth.passes(:chain, berth.night.high_hour)
   prove plan.tide.height(minute) <= berth.night.waters[plan.stay.nearest(minute / 60)].high
   prove berth.chain_out() >= berth.chain_needed(berth.night.highest())
-  prove every hour in plan.stay.arrive..plan.stay.leave {
-    covers(
-      plan,
-      berth.chain_out(),
-      wind.scope_for(plan.forecast[hour].knots) * (water_at(plan, cove, minute) + 100),
-    )
-  } by {
-    chain_covers(
-      berth,
-      wind.scope_for(plan.forecast[hour].knots),
-      plan.tide.height(minute),
-      berth.night.highest(),
-    )
-  }
+  chain_covers(berth, berth.scope(), plan.tide.height(minute), berth.night.highest())
+  judging.strongest_sets_the_scope(plan, cove, minute, berth.chain_out())
 }
 
 // Wherever that chain lets the bow go, at any minute, the stern stays off the shore, and over water
@@ -97,7 +86,8 @@ pub proof fn keel_never_strikes(
   boat_swings_clear(plan, cove, hour, minute, bow)
 }
 
-// In every hour, the waves from that hour's wind stay within the limit, with the margin to spare.
+// In every hour, the waves from that hour's possible winds stay within the limit, with the margin
+// to spare.
 pub proof fn waves_stay_low(plan: Plan, cove: Cove, hour: Hour) {
   require narrow(plan).kept.has(cove) and is_in_stay(plan, hour)
   claim is_sheltered(plan, cove, hour)

@@ -28,6 +28,8 @@ pub fn Point.degrees(self) -> F64 { F64(Int(self)) * 22.5 }
 
 // The point that's this many further clockwise.
 pub fn Point.turned(self, points: Int) -> Point {
+  claim Int(result) == (Int(self) + points).floor_mod(point_count)
+
   Point.all[(Int(self) + points.floor_mod(point_count)) % point_count]
 }
 
