@@ -1,5 +1,6 @@
 // What someone asleep on the boat is relying on. Each promise is about the list that the page
 // shows, is stated in terms of the plan and not of the checks, and is proved for every plan.
+import ./allowances { Allowances, Turn }
 import ./anchoring { Amount, Berth, Caution, Check, Percent, Site, padded, reach }
 import ./clock { Hour, Minute }
 import ./coves { Cove }
@@ -7,11 +8,12 @@ import ./judging
 import ./plan { Plan }
 import ./rules {
   can_reach, covers, floats_at, floats_in, gives_scope, is_at_anchor, is_in_hour, is_in_stay,
-  is_sheltered, water_at, water_out_at, waves_at,
+  is_possible, is_sheltered, gives_scope_for, knots_from, point_from, water_at, water_out_at,
+  waves_at,
 }
 import ./shortlist { narrow }
 import ./tide { Height }
-import ./wind
+import ./wind { Fetch, Speed, wave_height }
 
 // In a cove on the list, the keel clears the bottom at every minute, in that hour's waves, with the
 // margin to spare.
@@ -95,6 +97,60 @@ pub proof fn waves_stay_low(plan: Plan, cove: Cove, hour: Hour) {
   prove plan.berth(cove).passes(:shelter, hour)
 }
 
+// Whichever of its possible winds an hour brings, or any lighter one from the same point, a cove on
+// the list passes all four checks in that wind, on the chain that its card gives.
+pub proof fn holds_in_any_possible_wind(
+  plan: Plan,
+  cove: Cove,
+  hour: Hour,
+  source: Hour,
+  turn: Turn,
+  knots: Speed,
+  minute: Minute,
+  bow: Int,
+) {
+  require narrow(plan).kept.has(cove) and is_in_stay(plan, hour) and is_at_anchor(plan, minute)
+  require is_possible(plan, hour, source, turn) and knots <= knots_from(plan, source)
+
+  spec chain = plan.berth(cove).chain_out()
+  spec fetch = cove.site().fetches[point_from(plan, source, turn)]
+  spec waves = wave_height(knots, fetch)
+  spec depth = plan.boat.draft + 30 + (waves + 1) / 2
+  spec stern = bow + plan.boat.length * 100
+  claim if is_in_hour(hour, minute) { covers(plan, water_at(plan, cove, minute), depth) }
+  claim chain <= plan.boat.chain * 100 and gives_scope_for(plan, cove, minute, chain, knots)
+  claim if is_in_hour(hour, minute) and can_reach(plan, cove, minute, chain, bow) {
+    stern < cove.site().shore and covers(plan, water_out_at(plan, cove, minute, stern), depth)
+  }
+
+  claim covers(plan, plan.caution.wave_limit, waves)
+
+  // It raises no higher waves than the judged wind, so the promises above are enough.
+  judging.judged_wind_comes_first(plan, cove, hour, source, turn)
+  waves_grow(knots, knots_from(plan, source), fetch)
+  prove waves <= waves_at(plan, cove, hour)
+  waves_stay_low(plan, cove, hour)
+  chain_is_long_enough(plan, cove, minute)
+  prove gives_scope_for(plan, cove, minute, chain, knots_from(plan, source))
+  if is_in_hour(hour, minute) {
+    keel_stays_clear(plan, cove, hour, minute)
+    if can_reach(plan, cove, minute, chain, bow) {
+      boat_swings_clear(plan, cove, hour, minute, bow)
+    }
+  }
+}
+
+// With no allowances, each hour is judged on just its forecast, and the chain on the stay's
+// strongest.
+pub proof fn no_allowances_is_the_forecast(plan: Plan, cove: Cove, hour: Hour) {
+  require plan.caution.allowances == Allowances { direction: 0, strength: 0, timing: 0 }
+
+  spec berth = plan.berth(cove)
+  claim berth.winds[hour].from == plan.forecast[hour].from
+    and berth.winds[hour].knots == plan.forecast[hour].knots
+  claim berth.strongest == berth.night.strongest()
+}
+
 // The hour that a cove's strip picks out is in the stay, and no hour has higher waves.
 pub proof fn strip_shows_the_worst(plan: Plan, cove: Cove, hour: Hour) {
   require is_in_stay(plan, hour)
@@ -127,41 +183,104 @@ pub proof fn larger_margin_adds_no_cove(plan: Plan, larger: Percent, cove: Cove)
   spec cautious = Plan { ..plan, caution: Caution { ..plan.caution, margin: larger } }
   claim if narrow(cautious).kept.has(cove) { narrow(plan).kept.has(cove) }
 
+  if narrow(cautious).kept.has(cove) { easier_berth_holds(plan.berth(cove), cautious.berth(cove)) }
+}
+
+// Nor does making any of the allowances larger.
+pub proof fn larger_allowances_add_no_cove(plan: Plan, larger: Allowances, cove: Cove) {
+  require is_within(plan.caution.allowances, larger)
+
+  spec cautious = Plan { ..plan, caution: Caution { ..plan.caution, allowances: larger } }
+  claim if narrow(cautious).kept.has(cove) { narrow(plan).kept.has(cove) }
+
   if narrow(cautious).kept.has(cove) {
-    prove every hour in plan.stay.arrive..plan.stay.leave {
-      every check: Check { plan.berth(cove).passes(check, hour) }
+    prove every hour: Hour {
+      plan.berth(cove).waves(hour) <= cautious.berth(cove).waves(hour)
     } by {
-      smaller_margin_passes(cautious.berth(cove), plan.caution.margin, check, hour)
+      waves_grow_with_allowances(plan, larger, cove, hour)
     }
+
+    easier_berth_holds(plan.berth(cove), cautious.berth(cove))
   }
 }
 
-spec fn with_margin(berth: Berth, margin: Percent) -> Berth {
-  Berth(berth.site, berth.boat, berth.night, Caution { ..berth.caution, margin })
+spec fn is_within(smaller: Allowances, larger: Allowances) -> Bool {
+  smaller.direction <= larger.direction
+    and smaller.strength <= larger.strength
+    and smaller.timing <= larger.timing
 }
 
-// A check that passes with some margin also passes with any smaller one.
-proof fn smaller_margin_passes(berth: Berth, smaller: Percent, check: Check, hour: Hour) {
-  require smaller <= berth.caution.margin and berth.night.stay.has(hour)
-  require berth.passes(check, hour)
-  claim with_margin(berth, smaller).passes(check, hour)
+// The wind that was judged is still possible, and blows no less hard.
+proof fn waves_grow_with_allowances(plan: Plan, larger: Allowances, cove: Cove, hour: Hour) {
+  require is_within(plan.caution.allowances, larger)
 
-  eased = with_margin(berth, smaller)
+  spec cautious = Plan { ..plan, caution: Caution { ..plan.caution, allowances: larger } }
+  claim plan.berth(cove).waves(hour) <= cautious.berth(cove).waves(hour)
+
+  blow = plan.berth(cove).winds[hour]
+  judging.judged_wind_is_possible(plan, cove, hour)
+  judging.judged_wind_comes_first(cautious, cove, hour, blow.source, blow.turn)
+  waves_grow(blow.knots, knots_from(cautious, blow.source), cove.site().fetch(blow.from))
+}
+
+// The same boat in the same place, with no more margin, waves or wind.
+spec fn is_easier(eased: Berth, berth: Berth) -> Bool {
+  eased.site == berth.site
+    and eased.boat == berth.boat
+    and eased.night.stay == berth.night.stay
+    and eased.night.tide == berth.night.tide
+    and eased.caution.wave_limit == berth.caution.wave_limit
+    and eased.caution.margin <= berth.caution.margin
+    and eased.strongest <= berth.strongest
+    and every hour: Hour { eased.waves(hour) <= berth.waves(hour) }
+}
+
+proof fn easier_berth_holds(eased: Berth, berth: Berth) {
+  require is_easier(eased, berth) and berth.holds()
+  claim eased.holds()
+
+  prove every hour in berth.night.stay.arrive..berth.night.stay.leave {
+    every check: Check { eased.passes(check, hour) }
+  } by {
+    easier_berth_passes(eased, berth, check, hour)
+  }
+}
+
+proof fn easier_berth_passes(eased: Berth, berth: Berth, check: Check, hour: Hour) {
+  require is_easier(eased, berth) and berth.night.stay.has(hour) and berth.passes(check, hour)
+  claim eased.passes(check, hour)
+
+  (smaller, larger) = (eased.caution.margin, berth.caution.margin)
   water = berth.night.waters[hour]
   to_bow = berth.site.depth + anchoring.bow_height
+  afloat = berth.boat.draft + anchoring.least_clearance
 
-  // The smaller margin needs no more depth, chain or shelter. So it swings no wider, in no less
-  // room.
-  padding_grows(
-    berth.boat.draft + anchoring.least_clearance + berth.trough(hour),
-    smaller,
-    berth.caution.margin,
-  )
-  padding_grows(berth.scope() * (to_bow + water.high), smaller, berth.caution.margin)
-  padding_grows(berth.scope() * (to_bow + berth.night.highest()), smaller, berth.caution.margin)
-  padding_grows(berth.waves(hour), smaller, berth.caution.margin)
+  // It needs no more depth, chain or shelter. So it swings no wider, in no less room.
+  prove eased.night.waters[hour] == water and eased.night.highest() == berth.night.highest()
+  padding_grows(afloat + eased.trough(hour), afloat + berth.trough(hour), smaller, larger)
+  chain_grows(eased, berth, water.high)
+  chain_grows(eased, berth, berth.night.highest())
+  padding_grows(eased.waves(hour), berth.waves(hour), smaller, larger)
   reach_grows(eased.chain_out(), berth.chain_out(), to_bow + water.low)
   room_shrinks(berth.site, water.low, eased.depth_needed(hour), berth.depth_needed(hour))
+}
+
+proof fn chain_grows(eased: Berth, berth: Berth, height: Height) {
+  require is_easier(eased, berth)
+  claim eased.chain_needed(height) <= berth.chain_needed(height)
+
+  drop = berth.site.depth + height + anchoring.bow_height
+  padding_grows(
+    eased.scope() * drop,
+    berth.scope() * drop,
+    eased.caution.margin,
+    berth.caution.margin,
+  )
+}
+
+proof fn waves_grow(lighter: Speed, stronger: Speed, fetch: Fetch) {
+  require lighter <= stronger
+  claim wave_height(lighter, fetch) <= wave_height(stronger, fetch)
 }
 
 proof fn needed_depth_floats(plan: Plan, cove: Cove, hour: Hour, water: Int) {
@@ -169,9 +288,9 @@ proof fn needed_depth_floats(plan: Plan, cove: Cove, hour: Hour, water: Int) {
   claim floats_in(plan, cove, hour, water)
 }
 
-proof fn padding_grows(amount: Int, smaller: Percent, larger: Percent) {
-  require 0 <= amount <= 50_000 and smaller <= larger
-  claim padded(amount, smaller) <= padded(amount, larger)
+proof fn padding_grows(less: Int, more: Int, smaller: Percent, larger: Percent) {
+  require 0 <= less <= more <= 50_000 and smaller <= larger
+  claim padded(less, smaller) <= padded(more, larger)
 }
 
 proof fn chain_covers(berth: Berth, scope: wind.Scope, lower: Height, higher: Height) {
