@@ -1,11 +1,20 @@
 // How near each verdict is to going the other way.
 import ./allowances { Allowances, ExtraKnots }
-import ./anchoring { Percent }
+import ./anchoring { Caution, Percent }
 import ./coves { Cove }
 import ./plan { Plan }
+import ./promises { larger_allowances_add_no_cove, larger_margin_adds_no_cove }
 import ./shortlist { narrow, rejection_of }
 
 fn is_listed(plan: Plan, cove: Cove) -> Bool { rejection_of(plan, cove) is none }
+
+fn lists_any(plan: Plan) -> Bool {
+  claim never panics
+  claim terminates
+  claim result == any cove: Cove { shortlist.is_acceptable(plan, cove) }
+
+  Cove.all.any(cove => is_listed(plan, cove))
+}
 
 fn with_strength(plan: Plan, strength: ExtraKnots) -> Plan {
   plan.with_allowances(Allowances { ..plan.caution.allowances, strength })
@@ -13,12 +22,17 @@ fn with_strength(plan: Plan, strength: ExtraKnots) -> Plan {
 
 // The largest allowance for strength that would leave a listed cove on the list.
 pub fn wind_to_spare(plan: Plan, cove: Cove) -> ExtraKnots {
+  claim never panics
+
   // More wind never adds a cove, so a binary search finds where one more knot is too much.
   allowances.max_strength.partition_point(knots => is_listed(with_strength(plan, knots + 1), cove))
 }
 
 // Whether it's only the allowances that keep a cove off the list.
 pub fn passes_only_as_forecast(plan: Plan, cove: Cove) -> Bool {
+  claim result
+    == (not narrow(plan).kept.has(cove) and list_if_right(plan, plan.caution.margin).has(cove))
+
   not is_listed(plan, cove) and is_listed(plan.with_allowances(Allowances {}), cove)
 }
 
@@ -26,12 +40,73 @@ pub data Miss { cove: Cove, margin: Percent }
 
 // The best cove if the forecast is right, at the largest margin that leaves any, up to the crew's.
 pub fn nearest_miss(plan: Plan) -> Miss? {
+  claim never panics
+
   exact = plan.with_allowances(Allowances {})
 
   // A larger margin never adds a cove, so a binary search finds where one more is too much.
-  margin = plan.caution.margin.partition_point(percent => {
-    Cove.all.any(cove => is_listed(exact.with_margin(percent + 1), cove))
-  })
+  margin = plan.caution.margin.partition_point(percent => lists_any(exact.with_margin(percent + 1)))
 
   Miss { cove: try narrow(exact.with_margin(margin)).kept.first(), margin }
+}
+
+// The claims' own ways to vary a plan, so that a slip in the code's can't reach them.
+spec fn list_at_strength(plan: Plan, strength: ExtraKnots) -> [Cove] {
+  allowances = Allowances { ..plan.caution.allowances, strength }
+  narrow(Plan { ..plan, caution: Caution { ..plan.caution, allowances } }).kept
+}
+
+spec fn list_if_right(plan: Plan, margin: Percent) -> [Cove] {
+  allowances = Allowances { direction: 0, strength: 0, timing: 0 }
+  narrow(Plan { ..plan, caution: Caution { ..plan.caution, margin, allowances } }).kept
+}
+
+// A listed cove stays listed at any strength up to its wind to spare, and at none above it.
+pub proof fn wind_to_spare_is_exact(plan: Plan, cove: Cove, strength: ExtraKnots) {
+  require narrow(plan).kept.has(cove)
+
+  spec spare = wind_to_spare(plan, cove)
+  claim list_at_strength(plan, strength).has(cove) == (strength <= spare)
+
+  if strength <= spare {
+    // The search never tries zero, but the cove is listed at the crew's own strength.
+    passing = if spare == 0 { plan.caution.allowances.strength } else { spare }
+    larger_allowances_add_no_cove(
+      with_strength(plan, strength),
+      with_strength(plan, passing).caution.allowances,
+      cove,
+    )
+  } else {
+    larger_allowances_add_no_cove(
+      with_strength(plan, spare + 1),
+      with_strength(plan, strength).caution.allowances,
+      cove,
+    )
+  }
+}
+
+// The nearest miss is first on the list at its margin. No larger margin, up to the crew's, lists
+// any cove, and if there's no nearest miss then no such margin does at all.
+pub proof fn nearest_miss_is_the_nearest(plan: Plan, margin: Percent, cove: Cove) {
+  require margin <= plan.caution.margin
+
+  spec found = nearest_miss(plan)
+  claim if found is some(miss) {
+    miss.margin <= plan.caution.margin and list_if_right(plan, miss.margin).first() == miss.cove
+  }
+
+  claim if list_if_right(plan, margin).has(cove) { found is some(miss) and margin <= miss.margin }
+
+  exact = plan.with_allowances(Allowances {})
+  prove every smaller in 0..=margin {
+    if list_if_right(plan, margin).has(cove) {
+      list_if_right(plan, smaller).has(cove) and lists_any(exact.with_margin(smaller))
+    }
+  } by {
+    larger_margin_adds_no_cove(exact.with_margin(smaller), margin, cove)
+  }
+
+  if found is some(miss) and miss.margin < margin {
+    prove not lists_any(exact.with_margin(miss.margin + 1))
+  }
 }
