@@ -137,7 +137,22 @@ proof fn swing_is_exact(plan: Plan, cove: Cove, hour: Hour) {
     } by {
       wide_swing_overhangs(plan, cove, hour, minute)
     }
+
+    // Some minute has that lowest water.
+    prove any minute in hour * 60..=hour * 60 + 60 { overhangs(plan, cove, hour, minute) }
+  } else {
+    // At the hour's highest water, the chain doesn't reach the bottom.
+    prove every minute in hour * 60..=hour * 60 + 60 {
+      if plan.tide.height(minute) == berth.night.waters[hour].high { drifts(plan, cove, minute) }
+    } by {
+      short_chain_drifts(plan, cove, minute)
+    }
   }
+}
+
+proof fn short_chain_drifts(plan: Plan, cove: Cove, minute: Minute) {
+  require plan.berth(cove).chain_out() < water_at(plan, cove, minute) + 100
+  claim drifts(plan, cove, minute)
 }
 
 proof fn clear_at_low_water_is_clear(

@@ -62,6 +62,7 @@ pub proof fn waves_are_the_highest(plan: Plan, cove: Cove, hour: Hour) {
       }
     }
   } by {
+    // The height of the waves is the first thing that the winds are ranked by.
     judged_wind_comes_first(plan, cove, hour, source, turn)
   }
 }
@@ -88,9 +89,4 @@ pub proof fn strongest_sets_the_scope(plan: Plan, cove: Cove, minute: Minute, ch
     == gives_scope_for(plan, cove, minute, chain, strongest)
 
   chain_is_set_for_the_strongest(plan, cove)
-  prove every knots in 0..=strongest {
-    if gives_scope_for(plan, cove, minute, chain, strongest) {
-      gives_scope_for(plan, cove, minute, chain, knots)
-    }
-  }
 }

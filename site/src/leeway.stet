@@ -97,6 +97,8 @@ pub proof fn nearest_miss_is_the_nearest(plan: Plan, margin: Percent, cove: Cove
 
   claim if list_if_right(plan, margin).has(cove) { found is some(miss) and margin <= miss.margin }
 
+  // A cove that's listed at this margin is listed at every smaller one, so the search can't stop
+  // short.
   exact = plan.with_allowances(Allowances {})
   prove every smaller in 0..=margin {
     if list_if_right(plan, margin).has(cove) {
@@ -104,9 +106,5 @@ pub proof fn nearest_miss_is_the_nearest(plan: Plan, margin: Percent, cove: Cove
     }
   } by {
     larger_margin_adds_no_cove(exact.with_margin(smaller), margin, cove)
-  }
-
-  if found is some(miss) and miss.margin < margin {
-    prove not lists_any(exact.with_margin(miss.margin + 1))
   }
 }

@@ -37,6 +37,8 @@ pub proof fn chain_is_long_enough(plan: Plan, cove: Cove, minute: Minute) {
   prove plan.tide.height(minute) <= berth.night.waters[plan.stay.nearest(minute / 60)].high
   prove berth.chain_out() >= berth.chain_needed(berth.night.highest())
   chain_covers(berth, berth.scope(), plan.tide.height(minute), berth.night.highest())
+
+  // That's the scope for the strongest possible wind, so it does for every other.
   judging.strongest_sets_the_scope(plan, cove, minute, berth.chain_out())
 }
 
@@ -131,7 +133,6 @@ pub proof fn holds_in_any_possible_wind(
   prove waves <= waves_at(plan, cove, hour)
   waves_stay_low(plan, cove, hour)
   chain_is_long_enough(plan, cove, minute)
-  prove gives_scope_for(plan, cove, minute, chain, knots_from(plan, source))
   if is_in_hour(hour, minute) {
     keel_stays_clear(plan, cove, hour, minute)
     if can_reach(plan, cove, minute, chain, bow) {
@@ -218,7 +219,6 @@ proof fn waves_grow_with_allowances(plan: Plan, larger: Allowances, cove: Cove, 
   claim plan.berth(cove).waves(hour) <= cautious.berth(cove).waves(hour)
 
   blow = plan.berth(cove).winds[hour]
-  judging.judged_wind_is_possible(plan, cove, hour)
   judging.judged_wind_comes_first(cautious, cove, hour, blow.source, blow.turn)
   waves_grow(blow.knots, knots_from(cautious, blow.source), cove.site().fetch(blow.from))
 }
