@@ -25,7 +25,12 @@ pub fn wind_to_spare(plan: Plan, cove: Cove) -> ExtraKnots {
   claim never panics
 
   // More wind never adds a cove, so a binary search finds where one more knot is too much.
-  allowances.max_strength.partition_point(knots => is_listed(with_strength(plan, knots + 1), cove))
+  allowed = plan.caution.allowances.strength
+  further = (allowances.max_strength - allowed).partition_point(knots => {
+    is_listed(with_strength(plan, allowed + knots + 1), cove)
+  })
+
+  allowed + further
 }
 
 // Whether it's only the allowances that keep a cove off the list.
@@ -69,11 +74,9 @@ pub proof fn wind_to_spare_is_exact(plan: Plan, cove: Cove, strength: ExtraKnots
   claim list_at_strength(plan, strength).has(cove) == (strength <= spare)
 
   if strength <= spare {
-    // The search never tries zero, but the cove is listed at the crew's own strength.
-    passing = if spare == 0 { plan.caution.allowances.strength } else { spare }
     larger_allowances_add_no_cove(
       with_strength(plan, strength),
-      with_strength(plan, passing).caution.allowances,
+      with_strength(plan, spare).caution.allowances,
       cove,
     )
   } else {
