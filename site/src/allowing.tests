@@ -12,18 +12,18 @@ fn allowing(direction: Int = 0, strength: Int = 0, timing: Int = 0) -> BrowserTa
   tab
 }
 
-fn enter(tab: BrowserTab, field: Str, text: Str) {
+pub fn enter(tab: BrowserTab, field: Str, text: Str) {
   tab.type(field, text)
   tab.press("enter")
 }
 
-fn type_forecast(tab: BrowserTab, readings: Str) {
+pub fn type_forecast(tab: BrowserTab, readings: Str) {
   tab.click("Type a forecast")
   tab.type("Readings", readings)
   tab.click("Use this forecast")
 }
 
-fn kept(tab: BrowserTab) -> List<Text> { tab.texts(css(".kept h3")) }
+pub fn kept(tab: BrowserTab) -> List<Text> { tab.texts(css(".kept h3")) }
 
 fn caption(tab: BrowserTab, cove: Cove) -> Text {
   tab.texts(css("[data-cove={cove.name}] figcaption")).join("")
@@ -33,7 +33,7 @@ fn rejection(tab: BrowserTab, cove: Cove) -> List<Text> {
   tab.texts(css(".rejected [data-cove={cove.name}] :is(time, .reason, p)"))
 }
 
-fn card(tab: BrowserTab, cove: Cove) -> List<Text> {
+pub fn card(tab: BrowserTab, cove: Cove) -> List<Text> {
   tab.texts(css("[data-cove={cove.name}] .holding > *"))
 }
 
@@ -42,7 +42,7 @@ fn marked(tab: BrowserTab) -> List<Text> { tab.texts(css("li:has(.if-right) h3")
 test "each card gives the chain to let out, and the wind to spare" {
   tab = open_tab("/")
   expect kept(tab) == ["Kettle Pool", "Port Ellery", "Lantern Bay", "Curlew Bight"]
-  expect tab.texts(css(".chain-out")) == [50, 48, 46, 47].map(it => "Let out {it} m of chain")
+  expect tab.texts(css(".chain-out")) == [50, 50, 50, 50].map(it => "Let out {it} m of chain")
   expect tab.texts(css(".spare")) == [6, 6, 6, 3].map(it => "Holds up to {it} kn over the forecast")
   expect marked(tab).is_empty()
 }
@@ -153,7 +153,8 @@ test "a possible wind may be over 50 kn" {
   enter(tab, "Chain", "100")
   type_forecast(tab, "18 W 50")
   expect kept(tab).size == 7 and kept(tab)[0] == "Kettle Pool"
-  expect card(tab, :kettle_pool)[0] == "Let out 79 m of chain"
+  expect card(tab, :kettle_pool)[0] == "Let out 80 m of chain"
+  expect kept(tab)[1] == "Priest's Deep" and card(tab, :priests_deep)[0] == "Let out 95 m of chain"
   expect caption(tab, :kettle_pool)
     == "Worst at 18:00: 23 cm waves in W 65 kn, from the forecast's W 50 kn at 18:00"
 }

@@ -17,6 +17,11 @@ pub const bow_height = 100
 // Even with no safety margin, the keel has to clear the bottom by this much.
 pub const least_clearance = 30
 
+// The chain has a mark at every multiple of this many metres from the anchor.
+const metres_per_mark = 5
+
+pub type ExtraMetres = Int where 0 <= it < metres_per_mark
+
 pub type Percent = Int where 0 <= it <= 100
 pub type WaveLimit = Int where 10 <= it <= 100
 
@@ -80,6 +85,9 @@ pub type Berth {
 
   // The strongest wind that's possible in the stay, which may be none of those.
   pub readonly strongest: Speed,
+
+  // What's let out beyond the least chain, to get to a mark.
+  pub readonly extra_chain: ExtraMetres = 0,
 } where winds.size == hour_count
   claim every hour in 0..hour_count {
     @winds[hour] == @caution.allowances.judge(@night.winds, @site.fetches, hour)
@@ -88,7 +96,7 @@ pub type Berth {
 
 pub fn Berth.new(site: Site, boat: Boat, night: Night, caution: Caution) -> Berth {
   claim result.site == site and result.boat == boat
-  claim result.night == night and result.caution == caution
+  claim result.night == night and result.caution == caution and result.extra_chain == 0
 
   winds =
     List.filled_by(hour_count, hour => caution.allowances.judge(night.winds, site.fetches, hour))
@@ -110,12 +118,12 @@ pub fn Berth.chain_needed(self, tide_height: Height) -> Amount {
   padded(@scope() * (@site.depth + tide_height + bow_height), @caution.margin)
 }
 
-// What the highest water calls for, or all that's aboard if that's less. Chain is let out by the
-// whole metre, and the boat swings on the extra too, so it's rounded up here and not on the page.
+// What the highest water calls for, in whole metres and with any extra, or all that's aboard if
+// that's less. The boat swings on all of it, so it's rounded up here and not on the page.
 pub fn Berth.chain_out(self) -> Amount {
   claim result % 100 == 0
 
-  min(@chain_needed(@night.highest()).ceil_div(100), @boat.chain) * 100
+  min(@chain_needed(@night.highest()).ceil_div(100) + @extra_chain, @boat.chain) * 100
 }
 
 // The radius of the circle that the stern can sweep, which grows as the tide falls.
@@ -183,6 +191,13 @@ pub fn Berth.first_fault(self) -> Fault? {
   }
 
   none
+}
+
+// The same berth with its chain let out to the next mark, or to its end if that comes first.
+pub fn Berth.on_next_mark(self) -> Berth {
+  require @extra_chain == 0
+
+  Berth { ..self, extra_chain: (-@chain_out() / 100).floor_mod(metres_per_mark) }
 }
 
 // The most uncomfortable hour has the highest waves. Of several such hours it has the strongest

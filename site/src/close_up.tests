@@ -19,15 +19,15 @@ test "a cove that passes opens at its worst hour, with each check's figures" {
   expect tab.texts(css(".outcome")) == ["Good all night"]
   expect tab.texts(css("dt")) == ["Deep enough", "Enough chain", "Room to swing", "Sheltered"]
 
-  // The cove is 2.90 m deep, and the tide is from 3.62 to 3.80 m in this hour. On 47 m of
-  // chain, the swing is √(47² − 7.52²) + 10.
+  // The cove is 2.90 m deep, and the tide is from 3.62 to 3.80 m in this hour. On 50 m of
+  // chain, the swing is √(50² − 7.52²) + 10.
   expect tab.texts(css("dd")) == [
     "The water is down to 6.52 m in this hour, and 3.40 m at the night's lowest. You need 2.56 m, of which 13 cm is for waves.",
     "Set for 24 kn, this hour takes 46.2 m of chain. You carry 55 m.",
-    "The boat swings 56.4 m from its anchor, and the shallows begin at 172.2 m.",
+    "The boat swings 59.5 m from its anchor, and the shallows begin at 172.2 m.",
     "NW 21 kn over 2.0 km of open water raises waves of 25 cm, or 30 cm with the margin. Your limit is 35 cm.",
   ]
-  expect tab.texts(css(".note")) == ["47 m of chain out", "4.82 m under the keel"]
+  expect tab.texts(css(".note")) == ["50 m of chain out", "4.82 m under the keel"]
   expect tab.texts(css(".tide-label")) == ["Highest 6.70 m", "Lowest 3.40 m"]
 }
 

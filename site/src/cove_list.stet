@@ -5,7 +5,7 @@ import ./coves { Cove }
 import ./crew_views { Votes }
 import ./leeway
 import ./planner
-import ./shortlist { Rejection }
+import ./shortlist { Rejection, as_anchored }
 import ./spotlight
 import ./strip { Strip }
 import ./wording
@@ -33,7 +33,7 @@ pub view CoveList() {
 }
 
 view KeptCove(cove: Cove) {
-  live berth = planner.current.berth(cove)
+  live berth = as_anchored(planner.current, cove)
   live spare = leeway.wind_to_spare(planner.current, cove)
 
   <li data-cove={cove} class.chosen={cove == spotlight.cove}>

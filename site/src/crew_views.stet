@@ -4,6 +4,7 @@ import ./clock { hour_text }
 import ./coves { Comfort, Cove }
 import ./crew { Seat }
 import ./planner
+import ./shortlist { as_anchored }
 import ./wording
 
 pub view CrewSettings() {
@@ -70,7 +71,7 @@ pub view Agreement() {
     <Icon name={icons.anchor}/>
     <p>
       if planner.agreed is some(cove) {
-        berth = planner.current.berth(cove)
+        berth = as_anchored(planner.current, cove)
         <strong>"Agreed: {cove.title}"</strong>
         "Anchor at {hour_text(berth.night.stay.arrive)} on {wording.chain_out(berth)} of chain."
       } else if planner.list.kept.is_empty() {

@@ -33,9 +33,9 @@ test "it takes all four votes to agree, and one can be taken back" {
   tab = open_tab("/")
   all_vote(tab, "Lantern Bay")
 
-  // The chain is 5 × (2.8 + 3.8 + 1.0) × 1.2, or 45.6 m.
+  // The chain is 5 × (2.8 + 3.8 + 1.0) × 1.2, or 45.6 m, and the next mark is at 50 m.
   expect standing(tab) == "Agreed: Lantern Bay"
-  expect tab.has_text(css(".agreement"), "Anchor at 18:00 on 46 m of chain.")
+  expect tab.has_text(css(".agreement"), "Anchor at 18:00 on 50 m of chain.")
   tab.click("Maya votes for Lantern Bay")
   expect standing(tab) == "Not agreed yet"
 }

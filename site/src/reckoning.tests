@@ -7,7 +7,16 @@ import ./wind { Point }
 
 pub data Possible { from: Point, knots: Int, source: Int, turn: Int }
 
-pub data Kept { cove: Cove, waves: List<Int>, worst_hour: Int, worst_waves: Int, chain_metres: Int }
+pub data Kept {
+  cove: Cove,
+  waves: List<Int>,
+  worst_hour: Int,
+  worst_waves: Int,
+
+  // The chain that the cove is judged on, and the chain that the crew are told to let out.
+  least_metres: Int,
+  chain_metres: Int,
+}
 
 pub data Refused { cove: Cove, hour: Int, why: Text }
 pub data Reckoning { kept: List<Kept>, refused: List<Refused> }
@@ -16,8 +25,8 @@ pub fn reckon(given: Plan) -> Reckoning {
   tides = List.filled_by(18 * 60 + 1, minute => Int(given.tide.height(minute)))
   var kept = List<Kept>(), refused = List<Refused>()
   for cove in Cove.all {
-    chain_metres = chain_to_let_out(given, cove, tides)
-    if refusal(given, cove, tides, chain_metres) is some(found) {
+    least_metres = least_chain(given, cove, tides)
+    if refusal(given, cove, tides, least_metres) is some(found) {
       refused.push(found)
       continue
     }
@@ -31,7 +40,8 @@ pub fn reckon(given: Plan) -> Reckoning {
       waves: hours.map(hour => waves(given, cove, hour)),
       worst_hour,
       worst_waves: waves(given, cove, worst_hour),
-      chain_metres,
+      least_metres,
+      chain_metres: chain_to_let_out(given, cove, tides, least_metres),
     })
   }
 
@@ -99,10 +109,16 @@ fn scope(given: Plan) -> Int {
   [3, 4, 5, 7, 8, 8, 8][max(strongest - 1, 0) / 10]
 }
 
-fn chain_to_let_out(given: Plan, cove: Cove, tides: [Int]) -> Int {
+fn least_chain(given: Plan, cove: Cove, tides: [Int]) -> Int {
   highest = tides[given.stay.arrive * 60..given.stay.leave * 60 + 1].max() else panic("no minutes")
   needed = scope(given) * (cove.depth + highest + 100) * (100 + given.caution.margin)
   min(needed.ceil_div(10_000), given.boat.chain)
+}
+
+fn chain_to_let_out(given: Plan, cove: Cove, tides: [Int], least_metres: Int) -> Int {
+  var metres = least_metres
+  while metres % 5 != 0 and metres < given.boat.chain { metres += 1 }
+  if refusal(given, cove, tides, metres) is none { metres } else { least_metres }
 }
 
 pub fn possible_winds(given: Plan, hour: Int) -> List<Possible> {

@@ -1,5 +1,5 @@
 // Sorts the coves into those that will do and those that won't.
-import ./anchoring { Check }
+import ./anchoring { Berth, Check }
 import ./clock { Hour }
 import ./coves { Cove }
 import ./crew { Objection }
@@ -41,6 +41,15 @@ pub fn rejection_of(plan: Plan, cove: Cove) -> Rejection? {
 
   fault = try plan.berth(cove).first_fault()
   Rejection { cove, hour: fault.hour, reason: :unsafe(fault.check) }
+}
+
+// The boat on the chain that the page gives for this cove. A cove is judged on the least chain, so
+// one that's listed may have no room to swing on the next mark.
+pub fn as_anchored(plan: Plan, cove: Cove) -> Berth {
+  least = plan.berth(cove)
+  if rejection_of(plan, cove) is not none { return least }
+  longer = least.on_next_mark()
+  if longer.first_fault() is none { longer } else { least }
 }
 
 pub data Shortlist { kept: List<Cove>, rejected: List<Rejection> }

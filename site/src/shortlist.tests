@@ -18,7 +18,8 @@ fn expect_plain_answer(given: Plan) {
   for kept in plain.kept {
     berth = given.berth(kept.cove)
     expect (Int(berth.worst_hour()), Int(berth.chain_out()))
-      == (kept.worst_hour, kept.chain_metres * 100)
+      == (kept.worst_hour, kept.least_metres * 100)
+    expect as_anchored(given, kept.cove).chain_out() == kept.chain_metres * 100
   }
 }
 
@@ -157,7 +158,7 @@ test "a cove is agreed by all four votes, and only while it passes" {
   expect agreed(given) is none
 }
 
-test "the swing is judged on the whole metres of chain that the crew are told to let out" {
+test "the swing is judged on whole metres of chain" {
   var given = plan.example
   given.boat = Boat { draft: 150, chain: 55, length: 5 }
   given.caution.margin = 15

@@ -1,0 +1,84 @@
+// What the page says and draws about a chain that has a mark every 5 m.
+import test_tabs { BrowserTab, css, open_tab }
+import ./allowing { card, enter, kept, type_forecast }
+
+with test_tabs
+
+fn chain_at_anchor(tab: BrowserTab, cove: Str) -> Text {
+  tab.click("At anchor")
+  tab.type("Cove", cove)
+  tab.texts(css(".note"))[0]
+}
+
+fn agree_on(tab: BrowserTab, cove: Str) {
+  for name in ["Ines", "Theo", "Maya", "Joss"] { tab.click("{name} votes for {cove}") }
+}
+
+test "the agreement, At anchor and Hour by hour all have the boat on the next mark" {
+  tab = open_tab("/")
+  agree_on(tab, "Lantern Bay")
+  expect tab.has_text(css(".agreement"), "Anchor at 18:00 on 50 m of chain.")
+  expect chain_at_anchor(tab, "Lantern Bay") == "50 m of chain out"
+  tab.click("Show 18:00")
+  expect tab.texts(css("dd"))[1].contains("this hour takes 42.9 m of chain")
+  expect tab.texts(css("dd"))[2].starts_with("The boat swings 59.6 m ")
+
+  // A unit of the drawing is ten metres.
+  radius = (tab.attribute(css("circle.swing"), "r") else "").to_float()
+  expect radius is some(units) and units.is_near(5.96, 0.01)
+  tab.click("Hour by hour")
+  expect tab.texts(css("tr:has(.now) [data-check=chain]")) == ["42.9 m"]
+  expect tab.texts(css("tr:has(.now) [data-check=swing]"))[0].starts_with("59.6 m /")
+}
+
+test "a length goes up to the next mark, unless it's on one" {
+  tab = open_tab("/")
+  type_forecast(tab, "18 W 10")
+  expect kept(tab).size == 8
+
+  // The least chain is 30, 31, 34 and 27 m.
+  expect card(tab, :kettle_pool)[0] == "Let out 30 m of chain"
+  expect card(tab, :north_wick)[0] == "Let out 35 m of chain"
+  expect card(tab, :priests_deep)[0] == "Let out 35 m of chain"
+  expect card(tab, :smugglers_hole)[0] == "Let out 30 m of chain"
+}
+
+test "a rejected cove is shown on the least chain" {
+  tab = open_tab("/")
+  tab.type("Direction", "2")
+  expect chain_at_anchor(tab, "Port Ellery") == "48 m of chain out"
+  expect tab.texts(css(".outcome")) == ["Too exposed at 18:00"]
+  tab.type("Direction", "0")
+  expect kept(tab).has("Port Ellery") and tab.texts(css(".note"))[0] == "50 m of chain out"
+}
+
+test "a cove that only a wish rules out is shown on the least chain too" {
+  tab = open_tab("/")
+  tab.click("Theo wants a pub")
+  expect chain_at_anchor(tab, "Curlew Bight") == "47 m of chain out"
+  expect tab.texts(css(".outcome")) == ["No pub at 18:00"]
+}
+
+test "a chain that ends before the next mark is all let out" {
+  tab = open_tab("/")
+  enter(tab, "Chain", "48")
+  expect kept(tab) == ["Port Ellery", "Lantern Bay", "Curlew Bight"]
+  expect tab.texts(css(".chain-out")) == [48, 48, 48].map(it => "Let out {it} m of chain")
+  expect chain_at_anchor(tab, "Lantern Bay") == "48 m of chain out"
+}
+
+// At low water there's 42.31 m of room. The boat swings 40.69 m on 27 m of chain, 42.71 m on 29 m
+// and 43.72 m on 30 m.
+test "a cove with no room for the longer length stays listed, on the least chain" {
+  tab = open_tab("/")
+  type_forecast(tab, "18 W 10")
+  enter(tab, "Length", "14")
+  enter(tab, "Chain", each("55", "29"))
+  expect card(tab, :smugglers_hole)[0] == "Let out 27 m of chain"
+  agree_on(tab, "Smuggler's Hole")
+  expect tab.has_text(css(".agreement"), "Anchor at 18:00 on 27 m of chain.")
+  expect chain_at_anchor(tab, "Smuggler's Hole") == "27 m of chain out"
+  tab.click("Hour by hour")
+  expect tab.texts(css("[data-check=swing]")).has("40.7 m / 42.3 m")
+  expect tab.count(css(".figure.out")) == 0
+}
