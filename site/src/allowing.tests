@@ -123,10 +123,11 @@ test "an hour of timing brings in a wind that's forecast for after the boat has 
   type_forecast(tab, "18 W 10\n07 W 10\n08 N 18")
   expect kept(tab).size == 8
   expect card(tab, :kettle_pool)
-    == ["Let out 30 m of chain", "Holds up to 15 kn or more over the forecast"]
+    == ["Let out 30 m of chain", "Holds up to 15 kn or more over the forecast, on 50 m of chain"]
   tab.type("Timing", "1")
   expect kept(tab).size == 6
-  expect card(tab, :kettle_pool) == ["Let out 40 m of chain", "Holds up to 12 kn over the forecast"]
+  expect card(tab, :kettle_pool)
+    == ["Let out 40 m of chain", "Holds up to 12 kn over the forecast, on 50 m of chain"]
   expect marked(tab) == ["North Wick", "Smuggler's Hole"]
   north_wick = rejection(tab, :north_wick)
   expect north_wick[..2] == ["07:00", "Too exposed"]

@@ -129,3 +129,19 @@ test "Hour by hour shows all its columns on a phone, without scrolling sideways"
     }
   }
 }
+
+test "the longest line about the wind to spare fits its card, from a phone to a desktop" {
+  set_time_limit(120s)
+  var given = plan.example
+  given.boat.chain = 150
+  given.caution = Caution { margin: 50, wave_limit: 100 }
+  given.forecast = weather.parse("18 W 35")
+  tab = open_tab("/#plan={given.to_code()}")
+  expect tab.is_visible("Holds up to 15 kn or more over the forecast, on 100 m of chain")
+  for width in [320, 360, 390, 800, 1280] {
+    tab.resize(width, 800)
+    expect not tab.overflows_horizontally(css(".results"))
+    expect not tab.overflows_horizontally(css("[data-cove=monks_bay] .holding"))
+    expect is_inside(tab, ".holding > *", "[data-cove=monks_bay]")
+  }
+}

@@ -34,6 +34,9 @@ h3 { margin: 0 auto 0 0; font: 600 1.05rem/1.3 var(--font-heading); }
   font-size: 0.8125rem;
 }
 
+/* This breaks a long line in the middle, so that its length and unit stay together. */
+.spare { text-wrap: balance; }
+
 .rejected li {
   display: grid;
   grid-template-columns: auto 1fr;

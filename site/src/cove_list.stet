@@ -34,7 +34,7 @@ pub view CoveList() {
 
 view KeptCove(cove: Cove) {
   live berth = as_anchored(planner.current, cove)
-  live spare = leeway.wind_to_spare(planner.current, cove)
+  live spare = leeway.spare_of(planner.current, cove)
 
   <li data-cove={cove} class.chosen={cove == spotlight.cove}>
     <header>

@@ -91,6 +91,12 @@ test "drawn plans have every kind of cove, rejection, tie and vote" {
     expect answers.count(answer => answer.refused.any(it => it.why == why)) >= 10
   }
 
+  // Some lengths go up to a mark, some to the end of the chain, and some have to stay as they are.
+  cards = answers.flat_map(it => it.kept).filter(it => it.least_metres % 5 != 0)
+  expect cards.count(it => it.chain_metres % 5 == 0) >= 10
+  expect cards.any(it => it.chain_metres % 5 != 0 and it.chain_metres > it.least_metres)
+  expect cards.any(it => it.chain_metres == it.least_metres)
+
   expect answers.count(it => it.kept[0].worst_waves == it.kept[1].worst_waves) >= 10
   expect 50 <= plans.count(given => reckon(given).agreed(given) is not none) <= 170
   expect plans.count(it => it.boat.length > 12 and it.caution.wave_limit > 60) >= 20

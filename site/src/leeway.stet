@@ -1,10 +1,10 @@
 // How near each verdict is to going the other way.
 import ./allowances { Allowances, ExtraKnots }
-import ./anchoring { Caution, Percent }
+import ./anchoring { Amount, Caution, Percent }
 import ./coves { Cove }
 import ./plan { Plan }
 import ./promises { larger_allowances_add_no_cove, larger_margin_adds_no_cove }
-import ./shortlist { narrow, rejection_of }
+import ./shortlist { as_anchored, narrow, rejection_of }
 
 fn is_listed(plan: Plan, cove: Cove) -> Bool { rejection_of(plan, cove) is none }
 
@@ -31,6 +31,16 @@ pub fn wind_to_spare(plan: Plan, cove: Cove) -> ExtraKnots {
   })
 
   allowed + further
+}
+
+// A listed cove's wind to spare, and the chain to let out for it if that's another length.
+pub data Spare { knots: ExtraKnots, other_chain: Amount? }
+
+pub fn spare_of(plan: Plan, cove: Cove) -> Spare {
+  knots = wind_to_spare(plan, cove)
+  chain = as_anchored(with_strength(plan, knots), cove).chain_out()
+  is_same = chain == as_anchored(plan, cove).chain_out()
+  Spare { knots, other_chain: if is_same { none } else { chain } }
 }
 
 // Whether it's only the allowances that keep a cove off the list.

@@ -17,6 +17,15 @@ test "the wind to spare is the most strength at which a plain reckoning keeps th
       expect answers.map(it => it.keeps(kept.cove))
         == List.filled_by(16, strength => strength <= spare)
       found.add(spare)
+
+      then = answers[spare].kept.first_where(it => it.cove == kept.cove) else panic("it's kept")
+      other_chain: Amount? = if then.chain_metres == kept.chain_metres {
+        none
+      } else {
+        then.chain_metres * 100
+      }
+
+      expect spare_of(given, kept.cove) == Spare { knots: spare, other_chain }
     }
   }
 

@@ -82,3 +82,37 @@ test "a cove with no room for the longer length stays listed, on the least chain
   expect tab.texts(css("[data-check=swing]")).has("40.7 m / 42.3 m")
   expect tab.count(css(".figure.out")) == 0
 }
+
+const holds_most = "Holds up to 15 kn or more over the forecast"
+
+test "the wind to spare names the chain that it takes, if that's another length" {
+  tab = open_tab("/")
+  type_forecast(tab, "18 W 10")
+  expect card(tab, :kettle_pool)[1] == "{holds_most}, on 50 m of chain"
+  expect card(tab, :north_wick)[1] == "{holds_most}, on 55 m of chain"
+  expect card(tab, :priests_deep)[1] == "Holds up to 10 kn over the forecast, on 50 m of chain"
+  expect card(tab, :smugglers_hole)[1] == "Holds up to 0 kn over the forecast"
+}
+
+test "as the strength rises, a card comes to give the length that it named" {
+  tab = open_tab("/")
+  type_forecast(tab, "18 W 10")
+  tab.type("Strength", "1")
+  expect card(tab, :kettle_pool) == ["Let out 40 m of chain", "{holds_most}, on 50 m of chain"]
+  expect card(tab, :north_wick) == ["Let out 45 m of chain", "{holds_most}, on 55 m of chain"]
+  expect card(tab, :priests_deep)
+    == ["Let out 50 m of chain", "Holds up to 10 kn over the forecast"]
+  tab.type("Strength", "15")
+  expect card(tab, :kettle_pool) == ["Let out 50 m of chain", holds_most]
+  expect card(tab, :north_wick) == ["Let out 55 m of chain", holds_most]
+}
+
+test "a shorter length is named, if that wind's waves leave no room to swing on the mark" {
+  tab = open_tab("/")
+  type_forecast(tab, "18 W 0")
+  enter(tab, "Length", "13")
+  holds = "Holds up to 10 kn over the forecast"
+  expect card(tab, :smugglers_hole) == ["Let out 30 m of chain", "{holds}, on 27 m of chain"]
+  tab.type("Strength", "10")
+  expect card(tab, :smugglers_hole) == ["Let out 27 m of chain", holds]
+}

@@ -1,10 +1,10 @@
 // Puts figures and rejections into words.
-import ./allowances { ExtraKnots }
-import ./anchoring { Berth, Check, Measure }
+import ./allowances
+import ./anchoring { Amount, Berth, Check, Measure }
 import ./clock { Hour }
 import ./coves { Tenths }
 import ./crew
-import ./leeway { Miss }
+import ./leeway { Miss, Spare }
 import ./plan { Plan }
 import ./shortlist { Reason, Rejection }
 import ./wind { Fetch }
@@ -18,16 +18,19 @@ pub fn metres(centimetres: Int) -> Text {
 // The abbreviation is for nautical miles.
 pub fn miles(distance: Tenths) -> Text { "{tenths(distance)} nm" }
 
-// The crew are told the very length that the swing was judged on.
+fn whole_metres(chain: Amount) -> Text { "{chain / 100} m" }
+
+// The crew are told the very length that the swing is worked out on.
 pub fn chain_out(berth: Berth) -> Text {
   claim any told in 1..=150 { result == "{told} m" and told * 100 == berth.chain_out() }
 
-  "{berth.chain_out() / 100} m"
+  whole_metres(berth.chain_out())
 }
 
-pub fn wind_to_spare(knots: ExtraKnots) -> Text {
-  or_more = if knots == allowances.max_strength { " or more" } else { "" }
-  "Holds up to {knots} kn{or_more} over the forecast"
+pub fn wind_to_spare(spare: Spare) -> Text {
+  or_more = if spare.knots == allowances.max_strength { " or more" } else { "" }
+  on_chain = spare.other_chain.map(chain => ", on {whole_metres(chain)} of chain") else ""
+  "Holds up to {spare.knots} kn{or_more} over the forecast{on_chain}"
 }
 
 pub fn open_water(fetch: Fetch) -> Text {
