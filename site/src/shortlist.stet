@@ -47,7 +47,8 @@ pub fn rejection_of(plan: Plan, cove: Cove) -> Rejection? {
 // one that's listed may have no room to swing on the next mark.
 pub fn as_anchored(plan: Plan, cove: Cove) -> Berth {
   least = plan.berth(cove)
-  if rejection_of(plan, cove) is not none { return least }
+  is_listed = crew.objection_to(plan.crew, cove) is none and least.first_fault() is none
+  if not is_listed { return least }
   longer = least.on_next_mark()
   if longer.first_fault() is none { longer } else { least }
 }
