@@ -193,9 +193,15 @@ pub fn Berth.first_fault(self) -> Fault? {
   none
 }
 
+pub spec fn Berth.is_same_but_for_chain(self, other: Berth) -> Bool {
+  identical(self, Berth { ..other, extra_chain: @extra_chain })
+}
+
 // The same berth with its chain let out to the next mark, or to its end if that comes first.
 pub fn Berth.on_next_mark(self) -> Berth {
   require @extra_chain == 0
+  claim result.is_same_but_for_chain(self)
+  claim result.chain_out() == min(@chain_out().ceil_div(500) * 500, @boat.chain * 100)
 
   Berth { ..self, extra_chain: (-@chain_out() / 100).floor_mod(metres_per_mark) }
 }

@@ -11,7 +11,7 @@ import ./rules {
   is_possible, is_sheltered, gives_scope_for, knots_from, point_from, water_at, water_out_at,
   waves_at,
 }
-import ./shortlist { narrow }
+import ./shortlist { as_anchored, narrow }
 import ./tide { Height }
 import ./wind { Fetch, Speed, wave_height }
 
@@ -25,12 +25,14 @@ pub proof fn keel_stays_clear(plan: Plan, cove: Cove, hour: Hour, minute: Minute
 }
 
 // The chain that the crew are told to let out is aboard, and at every minute it gives the scope for
-// any wind that's possible in the stay.
+// any wind that's possible in the stay. So does the least chain, which the cove was judged on.
 pub proof fn chain_is_long_enough(plan: Plan, cove: Cove, minute: Minute) {
   require narrow(plan).kept.has(cove) and is_at_anchor(plan, minute)
 
   spec berth = plan.berth(cove)
-  claim berth.chain_out() <= plan.boat.chain * 100
+  spec told = as_anchored(plan, cove).chain_out()
+  claim berth.chain_out() <= told <= plan.boat.chain * 100
+  claim gives_scope(plan, cove, minute, told)
   claim gives_scope(plan, cove, minute, berth.chain_out())
 
   prove berth.passes(:chain, berth.night.high_hour)
@@ -40,6 +42,7 @@ pub proof fn chain_is_long_enough(plan: Plan, cove: Cove, minute: Minute) {
 
   // That's the scope for the strongest possible wind, so it does for every other.
   judging.strongest_sets_the_scope(plan, cove, minute, berth.chain_out())
+  judging.strongest_sets_the_scope(plan, cove, minute, told)
 }
 
 // Wherever that chain lets the bow go, at any minute, the stern stays off the shore, and over water
@@ -47,7 +50,7 @@ pub proof fn chain_is_long_enough(plan: Plan, cove: Cove, minute: Minute) {
 pub proof fn boat_swings_clear(plan: Plan, cove: Cove, hour: Hour, minute: Minute, bow: Int) {
   require narrow(plan).kept.has(cove) and is_in_stay(plan, hour) and is_in_hour(hour, minute)
 
-  spec berth = plan.berth(cove)
+  spec berth = as_anchored(plan, cove)
 
   require can_reach(plan, cove, minute, berth.chain_out(), bow)
 
@@ -81,7 +84,7 @@ pub proof fn keel_never_strikes(
   keel: Int,
 ) {
   require narrow(plan).kept.has(cove) and is_in_stay(plan, hour) and is_in_hour(hour, minute)
-  require can_reach(plan, cove, minute, plan.berth(cove).chain_out(), bow)
+  require can_reach(plan, cove, minute, as_anchored(plan, cove).chain_out(), bow)
   require 0 <= keel <= bow + plan.boat.length * 100
 
   spec twice_the_trough = 2 * water_out_at(plan, cove, minute, keel) - waves_at(plan, cove, hour)
@@ -114,7 +117,7 @@ pub proof fn holds_in_any_possible_wind(
   require narrow(plan).kept.has(cove) and is_in_stay(plan, hour) and is_at_anchor(plan, minute)
   require is_possible(plan, hour, source, turn) and knots <= knots_from(plan, source)
 
-  spec chain = plan.berth(cove).chain_out()
+  spec chain = as_anchored(plan, cove).chain_out()
   spec fetch = cove.site().fetches[point_from(plan, source, turn)]
   spec waves = wave_height(knots, fetch)
   spec depth = plan.boat.draft + 30 + (waves + 1) / 2
@@ -227,6 +230,7 @@ proof fn waves_grow_with_allowances(plan: Plan, larger: Allowances, cove: Cove, 
 spec fn is_easier(eased: Berth, berth: Berth) -> Bool {
   eased.site == berth.site
     and eased.boat == berth.boat
+    and eased.extra_chain == berth.extra_chain
     and eased.night.stay == berth.night.stay
     and eased.night.tide == berth.night.tide
     and eased.caution.wave_limit == berth.caution.wave_limit

@@ -46,6 +46,10 @@ pub fn rejection_of(plan: Plan, cove: Cove) -> Rejection? {
 // The boat on the chain that the page gives for this cove. A cove is judged on the least chain, so
 // one that's listed may have no room to swing on the next mark.
 pub fn as_anchored(plan: Plan, cove: Cove) -> Berth {
+  claim never panics
+  claim result.is_same_but_for_chain(plan.berth(cove))
+  claim if is_acceptable(plan, cove) { result.holds() } else { identical(result, plan.berth(cove)) }
+
   least = plan.berth(cove)
   is_listed = crew.objection_to(plan.crew, cove) is none and least.first_fault() is none
   if not is_listed { return least }
