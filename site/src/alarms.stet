@@ -12,16 +12,22 @@ import ./tide { Height }
 
 // Whether the stern can get within a centimetre of the shore or the shallows. That centimetre is
 // for the fraction that's lost by measuring the bow's distance in whole ones.
-spec fn overhangs(plan: Plan, cove: Cove, hour: Hour, minute: Minute) -> Bool {
+spec fn overhangs(plan: Plan, cove: Cove, hour: Hour, minute: Minute, chain: Int) -> Bool {
   any bow: Int {
-    can_reach(plan, cove, minute, plan.berth(cove).chain_out(), bow)
+    can_reach(plan, cove, minute, chain, bow)
       and not floats_at(plan, cove, hour, minute, bow + plan.boat.length * 100 + 1)
   }
 }
 
 // Whether the chain is too short to reach the seabed, so that nothing holds the boat.
-spec fn drifts(plan: Plan, cove: Cove, minute: Minute) -> Bool {
-  not can_reach(plan, cove, minute, plan.berth(cove).chain_out(), 0)
+spec fn drifts(plan: Plan, cove: Cove, minute: Minute, chain: Int) -> Bool {
+  not can_reach(plan, cove, minute, chain, 0)
+}
+
+pub spec fn breaks_the_swing(plan: Plan, cove: Cove, hour: Hour, chain: Int) -> Bool {
+  any minute in hour * 60..=hour * 60 + 60 {
+    drifts(plan, cove, minute, chain) or overhangs(plan, cove, hour, minute, chain)
+  }
 }
 
 spec fn is_broken(plan: Plan, cove: Cove, check: Check, hour: Hour) -> Bool {
@@ -33,9 +39,7 @@ spec fn is_broken(plan: Plan, cove: Cove, check: Check, hour: Hour) -> Bool {
     :chain => any minute in start..=end {
       not gives_scope(plan, cove, minute, plan.boat.chain * 100)
     }
-    :swing => any minute in start..=end {
-      drifts(plan, cove, minute) or overhangs(plan, cove, hour, minute)
-    }
+    :swing => breaks_the_swing(plan, cove, hour, plan.berth(cove).chain_out())
     :shelter => not is_sheltered(plan, cove, hour)
   }
 }
@@ -66,13 +70,13 @@ pub proof fn check_is_exact(plan: Plan, cove: Cove, check: Check, hour: Hour) {
   match check {
     :depth => depth_is_exact(plan, cove, hour)
     :chain => chain_is_exact(plan, cove, hour)
-    :swing => swing_is_exact(plan, cove, hour)
+    :swing => swing_is_exact(plan, cove, plan.berth(cove), hour)
     :shelter => shelter_is_exact(plan, cove, hour)
   }
 }
 
 // The swing would be a false alarm if it were judged on more chain than there's any call for.
-pub proof fn no_spare_metre_is_let_out(plan: Plan, cove: Cove) {
+pub proof fn least_chain_has_no_spare_metre(plan: Plan, cove: Cove) {
   claim any minute in plan.stay.arrive * 60..=plan.stay.leave * 60 {
     not gives_scope(plan, cove, minute, plan.berth(cove).chain_out() - 100)
   }
@@ -116,58 +120,63 @@ proof fn shelter_is_exact(plan: Plan, cove: Cove, hour: Hour) {
   claim plan.berth(cove).passes(:shelter, hour) != is_broken(plan, cove, :shelter, hour)
 }
 
-proof fn swing_is_exact(plan: Plan, cove: Cove, hour: Hour) {
-  require is_in_stay(plan, hour)
-  claim plan.berth(cove).passes(:swing, hour) != is_broken(plan, cove, :swing, hour)
+pub proof fn swing_is_exact(plan: Plan, cove: Cove, berth: Berth, hour: Hour) {
+  require is_in_stay(plan, hour) and berth.is_same_but_for_chain(plan.berth(cove))
 
-  berth = plan.berth(cove)
+  spec chain = berth.chain_out()
+  claim berth.passes(:swing, hour) != breaks_the_swing(plan, cove, hour, chain)
+
   low = berth.night.waters[hour].low
   if berth.passes(:swing, hour) {
     // The boat keeps its anchor on the bottom, and its stern clear of the shallows.
-    prove every minute in hour * 60..=hour * 60 + 60 { not drifts(plan, cove, minute) }
+    prove every minute in hour * 60..=hour * 60 + 60 { not drifts(plan, cove, minute, chain) } by {
+      drift_is_exact(plan, cove, minute, chain)
+    }
+
     prove every minute in hour * 60..=hour * 60 + 60 {
-      not overhangs(plan, cove, hour, minute)
+      not overhangs(plan, cove, hour, minute, chain)
     } by {
-      clear_at_low_water_is_clear(plan, cove, hour, minute, low)
+      clear_at_low_water_is_clear(plan, cove, berth, hour, minute, low)
     }
   } else if not berth.is_adrift(hour) {
     // At the hour's lowest water, the bow really can get as far as the check says.
     prove every minute in hour * 60..=hour * 60 + 60 {
-      if plan.tide.height(minute) == low { overhangs(plan, cove, hour, minute) }
+      if plan.tide.height(minute) == low { overhangs(plan, cove, hour, minute, chain) }
     } by {
-      wide_swing_overhangs(plan, cove, hour, minute)
+      wide_swing_overhangs(plan, cove, berth, hour, minute)
     }
 
     // Some minute has that lowest water.
-    prove any minute in hour * 60..=hour * 60 + 60 { overhangs(plan, cove, hour, minute) }
+    prove any minute in hour * 60..=hour * 60 + 60 { overhangs(plan, cove, hour, minute, chain) }
   } else {
     // At the hour's highest water, the chain doesn't reach the bottom.
     prove every minute in hour * 60..=hour * 60 + 60 {
-      if plan.tide.height(minute) == berth.night.waters[hour].high { drifts(plan, cove, minute) }
+      if plan.tide.height(minute) == berth.night.waters[hour].high {
+        drifts(plan, cove, minute, chain)
+      }
     } by {
-      short_chain_drifts(plan, cove, minute)
+      drift_is_exact(plan, cove, minute, chain)
     }
   }
 }
 
-proof fn short_chain_drifts(plan: Plan, cove: Cove, minute: Minute) {
-  require plan.berth(cove).chain_out() < water_at(plan, cove, minute) + 100
-  claim drifts(plan, cove, minute)
+proof fn drift_is_exact(plan: Plan, cove: Cove, minute: Minute, chain: Amount) {
+  claim drifts(plan, cove, minute, chain) == (chain < water_at(plan, cove, minute) + 100)
 }
 
 proof fn clear_at_low_water_is_clear(
   plan: Plan,
   cove: Cove,
+  berth: Berth,
   hour: Hour,
   minute: Minute,
   low: Height,
 ) {
-  spec berth = plan.berth(cove)
-
+  require berth.is_same_but_for_chain(plan.berth(cove))
   require low <= plan.tide.height(minute)
   require berth.swing(low) <= berth.site.room(low, berth.depth_needed(hour))
 
-  claim not overhangs(plan, cove, hour, minute)
+  claim not overhangs(plan, cove, hour, minute, berth.chain_out())
 
   room_grows(berth.site, low, plan.tide.height(minute), berth.depth_needed(hour))
   prove every bow: Int {
@@ -180,14 +189,14 @@ proof fn clear_at_low_water_is_clear(
   }
 }
 
-proof fn wide_swing_overhangs(plan: Plan, cove: Cove, hour: Hour, minute: Minute) {
-  spec berth = plan.berth(cove)
+proof fn wide_swing_overhangs(plan: Plan, cove: Cove, berth: Berth, hour: Hour, minute: Minute) {
   spec height = plan.tide.height(minute)
 
+  require berth.is_same_but_for_chain(plan.berth(cove))
   require cove.depth + height + 100 <= berth.chain_out()
   require berth.swing(height) > berth.site.room(height, berth.depth_needed(hour))
 
-  claim overhangs(plan, cove, hour, minute)
+  claim overhangs(plan, cove, hour, minute, berth.chain_out())
 
   bow = reach(berth.chain_out(), cove.depth + height + 100) - 1
   room_is_exact(plan, cove, hour, minute, bow + plan.boat.length * 100 + 1)

@@ -1,9 +1,11 @@
 // How near each verdict is to going the other way.
 import ./allowances { Allowances, ExtraKnots }
 import ./anchoring { Amount, Caution, Percent }
+import ./clock { Hour, Minute }
 import ./coves { Cove }
 import ./plan { Plan }
 import ./promises { larger_allowances_add_no_cove, larger_margin_adds_no_cove }
+import ./rules { can_reach, floats_at, gives_scope, is_in_hour, is_in_stay }
 import ./shortlist { as_anchored, narrow, rejection_of }
 
 fn is_listed(plan: Plan, cove: Cove) -> Bool { rejection_of(plan, cove) is none }
@@ -37,6 +39,9 @@ pub fn wind_to_spare(plan: Plan, cove: Cove) -> ExtraKnots {
 pub data Spare { knots: ExtraKnots, other_chain: Amount? }
 
 pub fn spare_of(plan: Plan, cove: Cove) -> Spare {
+  claim never panics
+  claim result.knots == wind_to_spare(plan, cove)
+
   knots = wind_to_spare(plan, cove)
   chain = as_anchored(with_strength(plan, knots), cove).chain_out()
   is_same = chain == as_anchored(plan, cove).chain_out()
@@ -66,9 +71,13 @@ pub fn nearest_miss(plan: Plan) -> Miss? {
 }
 
 // The claims' own ways to vary a plan, so that a slip in the code's can't reach them.
-spec fn list_at_strength(plan: Plan, strength: ExtraKnots) -> [Cove] {
+spec fn at_strength(plan: Plan, strength: ExtraKnots) -> Plan {
   allowances = Allowances { ..plan.caution.allowances, strength }
-  narrow(Plan { ..plan, caution: Caution { ..plan.caution, allowances } }).kept
+  Plan { ..plan, caution: Caution { ..plan.caution, allowances } }
+}
+
+spec fn list_at_strength(plan: Plan, strength: ExtraKnots) -> [Cove] {
+  narrow(at_strength(plan, strength)).kept
 }
 
 spec fn list_if_right(plan: Plan, margin: Percent) -> [Cove] {
@@ -95,6 +104,44 @@ pub proof fn wind_to_spare_is_exact(plan: Plan, cove: Cove, strength: ExtraKnots
       with_strength(plan, strength).caution.allowances,
       cove,
     )
+  }
+}
+
+// With the strength set to its wind to spare, a cove is still listed. Its card gives the length
+// that was named for that wind, or the same as before if none was. The same length is never named.
+pub proof fn named_chain_is_given(plan: Plan, cove: Cove) {
+  require narrow(plan).kept.has(cove)
+
+  spec spare = spare_of(plan, cove)
+  spec before = as_anchored(plan, cove).chain_out()
+  spec after = as_anchored(at_strength(plan, spare.knots), cove).chain_out()
+  claim list_at_strength(plan, spare.knots).has(cove)
+  claim if spare.other_chain is some(named) {
+    after == named and named != before
+  } else {
+    after == before
+  }
+
+  wind_to_spare_is_exact(plan, cove, spare.knots)
+}
+
+// A crew who trust a card in its wind to spare aren't left with too little chain, or on the shore.
+pub proof fn card_can_be_trusted(plan: Plan, cove: Cove, hour: Hour, minute: Minute, bow: Int) {
+  require narrow(plan).kept.has(cove) and is_in_stay(plan, hour) and is_in_hour(hour, minute)
+
+  spec spare = spare_of(plan, cove)
+  spec windier = at_strength(plan, spare.knots)
+  spec chain = spare.other_chain else as_anchored(plan, cove).chain_out()
+  spec stern = bow + plan.boat.length * 100
+  claim chain <= plan.boat.chain * 100 and gives_scope(windier, cove, minute, chain)
+  claim if can_reach(windier, cove, minute, chain, bow) {
+    stern < cove.site().shore and floats_at(windier, cove, hour, minute, stern)
+  }
+
+  named_chain_is_given(plan, cove)
+  promises.chain_is_long_enough(windier, cove, minute)
+  if can_reach(windier, cove, minute, chain, bow) {
+    promises.boat_swings_clear(windier, cove, hour, minute, bow)
   }
 }
 
