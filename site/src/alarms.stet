@@ -154,8 +154,6 @@ pub proof fn swing_is_exact(plan: Plan, cove: Cove, berth: Berth, hour: Hour) {
       if plan.tide.height(minute) == berth.night.waters[hour].high {
         drifts(plan, cove, minute, chain)
       }
-    } by {
-      drift_is_exact(plan, cove, minute, chain)
     }
   }
 }

@@ -121,8 +121,6 @@ pub proof fn named_chain_is_given(plan: Plan, cove: Cove) {
   } else {
     after == before
   }
-
-  wind_to_spare_is_exact(plan, cove, spare.knots)
 }
 
 // A crew who trust a card in its wind to spare aren't left with too little chain, or on the shore.
