@@ -47,3 +47,67 @@ These follow README.md, but could hurt a crew. Each starts from the example plan
    open to the east, listed for a boat that leaves at 08:00. Nothing judges the way out. If two friends
    vote at once and swap links, each one's votes replace the other's, and so does their draft, with
    only "This is the plan from the link" to say so.
+
+## 2027-01-09, a second look at the same code
+
+Two more bugs. The first lists a cove where the boat would be aground on the figures that are showing.
+The swipe above hasn't been mended, and the owner's three points above still stand.
+
+### What was tried
+
+All of it was on the released page, in Chromium. Touch and high contrast were emulated, with no real
+phone or on-screen keyboard.
+
+- A figure that's been typed but not yet left, followed by each kind of control, by mouse and by touch.
+- At anchor, for every cove and hour of 150 drawn plans, which is 18,264 views. Its sentences, ticks,
+  circles and keel figure agreed with each other, and with the cards, the strips and the rejections.
+- Entry by the keyboard alone, decimal commas, the wheel over a field, and a name in an input method.
+- Blocked storage, a frozen tab, coming Back to a page after another tab's changes, a link with a
+  query or `index.html` in it, Copy link over plain HTTP, and opening the page a week later.
+- Dark mode, high contrast, printing, a phone on its side, and the chart's names on a phone.
+- The largest allowances with all twelve coves listed. A key took about 20 ms, or 100 ms with the
+  processor slowed six times.
+- The routes, against the shortest by sea that keep about 30 m off the coast. None crosses land or is
+  understated, and the most that one is longer by is 0.3 nm.
+
+### Bugs
+
+**1. On a touch screen, the list ignores a typed draft while it follows the sliders.**
+
+- **Input:** the example plan at 390 × 800, with touch. Tap Boat and crew, tap Draft and type `2.9`,
+  without pressing Enter. Drag low water down to 0.00 m, and scroll to the list.
+- **Right answer:** no cove passes, or else the page says that the draft isn't counted yet. Lantern Bay
+  has 2.80 m at the night's lowest, so the boat would be aground.
+- **What it did:** Draft reads 2.9 and Tide reads "0.00 m to 3.80 m", under "4 of 12 coves will do".
+  Lantern Bay is "Good all night". The new tide is judged and saved, but with the old 1.70 m draft.
+  The margin's slider does the same, and changes the count, so the list looks up to date. Only the
+  field's focus ring shows that anything is unfinished.
+- The wind goes the same way. Type `40` in the knots at 22:00, and scroll down. One screen shows the 40
+  above Kettle Pool's "Worst at 01:00: 9 cm waves in W 24 kn" and "Let out 50 m of chain". With 40 kn,
+  no cove passes.
+- It lasts until Enter, or a tap on something else, such as a button or the chart. A reload before
+  then loses the figure, with no notice. With a mouse the list waits too, but pressing a slider does
+  bring the figure in.
+
+**2. In high contrast, every strip is blank.** This is a small one.
+
+- **Input:** the example plan with `forced-colors: active`, as under Windows' contrast themes.
+- **Right answer:** each listed cove has its strip of waves, as SPEC.md and README.md say.
+- **What it did:** each card has a row of hours under an empty space. The timeline's wind bars and
+  three of the chart's four keys are gone too. The caption still gives the worst hour. Printing
+  without backgrounds blanks the strips as well.
+
+### For the owner to decide
+
+1. **An old night's agreement is shown as tonight's.** Have all four vote for Lantern Bay, and open the
+   page with the clock a week on. It says "Agreed: Lantern Bay. Anchor at 18:00 on 50 m of chain", on
+   last week's wind and tide, with no date. The votes outlast new forecasts too. Type `18 E 20`, and
+   they're hidden with the rejected cove, where they can't be taken back. Type `18 W 10`, and it's
+   agreed again, on 30 m, though nobody has voted. Start over clears them, but resets the boat too.
+   Should a plan show its age, or should there be a way to begin a new night with the same boat?
+2. **Two rejected coves' names sit beside another cove's green tick.** On the example's chart at 390 px,
+   "Smuggler's Hole" runs from its own marker to within 4 px of Lantern Bay's tick, and reads as if it
+   had passed. "Seal Haven" is nearer to Kettle Pool's marker than to its own, on a desktop too.
+3. **Earlier plans can all read alike.** A line gives only the draft, the margin, the strongest wind
+   and the number of votes. Plans that differ in the chain, the tide, the stay or the allowances
+   differ there only by when they were replaced.
