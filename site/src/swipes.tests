@@ -1,6 +1,9 @@
 // A finger that scrolls the page leaves the plan alone. One that drags a thumb moves it.
-import test_tabs { BrowserTab, css, open_blank_tab }
+import json
+import random { Rng }
+import test_tabs { BrowserTab, css, open_blank_tab, wait }
 import ./allowing { kept }
+import ./drawn { plan_with_allowances }
 
 with test_tabs
 
@@ -18,12 +21,20 @@ fn scroll_to_middle(tab: BrowserTab, target: Str) {
 
 fn captions(tab: BrowserTab) -> List<Text> { tab.texts(css(".caption output")) }
 
-// Drags sideways from the thumb's middle, where the thumb is a fraction of the way along its track.
-pub fn drag_thumb(tab: BrowserTab, slider: Str, fraction: F64, pixels: F64) {
-  track = tab.bounding_box(slider)
-  (x, y) = (8.0 + (track.width - 16.0) * fraction, track.height / 2.0)
-  tab.finger_down(slider, x, y)
-  tab.finger_move(slider, x + pixels, y)
+// How many pixels along its slider a thumb's middle is.
+fn thumb_of(tab: BrowserTab, slider: Str) -> F64 {
+  [least, at, most] = [
+    tab.attribute(slider, "min"),
+    tab.value(slider),
+    tab.attribute(slider, "max"),
+  ].filter_map(text => text?.to_float()) else panic("a slider has a value and two ends")
+  8.0 + (tab.bounding_box(slider).width - 16.0) * (at - least) / max(most - least, 1.0)
+}
+
+pub fn drag_thumb(tab: BrowserTab, slider: Str, pixels: F64) {
+  x = thumb_of(tab, slider)
+  tab.finger_down(slider, x, 10.0)
+  tab.finger_move(slider, x + pixels, 10.0)
   tab.finger_up()
 }
 
@@ -44,6 +55,43 @@ test "a swipe down from the tide's track only scrolls the page, and a thumb can 
     tab.reload()
   }
 
-  drag_thumb(tab, "Safety margin", 0.2, 70.0)
+  drag_thumb(tab, "Safety margin", 70.0)
   expect captions(tab)[0] == "40%"
+}
+
+// A real finger wobbles before it sets off, and seldom goes straight.
+fn swipe(tab: BrowserTab, target: Str, x: F64, edit rng: Rng) {
+  scroll_to_middle(tab, target)
+  before = tab.bounding_box(target)
+  y = before.height / 2.0
+  wobble = F64(rng.between(-10, 10))
+  tab.finger_down(target, x, y)
+  tab.finger_move(target, x + wobble, y)
+  tab.finger_move(target, x - wobble, y + if rng.chance(0.5) { 250.0 } else { -250.0 })
+  tab.finger_up()
+}
+
+// The plan's figures needn't be on the sliders' steps, so one that's only put back nearly is seen.
+test "a swipe up or down changes nothing that's saved or shown, whatever control it starts on" {
+  set_time_limit(4m)
+  seed = each(0..2)
+  var rng = random.new(seed)
+  given = plan_with_allowances(seed)
+  tab = open_phone("/#plan={given.to_code()}")
+  wait(11s)
+  shown = tab.screen()
+  sliders = [
+    "Safety margin", "Wave limit", "Direction", "Strength", "Timing", "High water at", "Low water",
+    "High water",
+  ]
+  expect tab.count(css("[type=range]")) == sliders.size
+  for target in sliders[..] + ["Draft", "Ann wants a pub", "Knots at 18:00", "Arrive"] {
+    var places: List<F64> = [tab.bounding_box(target).width * (0.1 + 0.8 * rng.float())]
+    if sliders.has(target) { places.push(thumb_of(tab, target) + F64(rng.between(-5, 5))) }
+    for x in places {
+      swipe(tab, target, x, edit rng)
+      expect tab.stored(:local, "anchorage-plan") == json.encode(given)
+      expect tab.screen() == shown
+    }
+  }
 }
