@@ -4,6 +4,7 @@ import ./allowances { Allowances }
 import ./anchoring { Boat, Caution }
 import ./clock { Stay, hour_text, minute_text }
 import ./planner
+import ./swipes { Track, grip }
 import ./tide { Tide }
 import ./wording { metres }
 
@@ -139,14 +140,17 @@ pub view StaySettings() {
   </section>
 }
 
+fn tenths_of(water: Tide) -> Range { Range { low: water.low / 10, high: water.high / 10 } }
+
 view TideSliders(water: Tide) {
   // The two-thumbed slider has to be tied to a var. Its steps are tenths of a metre.
-  var levels = Range { low: water.low / 10, high: water.high / 10 }
+  var levels = tenths_of(water)
+  live held = grip(water, on.slide: planner.set_tide(value))
 
   task follow_plan {
     restart on water
 
-    @levels = Range { low: water.low / 10, high: water.high / 10 }
+    @levels = tenths_of(water)
   }
 
   <Slider
@@ -158,7 +162,7 @@ view TideSliders(water: Tide) {
     at={water.high_at}
     on.slide={planner.set_tide(Tide { ..water, high_at: value })}
   />
-  <div>
+  <Track held={@held}>
     <div class="caption">"Tide" <output>"{metres(water.low)} to {metres(water.high)}"</output></div>
     <range_slider.Slider
       aria-label="Height of tide, in tenths of a metre"
@@ -166,13 +170,18 @@ view TideSliders(water: Tide) {
       high_label="High water"
       max={tide.max_height / 10}
       value={edit @levels}
-      on.input={planner.set_tide(Tide { ..water, low: @levels.low * 10, high: @levels.high * 10 })}
+      on.input={
+        moved = Tide { ..water, low: @levels.low * 10, high: @levels.high * 10 }
+        if not @held.slide(moved) { @levels = tenths_of(water) }
+      }
     />
-  </div>
+  </Track>
 }
 
 view Slider(label: Str, shown: Str, at: Int, on.slide: Int, ...input) {
-  <div>
+  live held = grip(at, on.slide: on.slide(value))
+
+  <Track held={@held}>
     <div class="caption" aria-hidden="true">{label} <output>{shown}</output></div>
     <input
       type="range"
@@ -180,7 +189,7 @@ view Slider(label: Str, shown: Str, at: Int, on.slide: Int, ...input) {
       aria-valuetext={shown}
       ...
       value={at}
-      on.input={on.slide(value)}
+      on.input={_ = @held.slide(value)}
     />
-  </div>
+  </Track>
 }

@@ -7,6 +7,11 @@ import ./drawn { plan_with_allowances }
 
 with test_tabs
 
+const sliders: List<Text> = [
+  "Safety margin", "Wave limit", "Direction", "Strength", "Timing", "High water at", "Low water",
+  "High water",
+]
+
 pub fn open_phone(address: Str = "/") -> BrowserTab {
   tab = open_blank_tab()
   tab.add_touch_screen()
@@ -80,12 +85,8 @@ test "a swipe up or down changes nothing that's saved or shown, whatever control
   tab = open_phone("/#plan={given.to_code()}")
   wait(11s)
   shown = tab.screen()
-  sliders = [
-    "Safety margin", "Wave limit", "Direction", "Strength", "Timing", "High water at", "Low water",
-    "High water",
-  ]
   expect tab.count(css("[type=range]")) == sliders.size
-  for target in sliders[..] + ["Draft", "Ann wants a pub", "Knots at 18:00", "Arrive"] {
+  for target in sliders + ["Draft", "Ann wants a pub", "Knots at 18:00", "Arrive"] {
     var places: List<F64> = [tab.bounding_box(target).width * (0.1 + 0.8 * rng.float())]
     if sliders.has(target) { places.push(thumb_of(tab, target) + F64(rng.between(-5, 5))) }
     for x in places {
@@ -94,4 +95,33 @@ test "a swipe up or down changes nothing that's saved or shown, whatever control
       expect tab.screen() == shown
     }
   }
+}
+
+test "every thumb follows a finger sideways, and the keys and the mouse work after a swipe" {
+  set_time_limit(120s)
+  var rng = random.new(0)
+  tab = open_phone()
+  for slider in sliders { drag_thumb(tab, slider, 70.0) }
+  expect sliders.map(it => tab.value(it)) == ["40", "55", "1", "3", "1", "180", "15", "48"]
+  swipe(tab, "Safety margin", 300.0, edit rng)
+  tab.press_in("Safety margin", "right")
+  expect captions(tab)[0] == "45%"
+  swipe(tab, "Safety margin", 300.0, edit rng)
+  tab.point_at("Safety margin", 8.0, 10.0)
+  tab.pointer_down()
+  tab.pointer_up()
+  expect captions(tab)[0] == "0%"
+}
+
+test "a drag is taken back if the browser takes the finger over" {
+  set_time_limit(120s)
+  slider = each("Wave limit", "Low water")
+  tab = open_phone()
+  before = (captions(tab), tab.value(slider))
+  x = thumb_of(tab, slider)
+  tab.finger_down(slider, x, 10.0)
+  tab.finger_move(slider, x + 70.0, 10.0)
+  expect captions(tab) != before.0
+  tab.cancel_touch()
+  expect (captions(tab), tab.value(slider)) == before
 }
