@@ -1,6 +1,11 @@
 // A figure counts as it's typed, without Enter, or else the page says that it doesn't.
+import json
+import random { Rng }
 import test_tabs { BrowserTab, css, open_tab, wait }
 import ./allowing { kept }
+import ./drawn { plan_with_a_choice }
+import ./plan { Plan }
+import ./reckoning { reckon }
 import ./swipes { drag_thumb, open_phone }
 
 with test_tabs
@@ -63,4 +68,90 @@ test "60 knots leave no 6 behind" {
   }
 
   expect tab.value(knots) == "18" and warning(tab) == ""
+}
+
+// A field, with its range in the plan's own units and the decimals that it takes.
+data Field { label: Text, least: Int, most: Int, decimals: Int = 0 }
+
+fn fields() -> List<Field> {
+  boat: List<Field> = [
+    Field { label: "Draft", least: 30, most: 400, decimals: 2 },
+    Field { label: "Chain", least: 5, most: 150 },
+    Field { label: "Length", least: 5, most: 20 },
+  ]
+  boat + List.filled_by(18, hour => Field {
+    label: "Knots at {((16 + hour) % 24).zero_pad(2)}:00",
+    least: 0,
+    most: 50,
+  })
+}
+
+fn with_figure(take given: Plan, field: Int, figure: Int) -> Plan {
+  match field {
+    0 => given.boat.draft = figure
+    1 => given.boat.chain = figure
+    2 => given.boat.length = figure
+    else => given.forecast[field - 3].knots = figure
+  }
+
+  given
+}
+
+fn Field.read(self, text: Str) -> Int? {
+  units = try text.to_float() * F64(10.pow(@decimals))
+  figure = units.round().to_int_clamped()
+  if F64(figure).is_near(units, 1e-6) and @least <= figure <= @most { figure } else { none }
+}
+
+fn Field.draw_text(self, edit rng: Rng) -> Text {
+  figure = rng.between(0, @most + @most / 4)
+  match rng.below(8) {
+    0 => ""
+    1 => "-{figure + 1}"
+    2 => "{figure % 10}.{rng.between(1, 9)}"
+    else => (F64(figure) / F64(10.pow(@decimals))).to_fixed(@decimals)
+  }
+}
+
+test "a second after any keys, the list is for what the field shows, or the page says it isn't" {
+  set_time_limit(4m)
+  seed = each(0..6)
+  var rng = random.new(seed)
+
+  // This is the plan as it was before the typing began.
+  var settled = plan_with_a_choice(seed)
+  tab = open_tab("/#plan={settled.to_code()}")
+  expect tab.count(css("input[type=number]")) == fields().size
+  for at in [0, 1, 2, rng.between(3, 20), rng.between(3, 20)] {
+    field = fields()[at]
+    var text = "", counted = copy settled
+    for step in 0..6 {
+      if step == 0 or rng.chance(0.5) {
+        text = field.draw_text(edit rng)
+        tab.type(field.label, text)
+      } else {
+        digit = "{rng.between(1, 9)}"
+        text += digit
+        tab.press(digit)
+      }
+
+      wait(1s)
+      figure = field.read(text)
+      counted = figure.map(it => with_figure(settled, at, it)) else settled
+      expect tab.value(field.label) == text
+      expect tab.stored(:local, "anchorage-plan") == json.encode(counted)
+      expect kept(tab) == reckon(counted).kept.map(it => "{it.cove.title}")
+      expect warning(tab).starts_with("{field.label} isn't counted") == (figure is none)
+      if rng.chance(0.2) {
+        tab.press("enter")
+        settled = counted
+      }
+    }
+
+    tab.focus("Safety margin")
+    settled = counted
+    shown = field.read(tab.value(field.label)) else panic("a field that's been left has a figure")
+    expect with_figure(settled, at, shown) == settled and warning(tab) == ""
+    expect tab.stored(:local, "anchorage-plan") == json.encode(settled)
+  }
 }
