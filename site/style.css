@@ -42,7 +42,11 @@ h2 small {
   color: var(--muted-foreground);
 }
 
+/* Where the page scrolls, the count of coves stays in sight of the settings that change it. */
 .masthead {
+  position: sticky;
+  top: 0;
+  z-index: 5;
   display: flex;
   flex-wrap: wrap;
   align-items: center;
@@ -97,10 +101,8 @@ h2 small {
 
 .caveat { margin: 0; font-size: 0.75rem; color: var(--muted-foreground); }
 
-/* Where the page scrolls, the count of coves stays in sight of the settings that change it. */
 @media (width < 75rem) {
   :root { scroll-padding-top: 5.5rem; }
-  .masthead { position: sticky; top: 0; z-index: 5; }
   .middle { order: -1; grid-column: 1 / -1; }
 }
 

@@ -11,6 +11,7 @@ import ./settings { BoatSettings, CautionSettings, StaySettings }
 import ./sharing { PlanButtons }
 import ./stage { Stage }
 import ./timeline { Timeline }
+import ./typing { Uncounted }
 
 view Page() {
   <div class="app">
@@ -45,5 +46,6 @@ view Masthead() {
       " will do from {hour_text(@stay.arrive)} to {hour_text(@stay.leave)}"
     </p>
     <PlanButtons/>
+    <Uncounted/>
   </header>
 }

@@ -11,9 +11,8 @@ small { line-height: 1.35; color: var(--muted-foreground); }
 
 label { gap: 0.15rem; }
 input, select { width: 100%; min-width: 0; }
-input[type="number"] { padding-inline: 0.5rem 0.2rem; }
+label :global(input) { width: 100%; min-width: 0; padding-inline: 0.5rem 0.2rem; }
 input[type="range"] { display: block; }
-input:invalid { border-color: var(--out); }
 .caption { display: flex; justify-content: space-between; }
 label, .caption { font-size: 0.875rem; font-weight: 500; }
 output { font-weight: 700; font-variant-numeric: tabular-nums; }

@@ -1,11 +1,12 @@
 // The fields for the boat, the safety margin, the allowances, the stay and the tide.
 import widgets/range_slider { Range }
 import ./allowances { Allowances }
-import ./anchoring { Boat, Caution }
+import ./anchoring { Boat, Caution, ChainMetres, LengthMetres }
 import ./clock { Stay, hour_text, minute_text }
 import ./planner
 import ./swipes { Track, grip }
 import ./tide { Tide }
+import ./typing { NumberField }
 import ./wording { metres }
 
 type Metres = Decimal(2)
@@ -14,42 +15,54 @@ type DraftMetres = Metres where 0.30 <= it <= 4.00, "The draft has to be from 0.
 pub view BoatSettings() {
   live boat = planner.current.boat
   live draft: DraftMetres = Metres.units(@boat.draft)
+  var typed_draft: DraftMetres = @draft
+  var typed_chain: ChainMetres = @boat.chain
+  var typed_length: LengthMetres = @boat.length
 
   <section aria-labelledby="boat-title">
     <h2 id="boat-title">"The boat " <small>"in metres"</small></h2>
     <div class="fields">
       <label>
         "Draft"
-        <input
+        <NumberField
+          label="Draft"
+          unit="m"
           data-tip="How deep the keel reaches below the water"
-          type="number"
           min="0.3"
           max="4"
           step="0.01"
-          value={@draft}
-          on.change={planner.set_boat(Boat { ..@boat, draft: value.units })}
+          at={@draft}
+          figure={edit @typed_draft}
+          value={edit @typed_draft}
+          on.count={planner.set_boat(Boat { ..@boat, draft: value.units })}
         />
       </label>
       <label>
         "Chain"
-        <input
+        <NumberField
+          label="Chain"
+          unit="m"
           data-tip="All the anchor chain that's aboard"
-          type="number"
           min="5"
           max="150"
-          value={@boat.chain}
-          on.change={planner.set_boat(Boat { ..@boat, chain: value })}
+          at={@boat.chain}
+          figure={edit @typed_chain}
+          value={edit @typed_chain}
+          on.count={planner.set_boat(Boat { ..@boat, chain: value })}
         />
       </label>
       <label>
         "Length"
-        <input
+        <NumberField
+          label="Length"
+          unit="m"
           data-tip="From bow to stern"
-          type="number"
           min="5"
           max="20"
-          value={@boat.length}
-          on.change={planner.set_boat(Boat { ..@boat, length: value })}
+          at={@boat.length}
+          figure={edit @typed_length}
+          value={edit @typed_length}
+          on.count={planner.set_boat(Boat { ..@boat, length: value })}
         />
       </label>
     </div>

@@ -59,7 +59,7 @@ header .primary { min-width: 8.5rem; margin-right: auto; }
   box-shadow: inset 0 0 0 1px var(--chosen);
 }
 
-.column.away, .column.away :is(select, input) { color: var(--muted-foreground); }
+.column.away, .column.away :is(select, .knots) { color: var(--muted-foreground); }
 
 .column button {
   display: grid;
@@ -94,7 +94,7 @@ header .primary { min-width: 8.5rem; margin-right: auto; }
   pointer-events: none;
 }
 
-select, input {
+select, .knots {
   width: 100%;
   min-width: 0;
   height: 100%;
@@ -119,7 +119,7 @@ select {
 select:hover { border-color: var(--input); }
 option { background: var(--card); font-size: 0.875rem; }
 
-input {
+.knots {
   grid-row: 5;
   justify-self: center;
   width: calc(100% - 4px);
@@ -128,8 +128,8 @@ input {
   appearance: textfield;
 }
 
-input::-webkit-inner-spin-button { display: none; }
-input:invalid { border-color: var(--out); }
+.knots::-webkit-inner-spin-button { display: none; }
+.knots[aria-invalid="true"] { border-color: var(--out); }
 
 .speeds, .tide { position: absolute; inset: 0; grid-column: 1 / -1; }
 .speeds { grid-row: 4 / 5; display: flex; align-items: end; }

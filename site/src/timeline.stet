@@ -7,7 +7,8 @@ import ./planner
 import ./scenery { WindArrow }
 import ./spotlight
 import ./tide
-import ./wind { Point, Wind, max_knots }
+import ./typing { NumberField }
+import ./wind { Knots, Point, Wind, max_knots }
 import ./wording { metres }
 
 pub view Timeline() {
@@ -51,6 +52,7 @@ pub view Timeline() {
 view Column(hour: Hour, blowing: Wind) {
   live is_in_stay = planner.current.stay.has(hour)
   live left = planner.list.left_after(hour)
+  var typed: Knots = blowing.knots
 
   <div class="column" class.away={not @is_in_stay} class.now={hour == spotlight.hour}>
     <button
@@ -75,13 +77,16 @@ view Column(hour: Hour, blowing: Wind) {
         for point in Point.all { <option value={point.name}>{point.label}</option> }
       </select>
     </div>
-    <input
-      type="number"
-      aria-label="Knots at {hour_text(hour)}"
+    <NumberField
+      class="knots"
+      label="Knots at {hour_text(hour)}"
+      unit="kn"
       min="0"
       max={max_knots}
-      value={blowing.knots}
-      on.change={planner.set_wind(hour, Wind { ..blowing, knots: value })}
+      at={blowing.knots}
+      figure={edit @typed}
+      value={edit @typed}
+      on.count={planner.set_wind(hour, Wind { ..blowing, knots: value })}
     />
   </div>
 }

@@ -38,7 +38,7 @@ test "a chain that's typed slowly isn't rewritten, and counts once it's long eno
   tab = open_tab("/")
   tab.type("Chain", "1")
   wait(1s)
-  expect warning(tab) == "Chain isn't counted as it stands. The list is for 55 m."
+  expect warning(tab) == "Chain isn't counted. The list is for 55 m."
   wait(1s)
   expect tab.value("Chain") == "1" and kept(tab).size == 4
   tab.press("2")
@@ -57,7 +57,7 @@ test "60 knots leave no 6 behind" {
   wait(2s)
   tab.press("0")
   wait(1s)
-  expect warning(tab) == "Knots at 22:00 isn't counted as it stands. The list is for 18 kn."
+  expect warning(tab) == "Knots at 22:00 isn't counted. The list is for 18 kn."
   expect tab.value(knots) == "60" and tab.texts(css(".results")) == before
   expect tab.attribute(css(".speeds i:nth-of-type(7)"), "style") == "height: 36%;"
   if each(false, true) {
@@ -154,4 +154,53 @@ test "a second after any keys, the list is for what the field shows, or the page
     expect with_figure(settled, at, shown) == settled and warning(tab) == ""
     expect tab.stored(:local, "anchorage-plan") == json.encode(settled)
   }
+}
+
+test "after Enter, it's the entered figure that a refused one leaves" {
+  tab = open_tab("/")
+  tab.type(knots, "5")
+  tab.press("enter")
+  tab.press("1")
+  wait(1s)
+  expect warning(tab).ends_with("The list is for 5 kn.")
+}
+
+test "a field that's been typed in follows the plan again once it's left" {
+  tab = open_tab("/")
+  tab.type("Chain", each("70", "", "700"))
+  tab.focus("Safety margin")
+  tab.type("Safety margin", "10")
+  tab.click("Start over")
+  wait(1s)
+  expect tab.value("Chain") == "55" and warning(tab) == ""
+}
+
+test "another tab's figure neither rewrites a field that's being typed in, nor is undone by it" {
+  (first, second) = (open_tab("/"), open_tab("/"))
+  typed = each("70", "700")
+  first.type("Chain", typed)
+  second.type("Chain", "90")
+  second.press("enter")
+  wait(1s)
+  expect first.value("Chain") == typed
+  expect warning(first) == "Chain isn't counted. The list is for 90 m."
+  if each(false, true) { first.press("0") }
+  first.focus("Draft")
+  expect [first, second].map(it => it.value("Chain")) == ["90", "90"] and warning(first) == ""
+}
+
+test "the warning is in sight of the list, and moves nothing" {
+  set_time_limit(120s)
+  tab = open_tab("/")
+  width = each(320, 1280)
+  tab.resize(width, 800)
+  tab.focus(knots)
+  before = tab.bounding_boxes(css("input, .kept"))
+  tab.type(knots, "")
+  wait(1s)
+  expect tab.bounding_boxes(css("input, .kept")) == before
+  tab.scroll_by(css(".masthead"), 0.0, 1000.0)
+  shown = tab.bounding_box(css(".uncounted"))
+  expect 0.0 <= shown.x and shown.x + shown.width <= F64(width)
+  expect 0.0 <= shown.y < 100.0 and shown.height > 10.0
 }
