@@ -69,18 +69,35 @@ test "a chain that ends before the next mark is all let out" {
 
 // At low water there's 42.31 m of room. The boat swings 40.69 m on 27 m of chain, 42.71 m on 29 m
 // and 43.72 m on 30 m.
-test "a cove with no room for the longer length stays listed, on the least chain" {
+test "a cove with no room for the longer length stays listed, on the least chain and no more" {
   tab = open_tab("/")
   type_forecast(tab, "18 W 10")
   enter(tab, "Length", "14")
-  enter(tab, "Chain", each("55", "29"))
-  expect card(tab, :smugglers_hole)[0] == "Let out 27 m of chain"
+  (aboard, longer) = each((55, 30), (29, 29))
+  enter(tab, "Chain", "{aboard}")
+  expect card(tab, :smugglers_hole) == [
+    "Let out 27 m of chain, and no more: there's no room to swing on {longer} m",
+    "Holds up to 0 kn over the forecast",
+  ]
+  expect tab.count(css(".kept li"), showing: "no more") == 1
+  if aboard == 55 { expect kept(tab).size == 8 }
   agree_on(tab, "Smuggler's Hole")
-  expect tab.has_text(css(".agreement"), "Anchor at 18:00 on 27 m of chain.")
+  expect tab.has_text(css(".agreement"), "Anchor at 18:00 on 27 m of chain, and no more.")
   expect chain_at_anchor(tab, "Smuggler's Hole") == "27 m of chain out"
   tab.click("Hour by hour")
   expect tab.texts(css("[data-check=swing]")).has("40.7 m / 42.3 m")
   expect tab.count(css(".figure.out")) == 0
+}
+
+test "a chain that ends while there's still room needs no warning" {
+  tab = open_tab("/")
+  type_forecast(tab, "18 W 10")
+  enter(tab, "Length", "14")
+  aboard = each(27, 28)
+  enter(tab, "Chain", "{aboard}")
+  expect card(tab, :smugglers_hole)[0] == "Let out {aboard} m of chain"
+  agree_on(tab, "Smuggler's Hole")
+  expect tab.has_text(css(".agreement"), "Anchor at 18:00 on {aboard} m of chain.")
 }
 
 const holds_most = "Holds up to 15 kn or more over the forecast"
@@ -112,7 +129,9 @@ test "a shorter length is named, if that wind's waves leave no room to swing on 
   type_forecast(tab, "18 W 0")
   enter(tab, "Length", "13")
   holds = "Holds up to 10 kn over the forecast"
-  expect card(tab, :smugglers_hole) == ["Let out 30 m of chain", "{holds}, on 27 m of chain"]
+  expect card(tab, :smugglers_hole)
+    == ["Let out 30 m of chain", "{holds}, on 27 m of chain, and no more"]
   tab.type("Strength", "10")
-  expect card(tab, :smugglers_hole) == ["Let out 27 m of chain", holds]
+  expect card(tab, :smugglers_hole)
+    == ["Let out 27 m of chain, and no more: there's no room to swing on 30 m", holds]
 }
