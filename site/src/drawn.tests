@@ -29,6 +29,18 @@ pub fn plan_with_allowances(seed: Int) -> Plan {
   }
 }
 
+// A listed cove has no room to swing on the longer length. That's rare, so each boat is tried.
+pub fn plan_with_a_tight_cove(seed: Int) -> Plan {
+  var rng = random.new(seed)
+  loop {
+    var given = plan_with_allowances(rng.below(1_000_000))
+    for length in 5..=20 {
+      given.boat.length = length
+      if reckon(given).kept.any(it => it.too_long_metres is not none) { return given }
+    }
+  }
+}
+
 // No cove passes, though some may if the forecast is right.
 pub fn plan_with_no_choice(seed: Int) -> Plan {
   var rng = random.new(seed)

@@ -4,9 +4,9 @@ import test_tabs { BrowserTab, css, open_tab }
 import ./allowances { Allowances }
 import ./anchoring { Check }
 import ./coves { Cove }
-import ./drawn { plan_with_a_choice, plan_with_allowances }
+import ./drawn { plan_with_a_choice, plan_with_a_tight_cove, plan_with_allowances }
 import ./plan { Plan }
-import ./reckoning { Refused, reckon }
+import ./reckoning { Kept, Refused, reckon }
 import ./tide
 
 with test_tabs
@@ -30,13 +30,23 @@ fn expect_lists(tab: BrowserTab, given: Plan) {
     == plain.refused.flat_map(it => [time(it.hour), "{it.cove.title}", it.why])
 }
 
+fn chain_of(kept: Kept) -> Text {
+  no_more = if kept.too_long_metres is none { "" } else { ", and no more" }
+  "{kept.chain_metres} m of chain{no_more}"
+}
+
+fn let_out(kept: Kept) -> Text {
+  why = kept.too_long_metres.map(it => ": there's no room to swing on {it} m") else ""
+  "Let out {chain_of(kept)}{why}"
+}
+
 fn expect_agreement(tab: BrowserTab, given: Plan) {
   shown = tab.texts(css(".agreement strong"))
   if reckon(given).agreed(given) is some(best) {
     expect shown == ["Agreed: {best.cove.title}"]
     expect tab.has_text(
       css(".agreement"),
-      "Anchor at {time(given.stay.arrive)} on {best.chain_metres} m of chain.",
+      "Anchor at {time(given.stay.arrive)} on {chain_of(best)}.",
     )
   } else {
     expect shown == ["Not agreed yet"]
@@ -98,8 +108,7 @@ test "with allowances, the marks, the cards and the table's winds are those of t
 
     expect tab.texts(css("[data-cove={kept.cove.name}] figcaption"))
       == ["Worst at {time(worst)}: {kept.worst_waves} cm waves in {texts[worst]}{origin}"]
-    expect tab.texts(css("[data-cove={kept.cove.name}] .chain-out"))
-      == ["Let out {kept.chain_metres} m of chain"]
+    expect tab.texts(css("[data-cove={kept.cove.name}] .chain-out")) == [let_out(kept)]
     tab.type("Cove", kept.cove.title)
     expect tab.texts(css("tbody td:nth-child(2)")) == texts[given.stay.arrive..given.stay.leave]
   }
@@ -128,6 +137,30 @@ test "as votes are given and taken back, the best cove that has all four is agre
 
   // Voting never changes which coves pass.
   expect_lists(tab, given)
+}
+
+test "each length that's given says no more just if the reckoning can't swing on the longer one" {
+  set_time_limit(120s)
+  var given = plan_with_a_tight_cove(each(0..8))
+  tight = reckon(given).kept.filter(it => it.too_long_metres is not none).map(it => it.cove)
+  for edit friend in given.crew { friend.votes = copy tight }
+  answers = List.filled_by(16, strength => {
+    reckon(given.with_allowances(Allowances { ..given.caution.allowances, strength }))
+  })
+
+  tab = open_with(given)
+  for strength in [given.caution.allowances.strength, 0] {
+    given.caution.allowances.strength = strength
+    tab.type("Strength", "{strength}")
+    expect_agreement(tab, given)
+    for kept in reckon(given).kept {
+      windiest = answers.flat_map(it => it.kept).last_where(it => it.cove == kept.cove)
+        else panic("it's kept")
+      named = if chain_of(windiest) == chain_of(kept) { "" } else { ", on {chain_of(windiest)}" }
+      lines = tab.texts(css("[data-cove={kept.cove.name}] .holding > *"))
+      expect lines[0] == let_out(kept) and lines[1].ends_with("over the forecast{named}")
+    }
+  }
 }
 
 // A cove that's all right on arrival, and is refused later for this reason.

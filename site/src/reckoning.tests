@@ -16,6 +16,9 @@ pub data Kept {
   // The chain that the cove is judged on, and the chain that the crew are told to let out.
   least_metres: Int,
   chain_metres: Int,
+
+  // The next mark or the chain's end, if the boat has no room to swing on that.
+  too_long_metres: Int?,
 }
 
 pub data Refused { cove: Cove, hour: Int, why: Text }
@@ -35,13 +38,16 @@ pub fn reckon(given: Plan) -> Reckoning {
     worst_hour = hours.min_by(
       hour => (-waves(given, cove, hour), -judged(given, cove, hour).knots, hour)
     ) else panic("a stay has hours")
+    longer = longer_length(given, least_metres)
+    why_not = refusal(given, cove, tides, longer)?.why
     kept.push(Kept {
       cove,
       waves: hours.map(hour => waves(given, cove, hour)),
       worst_hour,
       worst_waves: waves(given, cove, worst_hour),
       least_metres,
-      chain_metres: chain_to_let_out(given, cove, tides, least_metres),
+      chain_metres: if why_not is none { longer } else { least_metres },
+      too_long_metres: if why_not == "No room to swing" { longer } else { none },
     })
   }
 
@@ -115,10 +121,10 @@ fn least_chain(given: Plan, cove: Cove, tides: [Int]) -> Int {
   min(needed.ceil_div(10_000), given.boat.chain)
 }
 
-fn chain_to_let_out(given: Plan, cove: Cove, tides: [Int], least_metres: Int) -> Int {
+fn longer_length(given: Plan, least_metres: Int) -> Int {
   var metres = least_metres
   while metres % 5 != 0 and metres < given.boat.chain { metres += 1 }
-  if refusal(given, cove, tides, metres) is none { metres } else { least_metres }
+  metres
 }
 
 pub fn possible_winds(given: Plan, hour: Int) -> List<Possible> {
