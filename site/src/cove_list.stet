@@ -5,7 +5,7 @@ import ./coves { Cove }
 import ./crew_views { Votes }
 import ./leeway
 import ./planner
-import ./shortlist { Rejection, as_anchored }
+import ./shortlist { Rejection, advice_for, as_anchored }
 import ./spotlight
 import ./strip { Strip }
 import ./wording
@@ -44,7 +44,7 @@ view KeptCove(cove: Cove) {
     </header>
     <Strip berth={@berth} on.pick={show(cove, value)}/>
     <p class="holding">
-      <span class="chain-out">"Let out {wording.chain_out(@berth)} of chain"</span>
+      <span class="chain-out">{wording.let_out(advice_for(@berth))}</span>
       <span class="spare">{wording.wind_to_spare(@spare)}</span>
     </p>
     <Votes cove={cove}/>

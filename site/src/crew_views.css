@@ -70,10 +70,13 @@ input { font-weight: 600; }
 }
 
 .agreement :global(svg) { width: 1.5rem; height: 1.5rem; }
-.agreement p { margin: 0; color: inherit; }
+.agreement p { display: grid; flex: 1; margin: 0; color: inherit; }
+
+/* The longest sentence lies unseen behind the one that's shown, and keeps its room. */
+.agreement p::after { content: attr(data-longest); visibility: hidden; }
+.agreement p::after, .agreement p > span { grid-area: 2 / 1; }
 
 .agreement strong {
-  display: block;
   font: 600 1.05rem/1.3 var(--font-heading);
   color: var(--foreground);
 }

@@ -4,7 +4,7 @@ import ./clock { hour_text }
 import ./coves { Comfort, Cove }
 import ./crew { Seat }
 import ./planner
-import ./shortlist { as_anchored }
+import ./shortlist { advice_for, as_anchored }
 import ./wording
 
 pub view CrewSettings() {
@@ -69,17 +69,18 @@ pub view Votes(cove: Cove) {
 pub view Agreement() {
   <div class="agreement" class.agreed={planner.agreed is not none} role="status">
     <Icon name={icons.anchor}/>
-    <p>
+    <p data-longest="Anchor at 00:00 on 149 m of chain, and no more.">
       if planner.agreed is some(cove) {
         berth = as_anchored(planner.current, cove)
         <strong>"Agreed: {cove.title}"</strong>
-        "Anchor at {hour_text(berth.night.stay.arrive)} on {wording.chain_out(berth)} of chain."
+        chain = wording.chain_advised(advice_for(berth))
+        <span>"Anchor at {hour_text(berth.night.stay.arrive)} on {chain}."</span>
       } else if planner.list.kept.is_empty() {
         <strong>"Nothing to vote on"</strong>
-        "No cove passes every hour."
+        <span>"No cove passes every hour."</span>
       } else {
         <strong>"Not agreed yet"</strong>
-        "Each of you, vote for every cove you'd take."
+        <span>"Each of you, vote for every cove you'd take."</span>
       }
     </p>
   </div>

@@ -1,12 +1,12 @@
 // How near each verdict is to going the other way.
 import ./allowances { Allowances, ExtraKnots }
-import ./anchoring { Amount, Caution, Percent }
+import ./anchoring { Caution, Percent }
 import ./clock { Hour, Minute }
 import ./coves { Cove }
 import ./plan { Plan }
 import ./promises { larger_allowances_add_no_cove, larger_margin_adds_no_cove }
 import ./rules { can_reach, floats_at, gives_scope, is_in_hour, is_in_stay }
-import ./shortlist { as_anchored, narrow, rejection_of }
+import ./shortlist { Advice, advice_for, as_anchored, narrow, rejection_of }
 
 fn is_listed(plan: Plan, cove: Cove) -> Bool { rejection_of(plan, cove) is none }
 
@@ -36,15 +36,15 @@ pub fn wind_to_spare(plan: Plan, cove: Cove) -> ExtraKnots {
 }
 
 // A listed cove's wind to spare, and the chain to let out for it if that's another length.
-pub data Spare { knots: ExtraKnots, other_chain: Amount? }
+pub data Spare { knots: ExtraKnots, other_chain: Advice? }
 
 pub fn spare_of(plan: Plan, cove: Cove) -> Spare {
   claim never panics
   claim result.knots == wind_to_spare(plan, cove)
 
   knots = wind_to_spare(plan, cove)
-  chain = as_anchored(with_strength(plan, knots), cove).chain_out()
-  is_same = chain == as_anchored(plan, cove).chain_out()
+  chain = advice_for(as_anchored(with_strength(plan, knots), cove))
+  is_same = chain.length == as_anchored(plan, cove).chain_out()
   Spare { knots, other_chain: if is_same { none } else { chain } }
 }
 
@@ -117,7 +117,7 @@ pub proof fn named_chain_is_given(plan: Plan, cove: Cove) {
   spec after = as_anchored(at_strength(plan, spare.knots), cove).chain_out()
   claim list_at_strength(plan, spare.knots).has(cove)
   claim if spare.other_chain is some(named) {
-    after == named and named != before
+    after == named.length and named.length != before
   } else {
     after == before
   }
@@ -129,7 +129,7 @@ pub proof fn card_can_be_trusted(plan: Plan, cove: Cove, hour: Hour, minute: Min
 
   spec spare = spare_of(plan, cove)
   spec windier = at_strength(plan, spare.knots)
-  spec chain = spare.other_chain else as_anchored(plan, cove).chain_out()
+  spec chain = spare.other_chain?.length else as_anchored(plan, cove).chain_out()
   spec stern = bow + plan.boat.length * 100
   claim chain <= plan.boat.chain * 100 and gives_scope(windier, cove, minute, chain)
   claim if can_reach(windier, cove, minute, chain, bow) {

@@ -19,10 +19,13 @@ test "the wind to spare is the most strength at which a plain reckoning keeps th
       found.add(spare)
 
       then = answers[spare].kept.first_where(it => it.cove == kept.cove) else panic("it's kept")
-      other_chain: Amount? = if then.chain_metres == kept.chain_metres {
+      other_chain: Advice? = if then.chain_metres == kept.chain_metres {
         none
       } else {
-        then.chain_metres * 100
+        Advice {
+          length: then.chain_metres * 100,
+          too_long: then.too_long_metres.map(it => it * 100),
+        }
       }
 
       expect spare_of(given, kept.cove) == Spare { knots: spare, other_chain }

@@ -135,3 +135,28 @@ test "a shorter length is named, if that wind's waves leave no room to swing on 
   expect card(tab, :smugglers_hole)
     == ["Let out 27 m of chain, and no more: there's no room to swing on 30 m", holds]
 }
+
+test "the warnings fit from 320 px, and a fourth vote moves no button" {
+  set_time_limit(120s)
+  tab = open_tab("/")
+  type_forecast(tab, "18 W 0")
+  enter(tab, "Length", "13")
+  tab.type("Strength", each("0", "10"))
+  expect tab.has_text(css("[data-cove=smugglers_hole] .holding"), "and no more")
+  agree_on(tab, "Smuggler's Hole")
+  for width in [320, 330, 340, 350, 360, 390, 704, 1280] {
+    tab.resize(width, 800)
+    for part in ["html", ".results", ".agreement", ".kept li", ".holding"] {
+      expect not tab.overflows_horizontally(css(part))
+    }
+
+    var places = List<List<F64>>()
+    for _ in 0..2 {
+      tab.click("Joss votes for Smuggler's Hole")
+      top = tab.bounding_box(css(".results")).y
+      places.push(tab.bounding_boxes(css(".votes button")).map(it => it.y - top))
+    }
+
+    expect places[0] == places[1] and tab.is_visible("Agreed: Smuggler's Hole")
+  }
+}

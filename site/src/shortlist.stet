@@ -1,5 +1,5 @@
 // Sorts the coves into those that will do and those that won't.
-import ./anchoring { Berth, Check }
+import ./anchoring { Amount, Berth, Check }
 import ./clock { Hour }
 import ./coves { Cove }
 import ./crew { Objection }
@@ -55,6 +55,19 @@ pub fn as_anchored(plan: Plan, cove: Cove) -> Berth {
   if not is_listed { return least }
   longer = least.on_next_mark()
   if longer.first_fault() is none { longer } else { least }
+}
+
+// The length to let out, and any longer one that the crew have to be warned off.
+pub data Advice { length: Amount, too_long: Amount? }
+
+// This is for a listed cove's `as_anchored`, which only stops short if there's no room to swing.
+pub fn advice_for(anchored: Berth) -> Advice {
+  claim never panics
+  claim result.length == anchored.chain_out()
+
+  length = anchored.chain_out()
+  longer = if anchored.extra_chain == 0 { anchored.on_next_mark().chain_out() } else { length }
+  Advice { length, too_long: if longer > length { longer } else { none } }
 }
 
 pub data Shortlist { kept: List<Cove>, rejected: List<Rejection> }

@@ -6,7 +6,7 @@ import ./coves { Tenths }
 import ./crew
 import ./leeway { Miss, Spare }
 import ./plan { Plan }
-import ./shortlist { Reason, Rejection }
+import ./shortlist { Advice, Reason, Rejection }
 import ./wind { Fetch }
 
 fn tenths(count: Int) -> Text { "{count / 10}.{count % 10}" }
@@ -27,9 +27,19 @@ pub fn chain_out(berth: Berth) -> Text {
   whole_metres(berth.chain_out())
 }
 
+pub fn chain_advised(advice: Advice) -> Text {
+  no_more = if advice.too_long is none { "" } else { ", and no more" }
+  "{whole_metres(advice.length)} of chain{no_more}"
+}
+
+pub fn let_out(advice: Advice) -> Text {
+  why = advice.too_long.map(it => ": there's no room to swing on {whole_metres(it)}") else ""
+  "Let out {chain_advised(advice)}{why}"
+}
+
 pub fn wind_to_spare(spare: Spare) -> Text {
   or_more = if spare.knots == allowances.max_strength { " or more" } else { "" }
-  on_chain = spare.other_chain.map(chain => ", on {whole_metres(chain)} of chain") else ""
+  on_chain = spare.other_chain.map(chain => ", on {chain_advised(chain)}") else ""
   "Holds up to {spare.knots} kn{or_more} over the forecast{on_chain}"
 }
 
