@@ -108,16 +108,17 @@ pub proof fn wind_to_spare_is_exact(plan: Plan, cove: Cove, strength: ExtraKnots
 }
 
 // With the strength set to its wind to spare, a cove is still listed. Its card gives the length
-// that was named for that wind, or the same as before if none was. The same length is never named.
+// and warning that were named for that wind, or the same as before if none were. The same length is
+// never named.
 pub proof fn named_chain_is_given(plan: Plan, cove: Cove) {
   require narrow(plan).kept.has(cove)
 
   spec spare = spare_of(plan, cove)
-  spec before = as_anchored(plan, cove).chain_out()
-  spec after = as_anchored(at_strength(plan, spare.knots), cove).chain_out()
+  spec before = advice_for(as_anchored(plan, cove))
+  spec after = advice_for(as_anchored(at_strength(plan, spare.knots), cove))
   claim list_at_strength(plan, spare.knots).has(cove)
   claim if spare.other_chain is some(named) {
-    after == named.length and named.length != before
+    after == named and named.length != before.length
   } else {
     after == before
   }

@@ -5,7 +5,7 @@ import ./anchoring { Berth, Check }
 import ./clock { Hour }
 import ./coves { Cove }
 import ./plan { Plan }
-import ./shortlist { as_anchored, narrow }
+import ./shortlist { advice_for, as_anchored, narrow }
 
 // The crew are never told to let out less than the least chain, nor 5 m more.
 pub proof fn chain_is_near_the_least(plan: Plan, cove: Cove) {
@@ -14,7 +14,8 @@ pub proof fn chain_is_near_the_least(plan: Plan, cove: Cove) {
 }
 
 // A listed cove's length is the next mark, or all that's aboard if that's less. It's the least
-// chain instead just if that length would break the swing's rule.
+// chain instead just if that length would break the swing's rule, and just then they're warned off
+// it.
 pub proof fn chain_goes_to_the_mark(plan: Plan, cove: Cove) {
   require narrow(plan).kept.has(cove)
 
@@ -25,6 +26,7 @@ pub proof fn chain_goes_to_the_mark(plan: Plan, cove: Cove) {
   }
 
   claim as_anchored(plan, cove).chain_out() == if is_too_long { least } else { longer }
+  claim advice_for(as_anchored(plan, cove)).too_long == if is_too_long { longer } else { none }
 
   berth = plan.berth(cove).on_next_mark()
   prove every hour in plan.stay.arrive..plan.stay.leave {
@@ -40,6 +42,19 @@ pub proof fn chain_goes_to_the_mark(plan: Plan, cove: Cove) {
   }
 
   prove berth.holds() != is_too_long
+
+  // The boat does swing clear on the least chain, so a length that's too long is another one.
+  prove every hour in plan.stay.arrive..plan.stay.leave {
+    not breaks_the_swing(plan, cove, hour, least)
+  } by {
+    swing_is_exact(plan, cove, plan.berth(cove), hour)
+  }
+}
+
+// Unless they're warned, a crew have no reason to go further: they're on a mark or out of chain.
+pub proof fn odd_length_has_a_warning(plan: Plan, cove: Cove) {
+  spec told = advice_for(as_anchored(plan, cove))
+  claim (told.too_long is none) == (told.length % 500 == 0 or told.length == plan.boat.chain * 100)
 }
 
 proof fn chain_out_bears_only_on_the_swing(berth: Berth, other: Berth, check: Check, hour: Hour) {

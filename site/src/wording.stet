@@ -28,6 +28,13 @@ pub fn chain_out(berth: Berth) -> Text {
 }
 
 pub fn chain_advised(advice: Advice) -> Text {
+  claim result
+    == if advice.too_long is none {
+      "{advice.length / 100} m of chain"
+    } else {
+      "{advice.length / 100} m of chain, and no more"
+    }
+
   no_more = if advice.too_long is none { "" } else { ", and no more" }
   "{whole_metres(advice.length)} of chain{no_more}"
 }
