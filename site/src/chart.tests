@@ -1,4 +1,4 @@
-import test_tabs { css, open_tab }
+import test_tabs { BoundingBox, css, open_tab }
 
 with test_tabs
 
@@ -44,4 +44,21 @@ test "a marker picks its cove by pointer or by key, and its route is drawn" {
 test "the scale bar is a nautical mile long, in units of ten metres" {
   tab = open_tab("/")
   expect (tab.attribute(css(".lettering path"), "d") else "").contains(" h185.2 ")
+}
+
+// From edge to edge, and zero if they touch.
+fn gap(one: BoundingBox, other: BoundingBox) -> F64 {
+  across = max(max(one.x - other.x - other.width, other.x - one.x - one.width), 0.0)
+  down = max(max(one.y - other.y - other.height, other.y - one.y - one.height), 0.0)
+  (across * across + down * down).sqrt()
+}
+
+test "on a phone, a rejected cove's name isn't beside another's tick" {
+  set_time_limit(120s)
+  (own, ticked) = each(("smugglers_hole", "lantern_bay"), ("seal_haven", "kettle_pool"))
+  tab = open_tab("/")
+  tab.resize(390, 800)
+  name = tab.bounding_box(css("[data-marker={own}] .name"))
+  dots = [own, ticked].map(cove => tab.bounding_box(css("[data-marker={cove}] .dot")))
+  expect gap(name, dots[1]) >= max(2.0 * gap(name, dots[0]), 10.0)
 }
