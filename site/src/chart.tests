@@ -1,4 +1,5 @@
 import test_tabs { BoundingBox, css, open_tab }
+import ./allowing { enter, type_forecast }
 
 with test_tabs
 
@@ -61,4 +62,52 @@ test "on a phone, a rejected cove's name isn't beside another's tick" {
   name = tab.bounding_box(css("[data-marker={own}] .name"))
   dots = [own, ticked].map(cove => tab.bounding_box(css("[data-marker={cove}] .dot")))
   expect gap(name, dots[1]) >= max(2.0 * gap(name, dots[0]), 10.0)
+}
+
+fn is_within(part: BoundingBox, frame: BoundingBox) -> Bool {
+  frame.x <= part.x
+    and part.x + part.width <= frame.x + frame.width
+    and frame.y <= part.y
+    and part.y + part.height <= frame.y + frame.height
+}
+
+// A name is bold while its cove is in. In the second plan all twelve are out, with the longest
+// reason under most of them.
+test "at any width, each name is on the chart, covers nothing and is by far nearest its own marker" {
+  set_time_limit(4m)
+  tab = open_tab("/")
+  if each(false, true) {
+    enter(tab, "Chain", "5")
+  } else {
+    tab.click("Maya wants a walk")
+    type_forecast(tab, "18 W 0")
+  }
+
+  expect tab.count(css(".marker.out")) is 0 | 12
+  for pixels in [320, 360, 390, 576, 577, 704, 1024, 1199, 1200, 1280, 1440] {
+    tab.resize(pixels, 800)
+    chart = tab.bounding_box(css(".chart"))
+    fittings = tab.bounding_boxes(css(".time, .rose, .sloop, .zoomable-buttons"))
+    words = Cove.all.map(cove => tab.bounding_boxes(css("[data-marker={cove.name}] text")))
+
+    // A marker's edge is its dot's, or its ring's when it's picked.
+    for edge in [".dot", ".halo"] {
+      markers = tab.bounding_boxes(css(".marker {edge}"))
+      expect markers.size == 12
+      for i, lines in words {
+        own = gap(lines[0], markers[i])
+        for j, marker in markers {
+          expect lines.all(line => gap(line, marker) > 0.0)
+          expect i == j or lines.all(line => gap(line, marker) >= 2.0 * own)
+        }
+      }
+    }
+
+    for i, lines in words {
+      for line in lines {
+        expect is_within(line, chart) and not fittings.any(it => it.overlaps(line))
+        for j, others in words { expect i == j or not others.any(it => it.overlaps(line)) }
+      }
+    }
+  }
 }
