@@ -4,10 +4,11 @@
   max-height: calc(var(--stage-height) - 1.9rem);
   background: var(--sea);
   color: var(--ink);
+  text-anchor: middle;
   user-select: none;
 }
 
-text { fill: currentColor; text-anchor: middle; font-size: 13px; }
+text { fill: currentColor; font-size: 13px; }
 
 .breeze path {
   fill: none;
@@ -49,7 +50,7 @@ text { fill: currentColor; text-anchor: middle; font-size: 13px; }
 .marker text {
   paint-order: stroke;
   stroke: color-mix(in srgb, var(--land), var(--sea));
-  stroke-opacity: 0.5;
+  stroke-opacity: 0.85;
   stroke-width: 3;
   stroke-linejoin: round;
 }

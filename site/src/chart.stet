@@ -40,27 +40,38 @@ pub view Chart() {
   </ul>
 }
 
-// Where a cove's name goes, from its anchor, so that no two names overlap.
-table name_offset(cove: Cove) -> (Int, Int) {
-  :kettle_pool    => (78, -32)
-  :seal_haven     => (80, 4)
-  :monks_bay      => (0, -40)
-  :curlew_bight   => (-50, 32)
-  :port_ellery    => (0, -40)
-  :heron_creek    => (0, -34)
-  :smugglers_hole => (80, 10)
-  :north_wick     => (-44, 38)
-  :priests_deep   => (-78, 44)
-  :lantern_bay    => (64, -36)
-  :oyster_lagoon  => (0, 44)
-  :far_sands      => (-34, -36)
+// Where a name goes from its marker. It's set by its nearest edge, so the gap is the same in any
+// font.
+table Side    | x: Int | y: Int | align: Literal {
+  left        | -22    | 6      | "end"
+  right       | 22     | 6      | "start"
+  above       | 0      | -40    | "middle"
+  above_right | 22     | -14    | "start"
+  below       | 0      | 41     | "middle"
+  below_right | -14    | 41     | "start"
+}
+
+// Each name is on a side that's clear of the other coves, so it can't be read with their ticks.
+table name_side(cove: Cove) -> Side {
+  :kettle_pool    => :above_right
+  :seal_haven     => :below
+  :monks_bay      => :right
+  :curlew_bight   => :left
+  :port_ellery    => :right
+  :heron_creek    => :below
+  :smugglers_hole => :left
+  :north_wick     => :left
+  :priests_deep   => :below
+  :lantern_bay    => :below_right
+  :oyster_lagoon  => :left
+  :far_sands      => :above
 }
 
 view Marker(cove: Cove) {
   live rejection = planner.list.rejection(cove)
   live is_out = @rejection is some(found) and found.hour <= spotlight.hour
   live outcome = wording.outcome(@rejection)
-  live offset = name_offset(cove)
+  live side = name_side(cove)
 
   <g
     class="marker"
@@ -73,6 +84,7 @@ view Marker(cove: Cove) {
     aria-pressed={cove == spotlight.cove}
     data-tip={@outcome}
     data-marker={cove}
+    style.text-anchor={@side.align}
     on.click={spotlight.pick_cove(cove)}
     on.keydown.enter={spotlight.pick_cove(cove)}
     on.keydown.space.prevent={spotlight.pick_cove(cove)}
@@ -81,9 +93,9 @@ view Marker(cove: Cove) {
     <circle class="dot" r="9"/>
     if @rejection is none { <path d="M-4 0 l3 3.2 l5.2 -6.4"/> }
     if @is_out { <path d="M-3.4 -3.4 l6.8 6.8 m0 -6.8 l-6.8 6.8"/> }
-    <text class="name" x={@offset.0} y={@offset.1}>{cove.title}</text>
+    <text class="name" x={@side.x} y={@side.y}>{cove.title}</text>
     if @is_out and @rejection is some(found) {
-      <text class="why" x={@offset.0} y={@offset.1 + 15}>
+      <text class="why" x={@side.x} y={@side.y + 15}>
         "{hour_text(found.hour)} {wording.headline(found.reason).lower_ascii()}"
       </text>
     }
