@@ -1,0 +1,73 @@
+#!/usr/bin/env python3
+"""High contrast and printing both drop backgrounds. What's drawn with one has to show all the same."""
+import re, sys, zlib
+
+sys.dont_write_bytecode = True
+from support.chromium import open_site
+
+faults = []
+
+
+def expect(holds, fault):
+    if not holds:
+        faults.append(fault)
+
+
+def differ(one, other):
+    return max(abs(a - b) for a, b in zip(one, other)) >= 48
+
+
+def count_on_screen(tab, selector):
+    """How many of the matches make a clear difference to the screen."""
+    shown = tab.colors(selector)
+    with tab.styled(selector, "visibility: hidden"):
+        return sum(map(differ, shown, tab.colors(selector)))
+
+
+def painted(tab):
+    """The color of each shape that a printout fills."""
+    colors = []
+    for packed in re.findall(rb"stream\r?\n(x.*?)endstream", tab.print_without_backgrounds(), re.S):
+        color = None
+        for chosen, fill in re.findall(rb"(\S+ \S+ \S+) rg\b|^(f)\*?$", zlib.decompress(packed), re.M):
+            color = chosen or color
+            if fill:
+                colors.append(color)
+    return colors
+
+
+def count_on_paper(tab, selector):
+    """How many of a printout's shapes take their color from the matches' backgrounds."""
+    with tab.styled(selector, "background: #f0f"):
+        return painted(tab).count(b"1 0 1")
+
+
+def check_example(tab):
+    parts = {".kept .bar": 4 * 14, ".speeds i": 18, ".legend :is(.good, .out, .wedge)": 3}
+    for scheme in ["light", "dark"]:
+        tab.emulate(scheme, is_high_contrast=True)
+        for selector, count in parts.items():
+            found = count_on_screen(tab, selector)
+            expect(found == count, f"{scheme} high contrast shows {found} of {count} {selector}")
+
+        for cove, worst in [("kettle_pool", 7), ("curlew_bight", 10)]:
+            bars = tab.colors(f"[data-cove={cove}] .bar")
+            odd = [i for i, bar in enumerate(bars) if differ(bar, bars[0])]
+            expect(odd == [worst], f"{scheme} high contrast picks out bars {odd} for {cove}")
+
+        # The middle of a marker has its tick or its cross.
+        with tab.styled(".marker path", "visibility: hidden"):
+            for key, cove in [(1, "kettle_pool"), (2, "north_wick"), (3, "monks_bay")]:
+                pair = tab.colors(f".legend li:nth-child({key}) .key, [data-marker={cove}] .dot")
+                expect(not differ(*pair), f"in {scheme} high contrast, key {key} isn't like {cove}")
+
+    tab.emulate("light", is_high_contrast=False)
+    for selector, count in {**parts, ".worst .bar": 4}.items():
+        found = count_on_paper(tab, selector)
+        expect(found == count, f"a printout has {found} of {count} {selector}")
+
+
+with open_site(1440, 1200) as tab:
+    check_example(tab)
+
+sys.exit("\n".join(faults) or None)
