@@ -67,7 +67,53 @@ def check_example(tab):
         expect(found == count, f"a printout has {found} of {count} {selector}")
 
 
+# Marks whatever has a strong fill, apart from plain buttons, and gives the kinds that it found.
+MARK_FILLS = """(() => {
+  const pen = new OffscreenCanvas(1, 1).getContext("2d", { willReadFrequently: true })
+  const is_strong = color => {
+    for (pen.fillStyle of ["white", color]) pen.fillRect(0, 0, 1, 1)
+    return Math.min(...pen.getImageData(0, 0, 1, 1).data) < 170
+  }
+  const kinds = {}
+  for (const part of document.querySelectorAll(".app :not(button:not([aria-pressed]))")) {
+    const box = part.getBoundingClientRect()
+    if (box.width * box.height === 0 || !is_strong(getComputedStyle(part).backgroundColor)) continue
+    const kind = part.dataset.fill = [part.localName, ...part.classList].join(".")
+    kinds[kind] = [(kinds[kind]?.[0] ?? 0) + 1, part.textContent === ""]
+  }
+  return Object.entries(kinds)
+})()"""
+
+
+def check_every_fill(tab):
+    """A shape that's only a fill has to show in both. On paper, pale words need their fill too."""
+    tab.run("""
+      [...document.querySelectorAll(".votes button")].slice(0, 4).forEach(it => it.click())
+      document.querySelector("input[type=number]").focus()
+      document.activeElement.select()""")
+    tab.call("Input.insertText", text="9")
+    tab.wait_for(".uncounted:not(:empty)")
+    seen = set()
+    for scene in range(3):
+        tab.emulate("light", is_high_contrast=False)
+        tab.run(f"document.querySelectorAll('[role=tab]')[{scene}].click()")
+        tab.wait_for(f"[role=tab]:nth-of-type({scene + 1})[aria-selected=true]")
+        for kind, (count, is_wordless) in tab.run(MARK_FILLS):
+            if kind in seen:
+                continue
+            seen.add(kind)
+            selector = f"[data-fill='{kind}']"
+            tab.emulate("light", is_high_contrast=False)
+            expect(count_on_paper(tab, selector) >= count, f"a printout loses the fill of {kind}")
+            for scheme in ["light", "dark"] if is_wordless else []:
+                tab.emulate(scheme, is_high_contrast=True)
+                expect(count_on_screen(tab, selector) == count, f"{scheme} high contrast loses {kind}")
+
+    expect(len(seen) >= 6, f"too few fills were found: {seen}")
+
+
 with open_site(1440, 1200) as tab:
     check_example(tab)
+    check_every_fill(tab)
 
 sys.exit("\n".join(faults) or None)
