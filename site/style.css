@@ -54,6 +54,7 @@ h2 small {
   padding: 0.6rem 1.25rem;
   background: var(--navy);
   color: #f6f1e5;
+  print-color-adjust: exact;
 }
 
 .masthead h1 {
@@ -160,4 +161,10 @@ h2 small {
   }
 
   .desk > .middle { padding-inline: 0.25rem; }
+}
+
+/* Paper can't scroll, however wide it is. */
+@media print {
+  .app { height: auto; }
+  .desk > * { height: auto; overflow: visible; }
 }

@@ -24,22 +24,22 @@ def count_on_screen(tab, selector):
         return sum(map(differ, shown, tab.colors(selector)))
 
 
-def painted(tab):
+def painted(tab, inches):
     """The color of each shape that a printout fills."""
-    colors = []
-    for packed in re.findall(rb"stream\r?\n(x.*?)endstream", tab.print_without_backgrounds(), re.S):
-        color = None
-        for chosen, fill in re.findall(rb"(\S+ \S+ \S+) rg\b|^(f)\*?$", zlib.decompress(packed), re.M):
+    colors, printout = [], tab.print_without_backgrounds(inches)
+    for stream in re.findall(rb"\bstream\n(.*?)\nendstream", printout, re.S):
+        color, drawing = None, zlib.decompress(stream) if stream.startswith(b"x") else stream
+        for chosen, fill in re.findall(rb"(\S+ \S+ \S+) rg\b|^(f)\*?$", drawing, re.M):
             color = chosen or color
             if fill:
                 colors.append(color)
     return colors
 
 
-def count_on_paper(tab, selector):
+def count_on_paper(tab, selector, inches=8.27):
     """How many of a printout's shapes take their color from the matches' backgrounds."""
     with tab.styled(selector, "background: #f0f"):
-        return painted(tab).count(b"1 0 1")
+        return painted(tab, inches).count(b"1 0 1")
 
 
 def check_example(tab):
@@ -63,11 +63,16 @@ def check_example(tab):
 
     tab.emulate("light", is_high_contrast=False)
     for selector, count in {**parts, ".worst .bar": 4}.items():
-        found = count_on_paper(tab, selector)
-        expect(found == count, f"a printout has {found} of {count} {selector}")
+        # The wider paper has the desktop's three columns.
+        for inches in [8.27, 16.54]:
+            found = count_on_paper(tab, selector, inches)
+            expect(found == count, f"{inches} inch paper has {found} of {count} {selector}")
+
+    with tab.styled(".tide polygon", "fill: #f0f"):
+        expect(b"1 0 1" in painted(tab, 8.27), "a printout has no tide")
 
 
-# Marks whatever has a strong fill, apart from plain buttons, and gives the kinds that it found.
+# Marks whatever has a strong fill, apart from plain buttons and tips, and gives its kinds.
 MARK_FILLS = """(() => {
   const pen = new OffscreenCanvas(1, 1).getContext("2d", { willReadFrequently: true })
   const is_strong = color => {
@@ -75,7 +80,7 @@ MARK_FILLS = """(() => {
     return Math.min(...pen.getImageData(0, 0, 1, 1).data) < 170
   }
   const kinds = {}
-  for (const part of document.querySelectorAll(".app :not(button:not([aria-pressed]))")) {
+  for (const part of document.querySelectorAll(".app :not(button:not([aria-pressed]), [role=tooltip])")) {
     const box = part.getBoundingClientRect()
     if (box.width * box.height === 0 || !is_strong(getComputedStyle(part).backgroundColor)) continue
     const kind = part.dataset.fill = [part.localName, ...part.classList].join(".")

@@ -101,11 +101,14 @@ text { fill: currentColor; font-size: 13px; }
   margin: 0;
 }
 
+/* The chart keeps its colors in high contrast and on paper, so its keys have to as well. */
 .key {
   width: 0.7rem;
   height: 0.7rem;
   border: 1.5px solid var(--ink);
   border-radius: 50%;
+  forced-color-adjust: none;
+  print-color-adjust: exact;
 }
 
 .key.good { border: 0; background: var(--good); }

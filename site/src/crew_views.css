@@ -60,7 +60,7 @@ input { font-weight: 600; }
 .agreement {
   display: flex;
   align-items: center;
-  gap: 0.75rem;
+  gap: 0.5rem;
   padding: 0.5rem 0.75rem;
   border: 1px dashed var(--input);
   border-radius: var(--radius);
@@ -83,3 +83,4 @@ input { font-weight: 600; }
 
 .agreed { border: 1px solid var(--good); background: var(--good); }
 .agreed, .agreed strong { color: var(--card); }
+.agreed, .toggles { print-color-adjust: exact; }

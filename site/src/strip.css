@@ -1,10 +1,11 @@
-.strip { margin: 0; }
+.strip { margin: 0; break-inside: avoid; }
 
 .bars {
   position: relative;
   cursor: pointer;
   display: flex;
   gap: 2px;
+  print-color-adjust: exact;
 }
 
 .hour {
@@ -28,6 +29,17 @@
 .worst { font-weight: 700; color: var(--worst-text); }
 .worst .well { background: color-mix(in srgb, var(--worst) 22%, transparent); }
 .worst .bar { background: var(--worst); }
+
+/* Where the colors may not be told apart, the worst hour has a frame too. */
+@media print, (forced-colors: active) {
+  .worst .well { outline: 2px solid var(--worst-text); }
+}
+
+@media (forced-colors: active) {
+  .well { border: 1px solid GrayText; }
+  .bar { forced-color-adjust: none; background: CanvasText; }
+  .worst .bar { background: var(--worst-text); }
+}
 
 figcaption {
   margin-top: 0.15rem;

@@ -29,6 +29,10 @@ header .primary { min-width: 8.5rem; margin-right: auto; }
   .labels { line-height: 1; }
 }
 
+@media print {
+  .timeline { min-width: 0; break-inside: avoid; }
+}
+
 .labels {
   position: sticky;
   left: 0;
@@ -42,7 +46,6 @@ header .primary { min-width: 8.5rem; margin-right: auto; }
 }
 
 .hours {
-  position: relative;
   display: grid;
   grid-template: var(--rows) / repeat(18, minmax(0, 1fr));
 }
@@ -131,7 +134,8 @@ option { background: var(--card); font-size: 0.875rem; }
 .knots::-webkit-inner-spin-button { display: none; }
 .knots[aria-invalid="true"] { border-color: var(--out); }
 
-.speeds, .tide { position: absolute; inset: 0; grid-column: 1 / -1; }
+/* These lie across the hours as items of the grid. Chromium doesn't print them if they're absolute. */
+.speeds, .tide { position: relative; grid-column: 1 / -1; }
 .speeds { grid-row: 4 / 5; display: flex; align-items: end; }
 
 .speeds i {
@@ -144,6 +148,12 @@ option { background: var(--card); font-size: 0.875rem; }
 }
 
 .speeds i.away { opacity: 0.2; }
+.speeds, .left { print-color-adjust: exact; }
+
+@media (forced-colors: active) {
+  .speeds i { forced-color-adjust: none; background: CanvasText; opacity: 1; }
+  .speeds i.away { background: GrayText; opacity: 1; }
+}
 
 .tide { grid-row: 6 / 7; pointer-events: none; }
 

@@ -54,7 +54,12 @@ view Column(hour: Hour, blowing: Wind) {
   live left = planner.list.left_after(hour)
   var typed: Knots = blowing.knots
 
-  <div class="column" class.away={not @is_in_stay} class.now={hour == spotlight.hour}>
+  <div
+    class="column"
+    class.away={not @is_in_stay}
+    class.now={hour == spotlight.hour}
+    style.grid-column={hour + 1}
+  >
     <button
       class="plain"
       aria-label="Show {hour_text(hour)}"

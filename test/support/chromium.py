@@ -64,16 +64,19 @@ class Tab:
           })
         })(%s, %s)""" % (json.dumps(picture), json.dumps(selector)))
 
-    def print_without_backgrounds(self):
-        return base64.b64decode(self.call("Page.printToPDF", printBackground=False)["data"])
+    def print_without_backgrounds(self, inches):
+        reply = self.call("Page.printToPDF", printBackground=False, paperWidth=inches, paperHeight=8)
+        return base64.b64decode(reply["data"])
+
+    def add_sheet(self, text):
+        self.run("document.adoptedStyleSheets.push(new CSSStyleSheet());"
+                 f"document.adoptedStyleSheets.at(-1).replaceSync({json.dumps(text)})")
 
     @contextlib.contextmanager
     def styled(self, selector, rule):
-        sheet = json.dumps(f"{selector} {{ {rule} !important; transition: none !important }}")
-        self.run(f"document.adoptedStyleSheets = [new CSSStyleSheet()];"
-                 f"document.adoptedStyleSheets[0].replaceSync({sheet})")
+        self.add_sheet(f"{selector} {{ {rule} !important }}")
         yield
-        self.run("document.adoptedStyleSheets = []")
+        self.run("void document.adoptedStyleSheets.pop()")
 
 
 @contextlib.contextmanager
@@ -95,6 +98,9 @@ def open_site(width, height):
                          width=width, height=height, deviceScaleFactor=1, mobile=False)
                 tab.call("Page.navigate", url=f"http://127.0.0.1:{server.server_port}/")
                 tab.wait_for(".verdict")
+
+                # Otherwise a color could be read while it's fading from one mode's to another's.
+                tab.add_sheet("* { transition: none !important }")
                 yield tab
             finally:
                 process.terminate()
