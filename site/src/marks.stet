@@ -46,8 +46,6 @@ pub proof fn chain_goes_to_the_mark(plan: Plan, cove: Cove) {
   // The boat does swing clear on the least chain, so a length that's too long is another one.
   prove every hour in plan.stay.arrive..plan.stay.leave {
     not breaks_the_swing(plan, cove, hour, least)
-  } by {
-    swing_is_exact(plan, cove, plan.berth(cove), hour)
   }
 }
 
