@@ -132,7 +132,6 @@ option { background: var(--card); font-size: 0.875rem; }
 }
 
 .knots::-webkit-inner-spin-button { display: none; }
-.knots[aria-invalid="true"] { border-color: var(--out); }
 
 /* These lie across the hours as items of the grid. Chromium doesn't print them if they're absolute. */
 .speeds, .tide { position: relative; grid-column: 1 / -1; }
