@@ -133,8 +133,11 @@ option { background: var(--card); font-size: 0.875rem; }
 
 .knots::-webkit-inner-spin-button { display: none; }
 
-/* These lie across the hours as items of the grid. Chromium doesn't print them if they're absolute. */
-.speeds, .tide { position: relative; grid-column: 1 / -1; }
+/*
+ * These lie across the hours as items of the grid, since Chromium doesn't print them if they're
+ * absolute. Unless their size is contained, each change lays out every hour again.
+ */
+.speeds, .tide { position: relative; grid-column: 1 / -1; contain: size; }
 .speeds { grid-row: 4 / 5; display: flex; align-items: end; }
 
 .speeds i {
