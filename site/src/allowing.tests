@@ -1,40 +1,14 @@
 // What the page says and draws when the crew allow for a forecast that's a little out.
 import test_tabs { BrowserTab, css, open_tab }
 import ./coves { Cove }
+import ./page_helpers {
+  all_vote, card, enter, kept, open_allowing, pick_sample, rejection_shown, type_forecast,
+}
 
 with test_tabs
 
-fn allowing(direction: Int = 0, strength: Int = 0, timing: Int = 0) -> BrowserTab {
-  tab = open_tab("/")
-  tab.type("Direction", "{direction}")
-  tab.type("Strength", "{strength}")
-  tab.type("Timing", "{timing}")
-  tab
-}
-
-pub fn enter(tab: BrowserTab, field: Str, text: Str) {
-  tab.type(field, text)
-  tab.press("enter")
-}
-
-pub fn type_forecast(tab: BrowserTab, readings: Str) {
-  tab.click("Type a forecast")
-  tab.type("Readings", readings)
-  tab.click("Use this forecast")
-}
-
-pub fn kept(tab: BrowserTab) -> List<Text> { tab.texts(css(".kept h3")) }
-
 fn caption(tab: BrowserTab, cove: Cove) -> Text {
   tab.texts(css("[data-cove={cove.name}] figcaption")).join("")
-}
-
-fn rejection(tab: BrowserTab, cove: Cove) -> List<Text> {
-  tab.texts(css(".rejected [data-cove={cove.name}] :is(time, .reason, p)"))
-}
-
-pub fn card(tab: BrowserTab, cove: Cove) -> List<Text> {
-  tab.texts(css("[data-cove={cove.name}] .holding > *"))
 }
 
 fn marked(tab: BrowserTab) -> List<Text> { tab.texts(css("li:has(.if-right) h3")).sorted() }
@@ -48,14 +22,14 @@ test "each card gives the chain to let out, and the wind to spare" {
 }
 
 test "two points of direction let the wind into Port Ellery" {
-  tab = allowing(direction: 2)
+  tab = open_allowing(direction: 2)
   expect kept(tab) == ["Kettle Pool", "Lantern Bay", "Curlew Bight"]
   expect caption(tab, :curlew_bight)
     == "Worst at 01:00: 28 cm waves in NW 24 kn, from the forecast's W 24 kn at 01:00"
   expect card(tab, :curlew_bight)[1] == "Holds up to 0 kn over the forecast"
   expect marked(tab) == ["Port Ellery"]
   expect tab.texts(css(".if-right")) == ["Passes if the forecast is right"]
-  expect rejection(tab, :port_ellery) == [
+  expect rejection_shown(tab, :port_ellery) == [
     "18:00",
     "Too exposed",
     "SSE 12 kn, from the forecast's SSW 12 kn at 18:00, over 20.0 km of open water raises waves of 45 cm, or 54 cm with the margin. Your limit is 35 cm.",
@@ -68,7 +42,7 @@ test "a cove is drawn in its judged wind, while the timeline and the compass sho
   in_forecast_wind = exact.attribute(fan, "points")
   exact.type("Wind direction at 18:00", "SSE")
 
-  tab = allowing(direction: 2)
+  tab = open_allowing(direction: 2)
   tab.click("Port Ellery")
   expect tab.value("Wind direction at 18:00") == "ssw" and tab.value("Knots at 18:00") == "12"
   expect tab.texts(css(".rose .reading")) == ["SSW 12 kn"]
@@ -83,14 +57,14 @@ test "a cove is drawn in its judged wind, while the timeline and the compass sho
 }
 
 test "with all three allowances, the depth follows the highest waves and not the strongest wind" {
-  tab = allowing(direction: 1, strength: 5, timing: 1)
+  tab = open_allowing(direction: 1, strength: 5, timing: 1)
   expect kept(tab) == ["Kettle Pool", "Lantern Bay"]
   expect caption(tab, :lantern_bay)
     == "Worst at 00:00: 12 cm waves in WNW 29 kn, from the forecast's W 24 kn at 01:00"
-  expect rejection(tab, :port_ellery)[..2] == ["18:00", "Too exposed"]
-  expect rejection(tab, :curlew_bight)[..2] == ["01:00", "Too exposed"]
+  expect rejection_shown(tab, :port_ellery)[..2] == ["18:00", "Too exposed"]
+  expect rejection_shown(tab, :curlew_bight)[..2] == ["01:00", "Too exposed"]
   expect marked(tab) == ["Curlew Bight", "Port Ellery"]
-  expect rejection(tab, :heron_creek) == [
+  expect rejection_shown(tab, :heron_creek) == [
     "19:00",
     "Too shallow",
     "The water is down to 2.42 m in this hour, and 1.10 m at the night's lowest. You need 2.49 m, of which 7 cm is for waves.",
@@ -103,7 +77,7 @@ test "with all three allowances, the depth follows the highest waves and not the
 }
 
 test "a seventh knot of strength calls for more chain than is aboard" {
-  tab = allowing(strength: 6)
+  tab = open_allowing(strength: 6)
   expect kept(tab) == ["Kettle Pool", "Port Ellery", "Lantern Bay"]
   expect card(tab, :kettle_pool)[1] == "Holds up to 6 kn over the forecast"
   tab.type("Strength", "7")
@@ -111,7 +85,7 @@ test "a seventh knot of strength calls for more chain than is aboard" {
   expect marked(tab) == ["Curlew Bight", "Kettle Pool", "Lantern Bay", "Port Ellery"]
   expect tab.texts(css(".nowhere"))
     == ["None tonight. The nearest miss is Kettle Pool. It passes only if the forecast is right."]
-  expect rejection(tab, :kettle_pool) == [
+  expect rejection_shown(tab, :kettle_pool) == [
     "18:00",
     "Not enough chain",
     "Set for 31 kn, which includes an allowance, this hour takes 65.1 m of chain, and 68.9 m at the night's highest water. You carry 55 m.",
@@ -129,11 +103,11 @@ test "an hour of timing brings in a wind that's forecast for after the boat has 
   expect card(tab, :kettle_pool)
     == ["Let out 40 m of chain", "Holds up to 12 kn over the forecast, on 50 m of chain"]
   expect marked(tab) == ["North Wick", "Smuggler's Hole"]
-  north_wick = rejection(tab, :north_wick)
+  north_wick = rejection_shown(tab, :north_wick)
   expect north_wick[..2] == ["07:00", "Too exposed"]
   expect north_wick[2].starts_with("N 18 kn, from the forecast's N 18 kn at 08:00, over ")
   expect north_wick[2].contains("raises waves of 67 cm")
-  expect rejection(tab, :smugglers_hole) == [
+  expect rejection_shown(tab, :smugglers_hole) == [
     "21:00",
     "No room to swing",
     "The boat swings 45.8 m from its anchor, and the shallows begin at 43.6 m.",
@@ -144,13 +118,13 @@ test "an hour of timing brings in a wind that's forecast for after the boat has 
 }
 
 test "a chain sentence says nothing of allowances that don't add to its knots" {
-  tab = allowing(direction: 4, timing: 3)
+  tab = open_allowing(direction: 4, timing: 3)
   tab.click("At anchor")
   expect tab.texts(css("dd"))[1].starts_with("Set for 24 kn, this hour")
 }
 
 test "a possible wind may be over 50 kn" {
-  tab = allowing(strength: 15)
+  tab = open_allowing(strength: 15)
   enter(tab, "Chain", "100")
   type_forecast(tab, "18 W 50")
   expect kept(tab).size == 7 and kept(tab)[0] == "Kettle Pool"
@@ -162,10 +136,7 @@ test "a possible wind may be over 50 kn" {
 
 test "the agreed cove follows the allowances, and the votes are kept" {
   tab = open_tab("/")
-  for name in ["Ines", "Theo", "Maya", "Joss"] {
-    for cove in ["Port Ellery", "Lantern Bay"] { tab.click("{name} votes for {cove}") }
-  }
-
+  for cove in ["Port Ellery", "Lantern Bay"] { all_vote(tab, cove) }
   standing = css(".agreement strong")
   expect tab.texts(standing) == ["Agreed: Port Ellery"]
   tab.type("Direction", "1")
@@ -181,10 +152,9 @@ test "the agreed cove follows the allowances, and the votes are kept" {
 
 test "in a gale, the nearest miss needs a smaller margin, and is neither counted nor agreed" {
   tab = open_tab("/")
-  for name in ["Ines", "Theo", "Maya", "Joss"] { tab.click("{name} votes for Lantern Bay") }
+  all_vote(tab, "Lantern Bay")
   expect tab.count(css(".nowhere")) == 0
-  tab.click("Sample winds")
-  tab.click("Rising gale")
+  pick_sample(tab, "Rising gale")
   expect kept(tab).is_empty() and marked(tab).is_empty()
   expect tab.texts(css(".nowhere")) == [
     "None tonight. The nearest miss is Oyster Lagoon. It passes only if the forecast is right, and with a margin of 6%.",

@@ -1,5 +1,5 @@
 import test_tabs { BoundingBox, css, open_tab }
-import ./allowing { enter, type_forecast }
+import ./page_helpers { enter, type_forecast }
 
 with test_tabs
 

@@ -1,4 +1,5 @@
 import test_tabs { BrowserTab, css, open_tab }
+import ./page_helpers { enter }
 
 with test_tabs
 
@@ -69,8 +70,7 @@ test "the boat, the tide's two lines and the scope are drawn from the plan" {
 
 test "the side view is scaled to the hour's depth needed, when that's over the highest water" {
   tab = look_at("Heron Creek")
-  tab.type("Draft", "4")
-  tab.press("enter")
+  enter(tab, "Draft", "4")
 
   // The waves are 5 cm and then 8 cm, so the boat needs 5.20 m and then 5.21 m. The picture has
   // that and 2.60 m more in 280 units.
@@ -84,8 +84,7 @@ test "the side view is scaled to the hour's depth needed, when that's over the h
 
 test "a boat whose anchor is off the bottom isn't said to have room to swing" {
   tab = look_at("Priest's Deep")
-  tab.type("Chain", "8")
-  tab.press("enter")
+  enter(tab, "Chain", "8")
 
   // The bow is up to 9.40 m above the seabed in this hour.
   tab.click("Show 04:00")

@@ -1,5 +1,6 @@
 import test_tabs { BrowserTab, css, open_tab }
 import ./anchoring { Caution, Draft }
+import ./page_helpers { kept, rejection_shown }
 import ./plan { Plan }
 import ./weather
 
@@ -8,7 +9,7 @@ with test_tabs
 test "the coves that pass are listed, calmest first, each with its worst hour" {
   tab = open_tab("/")
   expect tab.texts(css(".verdict")) == ["4 of 12 coves will do from 18:00 to 08:00"]
-  expect tab.texts(css(".kept h3")) == ["Kettle Pool", "Port Ellery", "Lantern Bay", "Curlew Bight"]
+  expect kept(tab) == ["Kettle Pool", "Port Ellery", "Lantern Bay", "Curlew Bight"]
   expect tab.texts(css(".distance")) == ["0.8 nm", "1.6 nm", "2.6 nm", "1.7 nm"]
 
   // The fetches in these hours are 166, 226, 207 and 1,955 m.
@@ -65,10 +66,6 @@ fn open_in_wind(take given: Plan, readings: Str) -> BrowserTab {
   open_tab("/#plan={given.to_code()}")
 }
 
-fn rejection_shown(tab: BrowserTab, cove: Cove) -> List<Text> {
-  tab.texts(css(".rejected [data-cove={cove.name}] :is(time, .reason, p)"))
-}
-
 // Far Sands has 2.50 m of water at 22:00, and waves of 94 cm all night.
 fn rough_night(draft: Draft) -> BrowserTab {
   var given = plan.example
@@ -88,7 +85,7 @@ test "a cove where the keel would strike in the troughs is too shallow" {
 }
 
 test "a keel that has just 30 cm in the troughs passes, and one a centimetre deeper doesn't" {
-  expect rough_night(173).texts(css(".kept h3")).has("Far Sands")
+  expect kept(rough_night(173)).has("Far Sands")
   expect rejection_shown(rough_night(174), :far_sands) == [
     "22:00",
     "Too shallow",

@@ -1,24 +1,21 @@
 import test_tabs { BrowserTab, css, open_tab }
+import ./page_helpers { all_vote, kept }
 
 with test_tabs
-
-fn all_vote(tab: BrowserTab, cove: Str) {
-  for name in ["Ines", "Theo", "Maya", "Joss"] { tab.click("{name} votes for {cove}") }
-}
 
 fn standing(tab: BrowserTab) -> Text { tab.texts(css(".agreement strong")).join("") }
 
 test "each friend's wishes narrow the list, and the rejection says whose they were" {
   tab = open_tab("/")
   tab.click("Theo wants a pub")
-  expect tab.texts(css(".kept h3")) == ["Port Ellery", "Lantern Bay"]
+  expect kept(tab) == ["Port Ellery", "Lantern Bay"]
   expect tab.texts(css("[data-cove=kettle_pool] p")) == ["Theo wants a pub on arrival."]
   tab.type("How far Joss will sail", "Within 2.0 nm")
-  expect tab.texts(css(".kept h3")) == ["Port Ellery"]
+  expect kept(tab) == ["Port Ellery"]
   expect tab.texts(css("[data-cove=lantern_bay] :is(time, .reason, p)"))
     == ["18:00", "Too far", "It's 2.6 nm away, and Joss will sail 2.0 nm."]
   tab.click("Theo wants a pub")
-  expect tab.texts(css(".kept h3")) == ["Kettle Pool", "Port Ellery", "Curlew Bight"]
+  expect kept(tab) == ["Kettle Pool", "Port Ellery", "Curlew Bight"]
 }
 
 test "a friend who's renamed keeps their wishes, and one with no name gets a number" {

@@ -5,6 +5,7 @@ import ./allowances { Allowances }
 import ./anchoring { Check }
 import ./coves { Cove }
 import ./drawn { plan_with_a_choice, plan_with_a_tight_cove, plan_with_allowances }
+import ./page_helpers { enter, kept }
 import ./plan { Plan }
 import ./reckoning { Kept, Refused, reckon }
 import ./tide
@@ -25,7 +26,7 @@ fn expect_lists(tab: BrowserTab, given: Plan) {
   expect tab.texts(css(".verdict")) == [
     "{plain.kept.size} of 12 coves will do from {time(given.stay.arrive)} to {time(given.stay.leave)}",
   ]
-  expect tab.texts(css(".kept h3")) == plain.kept.map(it => "{it.cove.title}")
+  expect kept(tab) == plain.kept.map(it => "{it.cove.title}")
   expect tab.texts(css(".rejected :is(time, h3, .reason)"))
     == plain.refused.flat_map(it => [time(it.hour), "{it.cove.title}", it.why])
 }
@@ -212,11 +213,6 @@ test "the chart, the close-up and the table mark just the checks that fail" {
     expect tab.texts(css("tr:has(.out[data-check={check.name}]) time"))
       == hours.filter(hour => not berth.passes(check, hour)).map(hour => time(hour))
   }
-}
-
-fn enter(tab: BrowserTab, field: Str, text: Str) {
-  tab.type(field, text)
-  tab.press("enter")
 }
 
 test "a plan that's entered field by field is the plan that's judged" {

@@ -1,17 +1,7 @@
-import test_tabs { BrowserTab, css, open_tab, role }
+import test_tabs { css, open_tab, role }
+import ./page_helpers { kept, pick_sample, type_forecast }
 
 with test_tabs
-
-fn type_forecast(tab: BrowserTab, text: Str) {
-  tab.click("Type a forecast")
-  tab.type("Readings", text)
-  tab.click("Use this forecast")
-}
-
-fn pick_sample(tab: BrowserTab, title: Str) {
-  tab.click("Sample winds")
-  tab.click(title)
-}
 
 test "two typed lines make a forecast for the whole night" {
   tab = open_tab("/")
@@ -19,7 +9,7 @@ test "two typed lines make a forecast for the whole night" {
   expect tab.count(css("dialog")) == 0
   expect ["16:00", "00:00", "09:00"].map(hour => tab.value("Knots at {hour}")) == ["10", "14", "18"]
   expect tab.value("Wind direction at 00:00") == "e"
-  expect tab.texts(css(".kept h3")).has("Seal Haven")
+  expect kept(tab).has("Seal Haven")
   expect tab.texts(css("[data-cove=lantern_bay] .reason")) == ["Too exposed"]
 }
 
@@ -75,7 +65,7 @@ test "a wind that goes right about is refused, and changes nothing" {
 test "a reading in between says which way the wind turns, and neighbouring hours need none" {
   tab = open_tab("/")
   type_forecast(tab, "06 N 15\n18 S 15\n00 W 15")
-  expect tab.texts(css(".kept h3")).has("Lantern Bay")
+  expect kept(tab).has("Lantern Bay")
   type_forecast(tab, "06 N 15\n18 S 15\n00 E 15")
   expect tab.texts(css("[data-cove=lantern_bay] :is(time, .reason)")) == ["21:00", "Too exposed"]
   type_forecast(tab, "18 S 15\n19 N 15")

@@ -1,4 +1,5 @@
 import test_tabs { css, open_tab }
+import ./page_helpers { enter }
 
 with test_tabs
 
@@ -35,8 +36,7 @@ test "an hour in which the tide lifts the anchor has no swing to show" {
   tab = open_tab("/")
   tab.click("Hour by hour")
   tab.type("Cove", "Priest's Deep")
-  tab.type("Chain", "9")
-  tab.press("enter")
+  enter(tab, "Chain", "9")
 
   // The chain reaches 4.60 m of depth and 1 m of bow until the tide is over 3.40 m. That's so from
   // 03:32 to 06:18.

@@ -1,6 +1,6 @@
 // What the page says and draws about a chain that has a mark every 5 m.
 import test_tabs { BrowserTab, css, open_tab }
-import ./allowing { card, enter, kept, type_forecast }
+import ./page_helpers { all_vote, card, enter, kept, type_forecast }
 
 with test_tabs
 
@@ -10,13 +10,9 @@ fn chain_at_anchor(tab: BrowserTab, cove: Str) -> Text {
   tab.texts(css(".note"))[0]
 }
 
-fn agree_on(tab: BrowserTab, cove: Str) {
-  for name in ["Ines", "Theo", "Maya", "Joss"] { tab.click("{name} votes for {cove}") }
-}
-
 test "the agreement, At anchor and Hour by hour all have the boat on the next mark" {
   tab = open_tab("/")
-  agree_on(tab, "Lantern Bay")
+  all_vote(tab, "Lantern Bay")
   expect tab.has_text(css(".agreement"), "Anchor at 18:00 on 50 m of chain.")
   expect chain_at_anchor(tab, "Lantern Bay") == "50 m of chain out"
   tab.click("Show 18:00")
@@ -81,7 +77,7 @@ test "a cove with no room for the longer length stays listed, on the least chain
   ]
   expect tab.count(css(".kept li"), showing: "no more") == 1
   if aboard == 55 { expect kept(tab).size == 8 }
-  agree_on(tab, "Smuggler's Hole")
+  all_vote(tab, "Smuggler's Hole")
   expect tab.has_text(css(".agreement"), "Anchor at 18:00 on 27 m of chain, and no more.")
   expect chain_at_anchor(tab, "Smuggler's Hole") == "27 m of chain out"
   tab.click("Hour by hour")
@@ -96,7 +92,7 @@ test "a chain that ends while there's still room needs no warning" {
   aboard = each(27, 28)
   enter(tab, "Chain", "{aboard}")
   expect card(tab, :smugglers_hole)[0] == "Let out {aboard} m of chain"
-  agree_on(tab, "Smuggler's Hole")
+  all_vote(tab, "Smuggler's Hole")
   expect tab.has_text(css(".agreement"), "Anchor at 18:00 on {aboard} m of chain.")
 }
 
@@ -143,7 +139,7 @@ test "the warnings fit from 320 px, and a fourth vote moves no button" {
   enter(tab, "Length", "13")
   tab.type("Strength", each("0", "10"))
   expect tab.has_text(css("[data-cove=smugglers_hole] .holding"), "and no more")
-  agree_on(tab, "Smuggler's Hole")
+  all_vote(tab, "Smuggler's Hole")
   for width in [320, 330, 340, 350, 360, 390, 704, 1280] {
     tab.resize(width, 800)
     for part in ["html", ".results", ".agreement", ".kept li", ".holding"] {

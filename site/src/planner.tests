@@ -3,6 +3,7 @@ import json
 import random
 import test_tabs { BrowserTab, css, open_tab, role, wait }
 import ./drawn { plan_with_a_choice }
+import ./page_helpers { pick_sample, type_forecast }
 import ./weather
 
 with test_tabs
@@ -27,15 +28,8 @@ fn take_step(tab: BrowserTab, step: Step, choice: Int) {
   match step {
     :change_margin => tab.type("Safety margin", "{choice * 5}")
     :open_link => tab.visit("/#plan={plan_with_a_choice(choice).to_code()}")
-    :pick_sample => {
-      tab.click("Sample winds")
-      tab.click(weather.Sample.all[choice].title)
-    }
-    :type_forecast => {
-      tab.click("Type a forecast")
-      tab.type("Readings", "18 E {choice}")
-      tab.click("Use this forecast")
-    }
+    :pick_sample => pick_sample(tab, weather.Sample.all[choice].title)
+    :type_forecast => type_forecast(tab, "18 E {choice}")
     :start_over => if tab.is_enabled("Start over") { tab.click("Start over") }
     :undo => if tab.is_visible(role(:button, "Undo")) { tab.click(role(:button, "Undo")) }
     :look_away => wait(11s)

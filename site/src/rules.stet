@@ -5,7 +5,7 @@ import ./allowances { Turn }
 import ./clock { Hour, Minute }
 import ./coves { Cove }
 import ./plan { Plan }
-import ./wind { Centimetres, Point, Speed }
+import ./wind { Centimetres, Speed }
 
 pub spec fn is_in_stay(plan: Plan, hour: Hour) -> Bool {
   plan.stay.arrive <= hour < plan.stay.leave

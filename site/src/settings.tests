@@ -1,13 +1,7 @@
-import test_tabs { BrowserTab, css, open_tab }
+import test_tabs { css, open_tab }
+import ./page_helpers { enter, kept }
 
 with test_tabs
-
-fn enter(tab: BrowserTab, field: Str, text: Str) {
-  tab.type(field, text)
-  tab.press("enter")
-}
-
-fn kept(tab: BrowserTab) -> List<Text> { tab.texts(css(".kept h3")) }
 
 test "a shallower draft lets the boat into the lagoon, to the centimetre" {
   // The lagoon has 2.20 m and 8 cm waves at low water, and (1.49 + 0.30 + 0.04) × 1.2 is 2.196.

@@ -1,6 +1,7 @@
 import codec
 import json
 import test_tabs { BrowserTab, css, open_tab, role, wait }
+import ./page_helpers { kept, pick_sample }
 
 with test_tabs
 
@@ -21,7 +22,7 @@ test "a link carries the plan and its votes to a friend, who can then change it 
   mine.type("Friend 1's name", "Zoë")
   mine.click("Zoë votes for Oyster Lagoon")
   theirs = open_tab(shared_address(mine), browser: "phone")
-  expect theirs.texts(css(".kept h3")) == mine.texts(css(".kept h3"))
+  expect kept(theirs) == kept(mine)
   expect theirs.attribute("Zoë votes for Oyster Lagoon", "aria-pressed") == "true"
   theirs.type("Safety margin", "10")
   theirs.reload()
@@ -81,12 +82,10 @@ test "a plan that a link replaces is still there when Undo has gone" {
 
 test "earlier plans are listed latest first, without the example or the plan that's showing" {
   tab = open_tab("/")
-  tab.click("Sample winds")
-  tab.click("Settled night")
+  pick_sample(tab, "Settled night")
   expect tab.is_disabled("Earlier plans")
   tab.click("Theo votes for Kettle Pool")
-  tab.click("Sample winds")
-  tab.click("Rising gale")
+  pick_sample(tab, "Rising gale")
   tab.type("Safety margin", "45")
   tab.click("Start over")
   wait(5m)
@@ -155,8 +154,7 @@ test "the allowances outlast a reload, a link and a new forecast, but not starti
   tab.reload()
   expect allowances_in(tab) == ["1", "5", "1"]
   expect allowances_in(open_tab(shared_address(tab), browser: "phone")) == ["1", "5", "1"]
-  tab.click("Sample winds")
-  tab.click("Settled night")
+  pick_sample(tab, "Settled night")
   expect allowances_in(tab) == ["1", "5", "1"]
   tab.click("Start over")
   expect allowances_in(tab) == ["0", "0", "0"]

@@ -1,9 +1,9 @@
 // A finger that scrolls the page leaves the plan alone. One that drags a thumb moves it.
 import json
 import random { Rng }
-import test_tabs { BrowserTab, css, open_blank_tab, wait }
-import ./allowing { kept }
+import test_tabs { BrowserTab, css, wait }
 import ./drawn { plan_with_allowances }
+import ./page_helpers { drag_thumb, kept, open_phone, thumb_of }
 
 with test_tabs
 
@@ -12,36 +12,11 @@ const sliders: List<Text> = [
   "High water",
 ]
 
-pub fn open_phone(address: Str = "/") -> BrowserTab {
-  tab = open_blank_tab()
-  tab.add_touch_screen()
-  tab.resize(390, 800)
-  tab.visit(address)
-  tab
-}
-
 fn scroll_to_middle(tab: BrowserTab, target: Str) {
   tab.scroll_by(css(".masthead"), 0.0, tab.bounding_box(target).y - 400.0)
 }
 
 fn captions(tab: BrowserTab) -> List<Text> { tab.texts(css(".caption output")) }
-
-// How many pixels along its slider a thumb's middle is.
-fn thumb_of(tab: BrowserTab, slider: Str) -> F64 {
-  [least, at, most] = [
-    tab.attribute(slider, "min"),
-    tab.value(slider),
-    tab.attribute(slider, "max"),
-  ].filter_map(text => text?.to_float()) else panic("a slider has a value and two ends")
-  8.0 + (tab.bounding_box(slider).width - 16.0) * (at - least) / max(most - least, 1.0)
-}
-
-pub fn drag_thumb(tab: BrowserTab, slider: Str, pixels: F64) {
-  x = thumb_of(tab, slider)
-  tab.finger_down(slider, x, 10.0)
-  tab.finger_move(slider, x + pixels, 10.0)
-  tab.finger_up()
-}
 
 test "a swipe down from the tide's track only scrolls the page, and a thumb can still be dragged" {
   set_time_limit(120s)

@@ -1,4 +1,5 @@
 import test_tabs { BrowserTab, css, open_tab, wait }
+import ./page_helpers { enter }
 
 with test_tabs
 
@@ -25,8 +26,7 @@ test "one hour of east wind rules out the cove that faces east, in that hour" {
   tab = open_tab("/")
   tab.type("Wind direction at 06:00", "E")
   expect tab.texts(css("[data-cove=lantern_bay] time")) == ["06:00"]
-  tab.type("Knots at 06:00", "7")
-  tab.press("enter")
+  enter(tab, "Knots at 06:00", "7")
   expect tab.texts(css("[data-cove=lantern_bay] figcaption"))
     == ["Worst at 06:00: 27 cm waves in E 7 kn"]
 }

@@ -2,11 +2,10 @@
 import json
 import random { Rng }
 import test_tabs { BrowserTab, css, open_tab, wait }
-import ./allowing { kept }
 import ./drawn { plan_with_a_choice }
+import ./page_helpers { drag_thumb, enter, kept, open_phone }
 import ./plan { Plan }
 import ./reckoning { reckon }
-import ./swipes { drag_thumb, open_phone }
 
 with test_tabs
 
@@ -179,8 +178,7 @@ test "another tab's figure neither rewrites a field that's being typed in, nor i
   (first, second) = (open_tab("/"), open_tab("/"))
   typed = each("70", "700")
   first.type("Chain", typed)
-  second.type("Chain", "90")
-  second.press("enter")
+  enter(second, "Chain", "90")
   wait(1s)
   expect first.value("Chain") == typed
   expect warning(first) == "Chain isn't counted. The list is for 90 m."
