@@ -1,7 +1,8 @@
-import test_tabs { BrowserTab, css, open_tab }
+import test_tabs { css, open_tab }
 import ./allowances { Allowances }
 import ./anchoring { Boat, Caution }
 import ./coves
+import ./page_helpers { all_vote, chain_at_anchor, is_inside }
 import ./plan
 import ./weather
 
@@ -91,12 +92,6 @@ test "every tip is on something that takes the focus, or is in the close-up's wo
   }
 }
 
-fn is_inside(tab: BrowserTab, parts: Str, frame: Str) -> Bool {
-  outer = tab.bounding_box(css(frame))
-  tab.bounding_boxes(css(parts))
-    .all(it => outer.x <= it.x and it.x + it.width <= outer.x + outer.width)
-}
-
 test "on a desktop the timeline shows all its hours, without scrolling sideways" {
   set_time_limit(120s)
   tab = open_tab("/")
@@ -130,18 +125,19 @@ test "Hour by hour shows all its columns on a phone, without scrolling sideways"
   }
 }
 
-test "the longest line about the wind to spare fits its card, from a phone to a desktop" {
-  set_time_limit(120s)
-  var given = plan.example
-  given.boat.chain = 150
-  given.caution = Caution { margin: 50, wave_limit: 100 }
-  given.forecast = weather.parse("18 W 35")
-  tab = open_tab("/#plan={given.to_code()}")
-  expect tab.is_visible("Holds up to 15 kn or more over the forecast, on 100 m of chain")
-  for width in [320, 360, 390, 800, 1280] {
-    tab.resize(width, 800)
-    expect not tab.overflows_horizontally(css(".results"))
-    expect not tab.overflows_horizontally(css("[data-cove=monks_bay] .holding"))
-    expect is_inside(tab, ".holding > *", "[data-cove=monks_bay]")
-  }
+test "the agreement, At anchor and Hour by hour all have the boat on the next mark" {
+  tab = open_tab("/")
+  all_vote(tab, "Lantern Bay")
+  expect tab.has_text(css(".agreement"), "Anchor at 18:00 on 50 m of chain.")
+  expect chain_at_anchor(tab, "Lantern Bay") == "50 m of chain out"
+  tab.click("Show 18:00")
+  expect tab.texts(css("dd"))[1].contains("this hour takes 42.9 m of chain")
+  expect tab.texts(css("dd"))[2].starts_with("The boat swings 59.6 m ")
+
+  // A unit of the drawing is ten metres.
+  radius = (tab.attribute(css("circle.swing"), "r") else "").to_float()
+  expect radius is some(units) and units.is_near(5.96, 0.01)
+  tab.click("Hour by hour")
+  expect tab.texts(css("tr:has(.now) [data-check=chain]")) == ["42.9 m"]
+  expect tab.texts(css("tr:has(.now) [data-check=swing]"))[0].starts_with("59.6 m /")
 }

@@ -1,5 +1,5 @@
 import test_tabs { BoundingBox, css, open_tab }
-import ./page_helpers { enter, type_forecast }
+import ./page_helpers { enter, open_allowing, type_forecast }
 
 with test_tabs
 
@@ -110,4 +110,24 @@ test "at any width, each name is on the chart, covers nothing and is by far near
       }
     }
   }
+}
+
+test "a cove is drawn in its judged wind, while the timeline and the compass show the forecast" {
+  fan = css("[data-fan=port_ellery] polygon")
+  exact = open_tab("/", browser: "phone")
+  in_forecast_wind = exact.attribute(fan, "points")
+  exact.type("Wind direction at 18:00", "SSE")
+
+  tab = open_allowing(direction: 2)
+  tab.click("Port Ellery")
+  expect tab.value("Wind direction at 18:00") == "ssw" and tab.value("Knots at 18:00") == "12"
+  expect tab.texts(css(".rose .reading")) == ["SSW 12 kn"]
+  expect tab.attribute(css(".rose .wind-arrow"), "transform") == "rotate(202.5)"
+  for scene in ["Chart", "At anchor"] {
+    tab.click(scene)
+    expect tab.attribute(fan, "points") == exact.attribute(fan, "points")
+    expect tab.attribute(fan, "points") != in_forecast_wind
+  }
+
+  expect tab.attribute(css(".lying"), "transform") == "rotate(157.5)"
 }

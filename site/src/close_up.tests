@@ -1,5 +1,5 @@
 import test_tabs { BrowserTab, css, open_tab }
-import ./page_helpers { enter }
+import ./page_helpers { chain_at_anchor, enter, kept, open_allowing }
 
 with test_tabs
 
@@ -100,4 +100,26 @@ test "a boat whose anchor is off the bottom isn't said to have room to swing" {
 
 test "what's ashore is given in words, and not only as pictures to point at" {
   expect look_at("Curlew Bight").texts(css(".close-up .ashore > *")) == ["shop", "walk"]
+}
+
+test "a chain sentence says nothing of allowances that don't add to its knots" {
+  tab = open_allowing(direction: 4, timing: 3)
+  tab.click("At anchor")
+  expect tab.texts(css("dd"))[1].starts_with("Set for 24 kn, this hour")
+}
+
+test "a rejected cove is shown on the least chain" {
+  tab = open_tab("/")
+  tab.type("Direction", "2")
+  expect chain_at_anchor(tab, "Port Ellery") == "48 m of chain out"
+  expect tab.texts(css(".outcome")) == ["Too exposed at 18:00"]
+  tab.type("Direction", "0")
+  expect kept(tab).has("Port Ellery") and tab.texts(css(".note"))[0] == "50 m of chain out"
+}
+
+test "a cove that only a wish rules out is shown on the least chain too" {
+  tab = open_tab("/")
+  tab.click("Theo wants a pub")
+  expect chain_at_anchor(tab, "Curlew Bight") == "47 m of chain out"
+  expect tab.texts(css(".outcome")) == ["No pub at 18:00"]
 }

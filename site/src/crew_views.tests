@@ -1,5 +1,5 @@
 import test_tabs { BrowserTab, css, open_tab }
-import ./page_helpers { all_vote, kept }
+import ./page_helpers { all_vote, caption, kept, marked }
 
 with test_tabs
 
@@ -68,4 +68,19 @@ test "just the wishes that have been made are lit" {
   tab = open_tab("/")
   tab.click("Ines wants showers")
   expect tab.texts(css(".friend [aria-pressed=true]")) == ["showers", "walk"]
+}
+
+test "the agreed cove follows the allowances, and the votes are kept" {
+  tab = open_tab("/")
+  for cove in ["Port Ellery", "Lantern Bay"] { all_vote(tab, cove) }
+  expect standing(tab) == "Agreed: Port Ellery"
+  tab.type("Direction", "1")
+  expect standing(tab) == "Agreed: Lantern Bay"
+  expect caption(tab, :lantern_bay).contains(": 10 cm waves")
+  expect caption(tab, :port_ellery).contains(": 23 cm waves")
+  tab.type("Direction", "4")
+  expect marked(tab).has("Port Ellery") and marked(tab).has("Lantern Bay")
+  expect tab.count(css(".agreed")) == 0
+  tab.type("Direction", "0")
+  expect standing(tab) == "Agreed: Port Ellery" and tab.count(css(".agreed")) == 1
 }

@@ -59,10 +59,24 @@ pub fn drag_thumb(tab: BrowserTab, slider: Str, pixels: F64) {
 
 pub fn kept(tab: BrowserTab) -> List<Text> { tab.texts(css(".kept h3")) }
 
-pub fn card(tab: BrowserTab, cove: Cove) -> List<Text> {
-  tab.texts(css("[data-cove={cove.name}] .holding > *"))
-}
-
 pub fn rejection_shown(tab: BrowserTab, cove: Cove) -> List<Text> {
   tab.texts(css(".rejected [data-cove={cove.name}] :is(time, .reason, p)"))
+}
+
+pub fn caption(tab: BrowserTab, cove: Cove) -> Text {
+  tab.texts(css("[data-cove={cove.name}] figcaption")).join("")
+}
+
+pub fn marked(tab: BrowserTab) -> List<Text> { tab.texts(css("li:has(.if-right) h3")).sorted() }
+
+pub fn chain_at_anchor(tab: BrowserTab, cove: Str) -> Text {
+  tab.click("At anchor")
+  tab.type("Cove", cove)
+  tab.texts(css(".note"))[0]
+}
+
+pub fn is_inside(tab: BrowserTab, parts: Str, frame: Str) -> Bool {
+  outer = tab.bounding_box(css(frame))
+  tab.bounding_boxes(css(parts))
+    .all(it => outer.x <= it.x and it.x + it.width <= outer.x + outer.width)
 }
