@@ -1,10 +1,8 @@
+// The page as a whole. What one view shows is tested beside that view.
 import test_tabs { css, open_tab }
-import ./allowances { Allowances }
-import ./anchoring { Boat, Caution }
 import ./coves
-import ./page_helpers { all_vote, chain_at_anchor, is_inside }
+import ./page_helpers { all_vote, chain_at_anchor }
 import ./plan
-import ./weather
 
 with test_tabs
 
@@ -20,20 +18,6 @@ test "no scene is wider than the screen, from a phone to a desktop" {
   }
 }
 
-test "a real pointer picks a cove on the chart, which can be zoomed under it" {
-  set_time_limit(120s)
-  tab = open_tab("/")
-
-  // Asking about layout moves this test to Chromium.
-  expect not tab.overflows_horizontally(css("html"))
-  tab.click(css("[data-marker=north_wick] .dot"))
-  expect tab.value("Cove") == "north_wick"
-  tab.click("Zoom in")
-  test_tabs.wait(1s)
-  tab.click(css("[data-marker=kettle_pool] .dot"))
-  expect tab.value("Cove") == "kettle_pool"
-}
-
 test "whatever is pressed or typed, the page goes on, and every cove is in one list" {
   set_time_limit(120s)
   tab = open_tab("/")
@@ -42,17 +26,6 @@ test "whatever is pressed or typed, the page goes on, and every cove is in one l
     tab.visit("/")
     expect tab.count(css(".kept figcaption")) + tab.count(css(".rejected time")) == 12
   }
-}
-
-test "four long first names can all vote on a phone, without scrolling sideways" {
-  set_time_limit(120s)
-  tab = open_tab("/")
-  tab.resize(360, 800)
-  for seat, name in ["Christopher", "Alexandra", "Maximilian", "Gwendolyn"] {
-    tab.type("Friend {seat + 1}'s name", name)
-  }
-
-  expect not tab.overflows_horizontally(css("html"))
 }
 
 // The field takes 16 letters, and a link can bring more.
@@ -89,39 +62,6 @@ test "every tip is on something that takes the focus, or is in the close-up's wo
   for cove in coves.Cove.all {
     tab.type("Cove", cove.title)
     expect tab.texts(css(".close-up .ashore > *")) == cove.comforts().map(it => "{it.label}")
-  }
-}
-
-test "on a desktop the timeline shows all its hours, without scrolling sideways" {
-  set_time_limit(120s)
-  tab = open_tab("/")
-  for width in [800, 1200, 1280, 1366, 1376, 1920] {
-    tab.resize(width, 720)
-    expect not tab.overflows_horizontally(css("#hours"))
-    expect tab.count(css(".column")) == 18 and is_inside(tab, ".column", "#hours")
-  }
-}
-
-// The second plan has the longest figures, and crosses in every column.
-test "Hour by hour shows all its columns on a phone, without scrolling sideways" {
-  set_time_limit(120s)
-  var given = plan.example
-  if each(false, true) {
-    given.boat = Boat { draft: 400, chain: 140, length: 20 }
-    given.caution = Caution { margin: 100, wave_limit: 10, allowances: Allowances { strength: 15 } }
-    given.tide.high = 500
-    given.forecast = weather.parse("18 WSW 50\n22 WNW 50\n02 NNE 50\n06 SSE 50")
-  }
-
-  tab = open_tab("/#plan={given.to_code()}")
-  tab.click("Hour by hour")
-  for width in [320, 360, 390, 1200, 1280] {
-    tab.resize(width, 800)
-    for cove in ["Priest's Deep", "Seal Haven"] {
-      tab.type("Cove", cove)
-      expect not tab.overflows_horizontally(css(".rows"))
-      expect tab.count(css("th")) == 6 and is_inside(tab, ".rows :is(th, td)", ".stage")
-    }
   }
 }
 

@@ -131,3 +131,17 @@ test "a cove is drawn in its judged wind, while the timeline and the compass sho
 
   expect tab.attribute(css(".lying"), "transform") == "rotate(157.5)"
 }
+
+test "a real pointer picks a cove on the chart, which can be zoomed under it" {
+  set_time_limit(120s)
+  tab = open_tab("/")
+
+  // Asking about layout moves this test to Chromium.
+  expect not tab.overflows_horizontally(css("html"))
+  tab.click(css("[data-marker=north_wick] .dot"))
+  expect tab.value("Cove") == "north_wick"
+  tab.click("Zoom in")
+  test_tabs.wait(1s)
+  tab.click(css("[data-marker=kettle_pool] .dot"))
+  expect tab.value("Cove") == "kettle_pool"
+}

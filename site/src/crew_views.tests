@@ -84,3 +84,14 @@ test "the agreed cove follows the allowances, and the votes are kept" {
   tab.type("Direction", "0")
   expect standing(tab) == "Agreed: Port Ellery" and tab.count(css(".agreed")) == 1
 }
+
+test "four long first names can all vote on a phone, without scrolling sideways" {
+  set_time_limit(120s)
+  tab = open_tab("/")
+  tab.resize(360, 800)
+  for seat, name in ["Christopher", "Alexandra", "Maximilian", "Gwendolyn"] {
+    tab.type("Friend {seat + 1}'s name", name)
+  }
+
+  expect not tab.overflows_horizontally(css("html"))
+}

@@ -1,5 +1,9 @@
 import test_tabs { css, open_tab }
-import ./page_helpers { enter }
+import ./allowances { Allowances }
+import ./anchoring { Boat, Caution }
+import ./page_helpers { enter, is_inside }
+import ./plan
+import ./weather
 
 with test_tabs
 
@@ -43,4 +47,27 @@ test "an hour in which the tide lifts the anchor has no swing to show" {
   expect tab.texts(css("tr:has(.out[data-check=swing]) time"))
     == ["03:00", "04:00", "05:00", "06:00"]
   expect tab.texts(css(".out[data-check=swing]")) == ["Adrift", "Adrift", "Adrift", "Adrift"]
+}
+
+// The second plan has the longest figures, and crosses in every column.
+test "Hour by hour shows all its columns on a phone, without scrolling sideways" {
+  set_time_limit(120s)
+  var given = plan.example
+  if each(false, true) {
+    given.boat = Boat { draft: 400, chain: 140, length: 20 }
+    given.caution = Caution { margin: 100, wave_limit: 10, allowances: Allowances { strength: 15 } }
+    given.tide.high = 500
+    given.forecast = weather.parse("18 WSW 50\n22 WNW 50\n02 NNE 50\n06 SSE 50")
+  }
+
+  tab = open_tab("/#plan={given.to_code()}")
+  tab.click("Hour by hour")
+  for width in [320, 360, 390, 1200, 1280] {
+    tab.resize(width, 800)
+    for cove in ["Priest's Deep", "Seal Haven"] {
+      tab.type("Cove", cove)
+      expect not tab.overflows_horizontally(css(".rows"))
+      expect tab.count(css("th")) == 6 and is_inside(tab, ".rows :is(th, td)", ".stage")
+    }
+  }
 }

@@ -3,7 +3,7 @@ import json
 import random
 import test_tabs { BrowserTab, css, open_tab, role, wait }
 import ./drawn { plan_with_a_choice }
-import ./page_helpers { pick_sample, type_forecast }
+import ./page_helpers { enter, pick_sample, type_forecast }
 import ./weather
 
 with test_tabs
@@ -85,4 +85,24 @@ test "whatever the page has saved, there's a warning just if it can't be read ba
       expect tab.count(css(".toast[data-kind=error]")) == warnings
     }
   }
+}
+
+test "the plan outlasts a reload, and two tabs keep each other's changes" {
+  (first, second) = (open_tab("/"), open_tab("/"))
+  enter(first, "Chain", "70")
+  first.type("Low water", "9")
+  enter(second, "Length", "8")
+  expect second.value("Low water") == "9"
+  first.reload()
+  expect (first.value("Chain"), first.value("Length")) == ("70", "8")
+}
+
+test "a damaged save gives the example, and says so" {
+  tab = open_tab("/")
+  enter(tab, "Chain", "70")
+  text = tab.stored(:local, "anchorage-plan") else panic("nothing was saved")
+  tab.store(:local, "anchorage-plan", text.replace(`"draft":170`, `"draft":-1`))
+  tab.reload()
+  expect tab.value("Chain") == "55"
+  expect tab.is_visible("Your saved plan couldn't be read, so this is the example boat and night.")
 }

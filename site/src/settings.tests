@@ -26,14 +26,6 @@ test "a longer boat swings wider" {
   expect tab.has_text(css("[data-cove=smugglers_hole] p"), "swings 56.8 m")
 }
 
-test "an entry that's blank or out of range changes nothing, and the field goes back" {
-  (field, before) = each(("Draft", "1.70"), ("Chain", "55"), ("Length", "10"))
-  tab = open_tab("/")
-  enter(tab, field, each("", "0", "-2", "999"))
-  tab.focus("Safety margin")
-  expect tab.value(field) == before and kept(tab).size == 4
-}
-
 test "sliding the margin up only takes coves away, until none is left" {
   tab = open_tab("/")
   tab.type("Safety margin", "0")
@@ -80,26 +72,6 @@ test "a later tide moves a rejection, and a smaller one removes it" {
     "18:30",
     "0.80 m to 3.50 m",
   ]
-}
-
-test "the plan outlasts a reload, and two tabs keep each other's changes" {
-  (first, second) = (open_tab("/"), open_tab("/"))
-  enter(first, "Chain", "70")
-  first.type("Low water", "9")
-  enter(second, "Length", "8")
-  expect second.value("Low water") == "9"
-  first.reload()
-  expect (first.value("Chain"), first.value("Length")) == ("70", "8")
-}
-
-test "a damaged save gives the example, and says so" {
-  tab = open_tab("/")
-  enter(tab, "Chain", "70")
-  saved = tab.stored(:local, "anchorage-plan") else panic("nothing was saved")
-  tab.store(:local, "anchorage-plan", saved.replace(`"draft":170`, `"draft":-1`))
-  tab.reload()
-  expect tab.value("Chain") == "55"
-  expect tab.is_visible("Your saved plan couldn't be read, so this is the example boat and night.")
 }
 
 test "the keyboard can find out what the draft is" {

@@ -1,5 +1,5 @@
 import test_tabs { BrowserTab, css, open_tab, wait }
-import ./page_helpers { enter }
+import ./page_helpers { enter, is_inside }
 
 with test_tabs
 
@@ -29,13 +29,6 @@ test "one hour of east wind rules out the cove that faces east, in that hour" {
   enter(tab, "Knots at 06:00", "7")
   expect tab.texts(css("[data-cove=lantern_bay] figcaption"))
     == ["Worst at 06:00: 27 cm waves in E 7 kn"]
-}
-
-test "a speed that can't be used leaves the forecast as it was" {
-  tab = open_tab("/")
-  tab.type("Knots at 01:00", each("", "51", "-1"))
-  tab.focus("Knots at 02:00")
-  expect tab.value("Knots at 01:00") == "24"
 }
 
 test "an hour can be picked only within the stay, and follows the stay if that shrinks" {
@@ -75,4 +68,14 @@ test "each hour's arrow follows its own wind, and the tide's marks stand at thei
   // Low water is in the seventh hour of eighteen, and high water in the thirteenth.
   expect (tab.attribute(css(".mark:not(.high)"), "style") else "").starts_with("left: 36.1")
   expect (tab.attribute(css(".mark.high"), "style") else "").starts_with("left: 69.4")
+}
+
+test "on a desktop the timeline shows all its hours, without scrolling sideways" {
+  set_time_limit(120s)
+  tab = open_tab("/")
+  for width in [800, 1200, 1280, 1366, 1376, 1920] {
+    tab.resize(width, 720)
+    expect not tab.overflows_horizontally(css("#hours"))
+    expect tab.count(css(".column")) == 18 and is_inside(tab, ".column", "#hours")
+  }
 }

@@ -202,3 +202,18 @@ test "the warning is in sight of the list, and moves nothing" {
   expect 0.0 <= shown.x and shown.x + shown.width <= F64(width)
   expect 0.0 <= shown.y < 100.0 and shown.height > 10.0
 }
+
+test "an entry that's blank or out of range changes nothing, and the field goes back" {
+  (field, before) = each(("Draft", "1.70"), ("Chain", "55"), ("Length", "10"))
+  tab = open_tab("/")
+  enter(tab, field, each("", "0", "-2", "999"))
+  tab.focus("Safety margin")
+  expect tab.value(field) == before and kept(tab).size == 4
+}
+
+test "a speed that can't be used leaves the forecast as it was" {
+  tab = open_tab("/")
+  tab.type("Knots at 01:00", each("", "51", "-1"))
+  tab.focus("Knots at 02:00")
+  expect tab.value("Knots at 01:00") == "24"
+}
