@@ -1,7 +1,7 @@
 // The page as a whole. What one view shows is tested beside that view.
-import test_tabs { css, open_tab }
+import test_tabs { BrowserTab, css, open_tab, wait }
 import ./coves
-import ./page_helpers { all_vote, chain_at_anchor }
+import ./page_helpers { all_vote, chain_at_anchor, scroll_to_middle }
 import ./plan
 
 with test_tabs
@@ -80,4 +80,24 @@ test "the agreement, At anchor and Hour by hour all have the boat on the next ma
   tab.click("Hour by hour")
   expect tab.texts(css("tr:has(.now) [data-check=chain]")) == ["42.9 m"]
   expect tab.texts(css("tr:has(.now) [data-check=swing]"))[0].starts_with("59.6 m /")
+}
+
+fn is_in_sight(tab: BrowserTab, target: Str) -> Bool {
+  (masthead, part) = (tab.bounding_box(css(".masthead")), tab.bounding_box(target))
+  masthead.y + masthead.height <= part.y and part.y + part.height <= 800.0
+}
+
+test "on a phone, a cove's name brings the chart into sight, and Boat and crew the draft" {
+  set_time_limit(120s)
+  tab = open_tab("/")
+  tab.resize(390, 800)
+  scroll_to_middle(tab, "North Wick")
+  expect is_in_sight(tab, "North Wick") and not is_in_sight(tab, css(".chart"))
+  tab.click("North Wick")
+  wait(1s)
+  expect is_in_sight(tab, css(".chart")) and tab.texts(css(".chart .time")) == ["04:00"]
+  expect not is_in_sight(tab, "Draft")
+  tab.click("Boat and crew")
+  wait(1s)
+  expect is_in_sight(tab, "Draft")
 }

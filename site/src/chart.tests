@@ -145,3 +145,11 @@ test "a real pointer picks a cove on the chart, which can be zoomed under it" {
   tab.click(css("[data-marker=kettle_pool] .dot"))
   expect tab.value("Cove") == "kettle_pool"
 }
+
+test "a flat calm has no wind streaks, and the compass still gives its point" {
+  tab = open_tab("/")
+  enter(tab, "Length", "5")
+  expect tab.count(css(".breeze")) == 1
+  type_forecast(tab, "18 W 0")
+  expect tab.count(css(".breeze")) == 0 and tab.texts(css(".rose .reading")) == ["W 0 kn"]
+}

@@ -10,6 +10,8 @@ import ./weather
 
 with test_tabs
 
+const holds_most = "Holds up to 15 kn or more over the forecast"
+
 fn card(tab: BrowserTab, cove: Cove) -> List<Text> {
   tab.texts(css("[data-cove={cove.name}] .holding > *"))
 }
@@ -34,6 +36,20 @@ test "the coves that pass are listed, calmest first, each with its worst hour" {
     "Worst at 01:00: 10 cm waves in W 24 kn",
     "Worst at 04:00: 25 cm waves in NW 21 kn",
   ]
+}
+
+test "a stay of one hour is judged on just that hour, which every strip picks out" {
+  tab = open_tab("/")
+  tab.type("Arrive", "00:00")
+  tab.type("Leave", "01:00")
+  expect tab.texts(css(".verdict")) == ["9 of 12 coves will do from 00:00 to 01:00"]
+  expect tab.texts(css(".strip .hour")) == List.filled(9, "00")
+  expect tab.texts(css(".strip .worst")) == List.filled(9, "00")
+  expect kept(tab)[2] == "Oyster Lagoon"
+  expect card(tab, :oyster_lagoon) == ["Let out 30 m of chain", "{holds_most}, on 40 m of chain"]
+  expect rejection_shown(tab, :seal_haven)[..2] == ["00:00", "Too exposed"]
+  expect rejection_shown(tab, :heron_creek)[..2] == ["00:00", "Too shallow"]
+  expect rejection_shown(tab, :far_sands)[..2] == ["00:00", "No walk"]
 }
 
 test "a cove shows just the comforts that it has" {
@@ -118,8 +134,6 @@ test "a chain that ends while there's still room needs no warning" {
 
 // A card's wind to spare.
 
-const holds_most = "Holds up to 15 kn or more over the forecast"
-
 test "the wind to spare names the chain that it takes, if that's another length" {
   tab = open_tab("/")
   type_forecast(tab, "18 W 10")
@@ -152,6 +166,17 @@ test "a shorter length is named, if that wind's waves leave no room to swing on 
   tab.type("Strength", "10")
   expect card(tab, :smugglers_hole)
     == ["Let out 27 m of chain, and no more: there's no room to swing on 30 m", holds]
+}
+
+test "in a flat calm, a card warns of the longer length that its wind to spare takes" {
+  tab = open_tab("/")
+  enter(tab, "Length", "5")
+  type_forecast(tab, "18 W 0")
+  expect card(tab, :smugglers_hole)
+    == ["Let out 30 m of chain", "{holds_most}, on 36 m of chain, and no more"]
+  tab.type("Strength", "15")
+  expect card(tab, :smugglers_hole)
+    == ["Let out 36 m of chain, and no more: there's no room to swing on 40 m", holds_most]
 }
 
 // How a card fits the screen.
@@ -359,5 +384,17 @@ test "in a gale, the nearest miss needs a smaller margin, and is neither counted
   expect tab.texts(css(".agreement strong")) == ["Nothing to vote on"]
   enter(tab, "Draft", "1.70")
   enter(tab, "Chain", "45")
+  expect tab.texts(css(".nowhere")) == ["None tonight. No cove passes even with no margin."]
+}
+
+test "a nearest miss may need a margin of 0%, and a centimetre more of draft leaves none" {
+  tab = open_tab("/")
+  pick_sample(tab, "Rising gale")
+  enter(tab, "Chain", "46")
+  enter(tab, "Draft", "1.84")
+  expect tab.texts(css(".nowhere")) == [
+    "None tonight. The nearest miss is Oyster Lagoon. It passes only if the forecast is right, and with a margin of 0%.",
+  ]
+  enter(tab, "Draft", "1.85")
   expect tab.texts(css(".nowhere")) == ["None tonight. No cove passes even with no margin."]
 }

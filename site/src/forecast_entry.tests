@@ -97,3 +97,13 @@ test "a time that won't do gets a message that's true of it" {
   type_forecast(tab, text)
   expect tab.texts(css("dialog .alert")) == [message]
 }
+
+test "a forecast that's blank, or too strong, is told so" {
+  (text, message) = each(
+    (" ", "Give at least one line, such as “18 SW 12”."),
+    ("18 SW 12\n22 SW 51", "Line 2 is over 50 knots, which is too much for this page."),
+  )
+  tab = open_tab("/")
+  type_forecast(tab, text)
+  expect tab.texts(css("dialog .alert")) == [message]
+}

@@ -40,6 +40,10 @@ pub fn all_vote(tab: BrowserTab, cove: Str) {
   for name in ["Ines", "Theo", "Maya", "Joss"] { tab.click("{name} votes for {cove}") }
 }
 
+pub fn scroll_to_middle(tab: BrowserTab, target: Str) {
+  tab.scroll_by(css(".masthead"), 0.0, tab.bounding_box(target).y - 400.0)
+}
+
 // How many pixels along its slider a thumb's middle is.
 pub fn thumb_of(tab: BrowserTab, slider: Str) -> F64 {
   [least, at, most] = [

@@ -106,3 +106,12 @@ test "a damaged save gives the example, and says so" {
   expect tab.value("Chain") == "55"
   expect tab.is_visible("Your saved plan couldn't be read, so this is the example boat and night.")
 }
+
+test "earlier plans that were cut short say so, and leave the plan alone" {
+  tab = open_tab("/")
+  enter(tab, "Chain", "70")
+  tab.store(:local, "anchorage-shelf", `{"items":[`)
+  tab.reload()
+  expect tab.is_visible("Your earlier plans couldn't be read.")
+  expect tab.value("Chain") == "70" and tab.is_disabled("Earlier plans")
+}

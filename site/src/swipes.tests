@@ -3,7 +3,7 @@ import json
 import random { Rng }
 import test_tabs { BrowserTab, css, wait }
 import ./drawn { plan_with_allowances }
-import ./page_helpers { drag_thumb, kept, open_phone, thumb_of }
+import ./page_helpers { drag_thumb, kept, open_phone, scroll_to_middle, thumb_of }
 
 with test_tabs
 
@@ -11,10 +11,6 @@ const sliders: List<Text> = [
   "Safety margin", "Wave limit", "Direction", "Strength", "Timing", "High water at", "Low water",
   "High water",
 ]
-
-fn scroll_to_middle(tab: BrowserTab, target: Str) {
-  tab.scroll_by(css(".masthead"), 0.0, tab.bounding_box(target).y - 400.0)
-}
 
 fn captions(tab: BrowserTab) -> List<Text> { tab.texts(css(".caption output")) }
 

@@ -79,3 +79,20 @@ test "on a desktop the timeline shows all its hours, without scrolling sideways"
     expect tab.count(css(".column")) == 18 and is_inside(tab, ".column", "#hours")
   }
 }
+
+test "on a phone the timeline scrolls as the night plays, and keeps the hour in sight" {
+  set_time_limit(120s)
+  tab = open_tab("/")
+  tab.resize(390, 800)
+  expect tab.overflows_horizontally(css("#hours"))
+  tab.click("Play the night")
+
+  // Each hour shows for 800 ms, and this looks halfway through it.
+  wait(400ms)
+  for hour in "18 19 20 21 22 23 00 01 02 03 04 05 06 07".words() {
+    expect shown_hour(tab) == hour
+    (labels, column) = (tab.bounding_box(css(".labels")), tab.bounding_box(css(".column.now")))
+    expect labels.x + labels.width <= column.x and is_inside(tab, ".column.now", "#hours")
+    wait(800ms)
+  }
+}
