@@ -12,7 +12,7 @@ pub type Hours = Int where 0 <= it <= 3
 pub data Allowances { direction: Points = 0, strength: ExtraKnots = 0, timing: Hours = 0 }
 
 // The strongest wind that's possible in any hour of the stay.
-pub fn Allowances.strongest(self, forecast: Forecast, stay: Stay) -> Speed {
+pub fn Allowances.strongest_possible(self, forecast: Forecast, stay: Stay) -> Speed {
   claim every source in 0..hour_count {
     if stay.arrive - @timing <= source < stay.leave + @timing {
       forecast[source].knots + @strength <= result

@@ -56,6 +56,8 @@ test "the strongest wind counts the hours within the timing of the stay, and may
   source = each(0..hour_count)
   var winds = steady(:w, 10)
   winds[source].knots = 50
-  expect Allowances { strength: 15, timing: 2 }.strongest(winds, Stay { arrive: 4, leave: 12 })
-    == if 2 <= source <= 13 { 65 } else { 25 }
+  expect Allowances { strength: 15, timing: 2 }.strongest_possible(winds, Stay {
+    arrive: 4,
+    leave: 12,
+  }) == if 2 <= source <= 13 { 65 } else { 25 }
 }

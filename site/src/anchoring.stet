@@ -81,27 +81,27 @@ pub type Berth {
   pub readonly caution: Caution,
 
   // The wind that each hour is judged on here.
-  pub readonly winds: List<Blow>,
+  pub readonly judged_winds: List<Blow>,
 
   // The strongest wind that's possible in the stay, which may be none of those.
-  pub readonly strongest: Speed,
+  pub readonly strongest_possible: Speed,
 
   // What's let out beyond the least chain, to get to a mark.
   pub readonly extra_chain: ExtraMetres = 0,
-} where winds.size == hour_count
+} where judged_winds.size == hour_count
   claim every hour in 0..hour_count {
-    @winds[hour] == @caution.allowances.judge(@night.winds, @site.fetches, hour)
+    @judged_winds[hour] == @caution.allowances.judge(@night.forecast, @site.fetches, hour)
   }
-  claim @strongest == @caution.allowances.strongest(@night.winds, @night.stay)
+  claim @strongest_possible == @caution.allowances.strongest_possible(@night.forecast, @night.stay)
 
 pub fn Berth.new(site: Site, boat: Boat, night: Night, caution: Caution) -> Berth {
   claim result.site == site and result.boat == boat
   claim result.night == night and result.caution == caution and result.extra_chain == 0
 
-  winds =
-    List.filled_by(hour_count, hour => caution.allowances.judge(night.winds, site.fetches, hour))
-  strongest = caution.allowances.strongest(night.winds, night.stay)
-  Berth { site, boat, night, caution, winds, strongest }
+  judged_winds =
+    List.filled_by(hour_count, hour => caution.allowances.judge(night.forecast, site.fetches, hour))
+  strongest_possible = caution.allowances.strongest_possible(night.forecast, night.stay)
+  Berth { site, boat, night, caution, judged_winds, strongest_possible }
 }
 
 // How far the boat drops in the trough of this hour's waves, which is half of them, rounded up.
@@ -112,7 +112,7 @@ pub fn Berth.depth_needed(self, hour: Hour) -> Amount {
 }
 
 // The chain is set once, on arrival, so its scope has to suit the strongest possible wind.
-pub fn Berth.scope(self) -> wind.Scope { wind.scope_for(@strongest) }
+pub fn Berth.scope(self) -> wind.Scope { wind.scope_for(@strongest_possible) }
 
 pub fn Berth.chain_needed(self, tide_height: Height) -> Amount {
   padded(@scope() * (@site.depth + tide_height + bow_height), @caution.margin)
@@ -136,7 +136,7 @@ pub fn Berth.is_adrift(self, hour: Hour) -> Bool {
   @chain_out() < @site.depth + @night.waters[hour].high + bow_height
 }
 
-pub fn Berth.waves(self, hour: Hour) -> wind.Centimetres { @winds[hour].waves }
+pub fn Berth.waves(self, hour: Hour) -> wind.Centimetres { @judged_winds[hour].waves }
 
 pub fn Berth.measure(self, check: Check, hour: Hour) -> Measure {
   water = @night.waters[hour]
@@ -213,11 +213,11 @@ pub fn Berth.worst_hour(self) -> Hour {
   claim every hour in @night.stay.arrive..@night.stay.leave { @waves(hour) <= @waves(result) }
   claim every hour in @night.stay.arrive..@night.stay.leave {
     if @waves(hour) == @waves(result) {
-      (knots, worst) = (@winds[hour].knots, @winds[result].knots)
+      (knots, worst) = (@judged_winds[hour].knots, @judged_winds[result].knots)
       knots < worst or knots == worst and hour >= result
     }
   }
 
-  discomfort = List.filled_by(hour_count, hour => @waves(hour) * 100 + @winds[hour].knots)
+  discomfort = List.filled_by(hour_count, hour => @waves(hour) * 100 + @judged_winds[hour].knots)
   night.peak_hour(@night.stay, discomfort)
 }

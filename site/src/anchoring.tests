@@ -105,7 +105,7 @@ test "the chain is set for the strongest possible wind, though another raises th
 
   // N 7 kn raises 19 cm in the last hour, and W 21 kn only 6 cm. The chain is 5 × (3.0 + 4.4 +
   // 1.0).
-  expect (berth.winds[15].text(), berth.waves(15)) == ("N 7 kn", 19)
-  expect (berth.strongest, berth.chain_out()) == (21, 4200)
+  expect (berth.judged_winds[15].text(), berth.waves(15)) == ("N 7 kn", 19)
+  expect (berth.strongest_possible, berth.chain_out()) == (21, 4200)
   expect berth.worst_hour() == 14
 }

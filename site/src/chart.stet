@@ -20,7 +20,7 @@ pub view Chart() {
         berth = planner.current.berth(cove)
         <Fan
           cove={cove}
-          from={berth.winds[spotlight.hour].from}
+          from={berth.judged_winds[spotlight.hour].from}
           is_rough={not berth.passes(:shelter, spotlight.hour)}
           is_faint={cove != spotlight.cove}
         />

@@ -48,7 +48,7 @@ view FromAbove(cove: Cove, berth: Berth, hour: Hour) {
   live anchor = cove.anchor()
   live circles = berth.measure(:swing, hour)
   live has_room = berth.passes(:swing, hour)
-  live from = berth.winds[hour].from
+  live from = berth.judged_winds[hour].from
   live span = in_chart_units(max(berth.site.shore, @circles.need)) * 1.45
 
   <figure>

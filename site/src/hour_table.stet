@@ -67,7 +67,7 @@ view Cell(hour: Hour, field: Str) {
       }
     </span>
   } else if field == "wind" {
-    blowing = spotlight.berth.winds[hour]
+    blowing = spotlight.berth.judged_winds[hour]
     "{blowing.from.label} " <span class="whole">"{blowing.knots} kn"</span>
   } else {
     <time class.now={hour == spotlight.hour}>{hour_text(hour)}</time>

@@ -69,7 +69,7 @@ pub proof fn waves_are_the_highest(plan: Plan, cove: Cove, hour: Hour) {
 
 // The chain is set for a wind that's possible in the stay, and none there is stronger.
 pub proof fn chain_is_set_for_the_strongest(plan: Plan, cove: Cove) {
-  spec strongest = plan.berth(cove).strongest
+  spec strongest = plan.berth(cove).strongest_possible
   claim every hour in plan.stay.arrive..plan.stay.leave {
     every source: Hour {
       if is_within_timing(plan, hour, source) { knots_from(plan, source) <= strongest }
@@ -84,7 +84,7 @@ pub proof fn chain_is_set_for_the_strongest(plan: Plan, cove: Cove) {
 
 // So chain that's enough for that wind is enough for them all.
 pub proof fn strongest_sets_the_scope(plan: Plan, cove: Cove, minute: Minute, chain: Int) {
-  spec strongest = plan.berth(cove).strongest
+  spec strongest = plan.berth(cove).strongest_possible
   claim gives_scope(plan, cove, minute, chain)
     == gives_scope_for(plan, cove, minute, chain, strongest)
 

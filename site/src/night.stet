@@ -6,7 +6,7 @@ import ./wind { Forecast, Knots }
 pub type Night {
   pub readonly stay: Stay,
   pub readonly tide: Tide,
-  pub readonly winds: Forecast,
+  pub readonly forecast: Forecast,
 
   // The lowest and highest water of each hour.
   pub readonly waters: List<Span>,
@@ -21,27 +21,27 @@ pub type Night {
   claim every hour in @stay.arrive..@stay.leave {
     @waters[@low_hour].low <= @waters[hour].low
       and @waters[hour].high <= @waters[@high_hour].high
-      and @winds[hour].knots <= @winds[@windy_hour].knots
+      and @forecast[hour].knots <= @forecast[@windy_hour].knots
   }
 
-pub fn Night.new(stay: Stay, tide: Tide, winds: Forecast) -> Night {
-  claim result.stay == stay and result.tide == tide and result.winds == winds
+pub fn Night.new(stay: Stay, tide: Tide, forecast: Forecast) -> Night {
+  claim result.stay == stay and result.tide == tide and result.forecast == forecast
 
   waters = List.filled_by(hour_count, hour => tide.during(hour))
   Night {
     stay,
     tide,
-    winds,
+    forecast,
     waters,
     low_hour: peak_hour(stay, waters.map(water => -water.low)),
     high_hour: peak_hour(stay, waters.map(water => Int(water.high))),
-    windy_hour: peak_hour(stay, winds.map(blowing => Int(blowing.knots))),
+    windy_hour: peak_hour(stay, forecast.map(blowing => Int(blowing.knots))),
   }
 }
 
 pub fn Night.lowest(self) -> Height { @waters[@low_hour].low }
 pub fn Night.highest(self) -> Height { @waters[@high_hour].high }
-pub fn Night.strongest(self) -> Knots { @winds[@windy_hour].knots }
+pub fn Night.strongest_forecast(self) -> Knots { @forecast[@windy_hour].knots }
 
 // The first hour of the stay that has the largest of these values, of which there's one an hour.
 pub fn peak_hour(stay: Stay, values: [Int]) -> Hour {

@@ -150,9 +150,9 @@ pub proof fn no_allowances_is_the_forecast(plan: Plan, cove: Cove, hour: Hour) {
   require plan.caution.allowances == Allowances { direction: 0, strength: 0, timing: 0 }
 
   spec berth = plan.berth(cove)
-  claim berth.winds[hour].from == plan.forecast[hour].from
-    and berth.winds[hour].knots == plan.forecast[hour].knots
-  claim berth.strongest == berth.night.strongest()
+  claim berth.judged_winds[hour].from == plan.forecast[hour].from
+    and berth.judged_winds[hour].knots == plan.forecast[hour].knots
+  claim berth.strongest_possible == berth.night.strongest_forecast()
 }
 
 // The hour that a cove's strip picks out is in the stay, and no hour has higher waves.
@@ -221,7 +221,7 @@ proof fn waves_grow_with_allowances(plan: Plan, larger: Allowances, cove: Cove, 
   spec cautious = Plan { ..plan, caution: Caution { ..plan.caution, allowances: larger } }
   claim plan.berth(cove).waves(hour) <= cautious.berth(cove).waves(hour)
 
-  blow = plan.berth(cove).winds[hour]
+  blow = plan.berth(cove).judged_winds[hour]
   judging.judged_wind_comes_first(cautious, cove, hour, blow.source, blow.turn)
   waves_grow(blow.knots, knots_from(cautious, blow.source), cove.site().fetch(blow.from))
 }
@@ -235,7 +235,7 @@ spec fn is_easier(eased: Berth, berth: Berth) -> Bool {
     and eased.night.tide == berth.night.tide
     and eased.caution.wave_limit == berth.caution.wave_limit
     and eased.caution.margin <= berth.caution.margin
-    and eased.strongest <= berth.strongest
+    and eased.strongest_possible <= berth.strongest_possible
     and every hour: Hour { eased.waves(hour) <= berth.waves(hour) }
 }
 

@@ -73,7 +73,7 @@ test "with allowances, the coves and each hour's wind are those of a plain recko
   given = plan_with_allowances(seed)
   expect_plain_answer(given)
   for cove in Cove.all {
-    for hour, blow in given.berth(cove).winds {
+    for hour, blow in given.berth(cove).judged_winds {
       expect reckoning.judged(given, cove, hour) == reckoning.Possible {
         from: blow.from,
         knots: blow.knots,

@@ -29,7 +29,7 @@ pub view Strip(berth: Berth, on.pick: Int) {
     </div>
     <figcaption>
       <strong>"Worst at {hour_text(@worst)}"</strong>
-      ": {berth.waves(@worst)} cm waves in {berth.winds[@worst].text()}"
+      ": {berth.waves(@worst)} cm waves in {berth.judged_winds[@worst].text()}"
       {wording.origin(berth, @worst)}
     </figcaption>
   </figure>

@@ -80,9 +80,9 @@ pub fn figures(berth: Berth, check: Check, hour: Hour) -> Figures {
 
 // Where an hour's judged wind came from, to put after it. That's nothing if it's just as forecast.
 pub fn origin(berth: Berth, hour: Hour) -> Text {
-  (judged, forecast) = (berth.winds[hour], berth.night.winds[hour])
+  (judged, forecast) = (berth.judged_winds[hour], berth.night.forecast[hour])
   if judged.from == forecast.from and judged.knots == forecast.knots { return "" }
-  ", from the forecast's {berth.night.winds[judged.source].text()} at {clock.hour_text(judged.source)}"
+  ", from the forecast's {berth.night.forecast[judged.source].text()} at {clock.hour_text(judged.source)}"
 }
 
 // Enough to tell one plan from another.
@@ -147,19 +147,19 @@ pub fn finding(berth: Berth, check: Check, hour: Hour) -> Text {
     :chain => {
       most = figures(berth, check, berth.night.high_hour).need
       aside = if most == need { "" } else { ", and {most} at the night's highest water" }
-      allowed = if berth.strongest == berth.night.strongest() {
+      allowed = if berth.strongest_possible == berth.night.strongest_forecast() {
         ""
       } else {
         ", which includes an allowance"
       }
 
-      "Set for {berth.strongest} kn{allowed}, this hour takes {need} of chain{aside}. You carry {have}."
+      "Set for {berth.strongest_possible} kn{allowed}, this hour takes {need} of chain{aside}. You carry {have}."
     }
     :swing if berth.is_adrift(hour) =>
       "The chain can't reach the bottom at this hour's highest water, so the boat would drift."
     :swing => "The boat swings {need} from its anchor, and the shallows begin at {have}."
     :shelter => {
-      blowing = berth.winds[hour]
+      blowing = berth.judged_winds[hour]
       source = origin(berth, hour)
       subject = if source.is_empty() { blowing.text() } else { "{blowing.text()}{source}," }
       fetch = open_water(berth.site.fetch(blowing.from))
