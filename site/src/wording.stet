@@ -135,39 +135,51 @@ pub fn explanation(given: Plan, rejection: Rejection) -> Text {
 
 // What a check finds in some hour, whether or not it passes.
 pub fn finding(berth: Berth, check: Check, hour: Hour) -> Text {
-  Figures { need, have } = figures(berth, check, hour)
   match check {
-    :depth => {
-      lowest = figures(berth, check, berth.night.low_hour).have
-      aside = if lowest == have { "" } else { ", and {lowest} at the night's lowest" }
-      trough = berth.trough(hour)
-      for_waves = if trough == 0 { "" } else { ", of which {trough} cm is for waves" }
-      "The water is down to {have} in this hour{aside}. You need {need}{for_waves}."
-    }
-    :chain => {
-      most = figures(berth, check, berth.night.high_hour).need
-      aside = if most == need { "" } else { ", and {most} at the night's highest water" }
-      allowed = if berth.strongest_possible == berth.night.strongest_forecast() {
-        ""
-      } else {
-        ", which includes an allowance"
-      }
-
-      "Set for {berth.strongest_possible} kn{allowed}, this hour takes {need} of chain{aside}. You carry {have}."
-    }
-    :swing if berth.is_adrift(hour) =>
-      "The chain can't reach the bottom at this hour's highest water, so the boat would drift."
-    :swing => "The boat swings {need} from its anchor, and the shallows begin at {have}."
-    :shelter => {
-      blowing = berth.judged_winds[hour]
-      source = origin(berth, hour)
-      subject = if source.is_empty() { blowing.text() } else { "{blowing.text()}{source}," }
-      fetch = open_water(berth.site.fetch(blowing.from))
-      waves = "{berth.waves(hour)} cm"
-      aside = if waves == need { "" } else { ", or {need} with the margin" }
-      "{subject} over {fetch} of open water raises waves of {waves}{aside}. Your limit is {have}."
-    }
+    :depth => depth_finding(berth, hour)
+    :chain => chain_finding(berth, hour)
+    :swing => swing_finding(berth, hour)
+    :shelter => shelter_finding(berth, hour)
   }
+}
+
+fn depth_finding(berth: Berth, hour: Hour) -> Text {
+  Figures { need, have } = figures(berth, :depth, hour)
+  lowest = figures(berth, :depth, berth.night.low_hour).have
+  at_lowest = if lowest == have { "" } else { ", and {lowest} at the night's lowest" }
+  trough = berth.trough(hour)
+  for_waves = if trough == 0 { "" } else { ", of which {trough} cm is for waves" }
+  "The water is down to {have} in this hour{at_lowest}. You need {need}{for_waves}."
+}
+
+fn chain_finding(berth: Berth, hour: Hour) -> Text {
+  Figures { need, have } = figures(berth, :chain, hour)
+  most = figures(berth, :chain, berth.night.high_hour).need
+  at_highest = if most == need { "" } else { ", and {most} at the night's highest water" }
+  is_as_forecast = berth.strongest_possible == berth.night.strongest_forecast()
+  allowed = if is_as_forecast { "" } else { ", which includes an allowance" }
+  set_for = "Set for {berth.strongest_possible} kn{allowed}"
+  "{set_for}, this hour takes {need} of chain{at_highest}. You carry {have}."
+}
+
+fn swing_finding(berth: Berth, hour: Hour) -> Text {
+  if berth.is_adrift(hour) {
+    return "The chain can't reach the bottom at this hour's highest water, so the boat would drift."
+  }
+
+  Figures { need, have } = figures(berth, :swing, hour)
+  "The boat swings {need} from its anchor, and the shallows begin at {have}."
+}
+
+fn shelter_finding(berth: Berth, hour: Hour) -> Text {
+  Figures { need, have } = figures(berth, :shelter, hour)
+  judged = berth.judged_winds[hour]
+  source = origin(berth, hour)
+  subject = if source.is_empty() { judged.text() } else { "{judged.text()}{source}," }
+  fetch = open_water(berth.site.fetch(judged.from))
+  waves = "{berth.waves(hour)} cm"
+  with_margin = if waves == need { "" } else { ", or {need} with the margin" }
+  "{subject} over {fetch} of open water raises waves of {waves}{with_margin}. Your limit is {have}."
 }
 
 expect in_tenths(Measure { need: 5412, have: 5411 }) == Measure { need: 542, have: 541 }
