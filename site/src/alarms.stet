@@ -1,6 +1,6 @@
 // No false alarms: a cove is only turned down, or marked as failing in some hour, for a rule that
 // it really breaks in that hour. promises.stet has the other half.
-import ./anchoring { Amount, Berth, Check, Site, reach }
+import ./anchoring { Amount, ChainOut, Check, Site, reach }
 import ./clock { Hour, Minute }
 import ./coves { Cove }
 import ./judging { strongest_sets_the_scope }
@@ -39,7 +39,7 @@ spec fn is_broken(plan: Plan, cove: Cove, check: Check, hour: Hour) -> Bool {
     :chain => any minute in start..=end {
       not gives_scope(plan, cove, minute, plan.boat.chain * 100)
     }
-    :swing => breaks_the_swing(plan, cove, hour, plan.berth(cove).chain_out())
+    :swing => breaks_the_swing(plan, cove, hour, plan.berth(cove).least_chain())
     :shelter => not is_sheltered(plan, cove, hour)
   }
 }
@@ -70,7 +70,7 @@ pub proof fn check_is_exact(plan: Plan, cove: Cove, check: Check, hour: Hour) {
   match check {
     :depth => depth_is_exact(plan, cove, hour)
     :chain => chain_is_exact(plan, cove, hour)
-    :swing => swing_is_exact(plan, cove, plan.berth(cove), hour)
+    :swing => swing_is_exact(plan, cove, plan.berth(cove).least_chain(), hour)
     :shelter => shelter_is_exact(plan, cove, hour)
   }
 }
@@ -78,17 +78,17 @@ pub proof fn check_is_exact(plan: Plan, cove: Cove, check: Check, hour: Hour) {
 // The swing would be a false alarm if it were judged on more chain than there's any call for.
 pub proof fn least_chain_has_no_spare_metre(plan: Plan, cove: Cove) {
   claim any minute in plan.stay.arrive * 60..=plan.stay.leave * 60 {
-    not gives_scope(plan, cove, minute, plan.berth(cove).chain_out() - 100)
+    not gives_scope(plan, cove, minute, plan.berth(cove).least_chain() - 100)
   }
 
   spec berth = plan.berth(cove)
   spec start = berth.night.high_hour * 60
   prove every minute in start..=start + 60 {
     if plan.tide.height(minute) == berth.night.highest() {
-      not gives_scope(plan, cove, minute, berth.chain_out() - 100)
+      not gives_scope(plan, cove, minute, berth.least_chain() - 100)
     }
   } by {
-    scope_is_exact(plan, cove, minute, berth.chain_out() - 100)
+    scope_is_exact(plan, cove, minute, berth.least_chain() - 100)
   }
 }
 
@@ -120,14 +120,14 @@ proof fn shelter_is_exact(plan: Plan, cove: Cove, hour: Hour) {
   claim plan.berth(cove).passes(:shelter, hour) != is_broken(plan, cove, :shelter, hour)
 }
 
-pub proof fn swing_is_exact(plan: Plan, cove: Cove, berth: Berth, hour: Hour) {
-  require is_in_stay(plan, hour) and berth.is_same_but_for_chain(plan.berth(cove))
+pub proof fn swing_is_exact(plan: Plan, cove: Cove, chain: ChainOut, hour: Hour) {
+  require is_in_stay(plan, hour)
 
-  spec chain = berth.chain_out()
-  claim berth.passes(:swing, hour) != breaks_the_swing(plan, cove, hour, chain)
+  spec berth = plan.berth(cove)
+  claim berth.swings_clear(chain, hour) != breaks_the_swing(plan, cove, hour, chain)
 
   low = berth.night.waters[hour].low
-  if berth.passes(:swing, hour) {
+  if berth.swings_clear(chain, hour) {
     // The boat keeps its anchor on the bottom, and its stern clear of the shallows.
     prove every minute in hour * 60..=hour * 60 + 60 { not drifts(plan, cove, minute, chain) } by {
       drift_is_exact(plan, cove, minute, chain)
@@ -136,14 +136,14 @@ pub proof fn swing_is_exact(plan: Plan, cove: Cove, berth: Berth, hour: Hour) {
     prove every minute in hour * 60..=hour * 60 + 60 {
       not overhangs(plan, cove, hour, minute, chain)
     } by {
-      clear_at_low_water_is_clear(plan, cove, berth, hour, minute, low)
+      clear_at_low_water_is_clear(plan, cove, chain, hour, minute, low)
     }
-  } else if not berth.is_adrift(hour) {
+  } else if not berth.is_adrift(chain, hour) {
     // At the hour's lowest water, the bow really can get as far as the check says.
     prove every minute in hour * 60..=hour * 60 + 60 {
       if plan.tide.height(minute) == low { overhangs(plan, cove, hour, minute, chain) }
     } by {
-      wide_swing_overhangs(plan, cove, berth, hour, minute)
+      wide_swing_overhangs(plan, cove, chain, hour, minute)
     }
 
     // Some minute has that lowest water.
@@ -165,38 +165,39 @@ proof fn drift_is_exact(plan: Plan, cove: Cove, minute: Minute, chain: Amount) {
 proof fn clear_at_low_water_is_clear(
   plan: Plan,
   cove: Cove,
-  berth: Berth,
+  chain: ChainOut,
   hour: Hour,
   minute: Minute,
   low: Height,
 ) {
-  require berth.is_same_but_for_chain(plan.berth(cove))
-  require low <= plan.tide.height(minute)
-  require berth.swing(low) <= berth.site.room(low, berth.depth_needed(hour))
+  spec berth = plan.berth(cove)
 
-  claim not overhangs(plan, cove, hour, minute, berth.chain_out())
+  require low <= plan.tide.height(minute)
+  require berth.swing(chain, low) <= berth.site.room(low, berth.depth_needed(hour))
+
+  claim not overhangs(plan, cove, hour, minute, chain)
 
   room_grows(berth.site, low, plan.tide.height(minute), berth.depth_needed(hour))
   prove every bow: Int {
-    if can_reach(plan, cove, minute, berth.chain_out(), bow) {
+    if can_reach(plan, cove, minute, chain, bow) {
       floats_at(plan, cove, hour, minute, bow + plan.boat.length * 100 + 1)
     }
   } by {
-    reach_covers(berth.chain_out(), cove.depth + low + 100, water_at(plan, cove, minute) + 100, bow)
+    reach_covers(chain, cove.depth + low + 100, water_at(plan, cove, minute) + 100, bow)
     room_is_exact(plan, cove, hour, minute, bow + plan.boat.length * 100 + 1)
   }
 }
 
-proof fn wide_swing_overhangs(plan: Plan, cove: Cove, berth: Berth, hour: Hour, minute: Minute) {
+proof fn wide_swing_overhangs(plan: Plan, cove: Cove, chain: ChainOut, hour: Hour, minute: Minute) {
   spec height = plan.tide.height(minute)
+  spec berth = plan.berth(cove)
 
-  require berth.is_same_but_for_chain(plan.berth(cove))
-  require cove.depth + height + 100 <= berth.chain_out()
-  require berth.swing(height) > berth.site.room(height, berth.depth_needed(hour))
+  require cove.depth + height + 100 <= chain
+  require berth.swing(chain, height) > berth.site.room(height, berth.depth_needed(hour))
 
-  claim overhangs(plan, cove, hour, minute, berth.chain_out())
+  claim overhangs(plan, cove, hour, minute, chain)
 
-  bow = reach(berth.chain_out(), cove.depth + height + 100) - 1
+  bow = reach(chain, cove.depth + height + 100) - 1
   room_is_exact(plan, cove, hour, minute, bow + plan.boat.length * 100 + 1)
 }
 

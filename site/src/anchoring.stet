@@ -17,11 +17,6 @@ pub const bow_height = 100
 // Even with no safety margin, the keel has to clear the bottom by this much.
 pub const least_clearance = 30
 
-// The chain has a mark at every multiple of this many metres from the anchor.
-const metres_per_mark = 5
-
-pub type ExtraMetres = Int where 0 <= it < metres_per_mark
-
 pub type Percent = Int where 0 <= it <= 100
 pub type WaveLimit = Int where 10 <= it <= 100
 
@@ -47,6 +42,9 @@ pub fn Site.room(self, tide_height: Height, needed: Amount) -> Int {
 }
 
 pub type Amount = Int where 0 <= it <= 100_000
+
+// A length of chain that a boat can lie to. It's in centimetres too, but is always whole metres.
+pub type ChainOut = Amount where 100 <= it <= 150 * 100 and it % 100 == 0
 
 // An amount with the safety margin added, rounded up.
 pub fn padded(amount: Int, margin: Percent) -> Amount {
@@ -85,9 +83,6 @@ pub type Berth {
 
   // The strongest wind that's possible in the stay, which may be none of those.
   pub readonly strongest_possible: Speed,
-
-  // What's let out beyond the least chain, to get to a mark.
-  pub readonly extra_chain: ExtraMetres = 0,
 } where judged_winds.size == hour_count
   claim every hour in 0..hour_count {
     @judged_winds[hour] == @caution.allowances.judge(@night.forecast, @site.fetches, hour)
@@ -96,7 +91,7 @@ pub type Berth {
 
 pub fn Berth.new(site: Site, boat: Boat, night: Night, caution: Caution) -> Berth {
   claim result.site == site and result.boat == boat
-  claim result.night == night and result.caution == caution and result.extra_chain == 0
+  claim result.night == night and result.caution == caution
 
   judged_winds =
     List.filled_by(hour_count, hour => caution.allowances.judge(night.forecast, site.fetches, hour))
@@ -118,22 +113,30 @@ pub fn Berth.chain_needed(self, tide_height: Height) -> Amount {
   padded(@scope() * (@site.depth + tide_height + bow_height), @caution.margin)
 }
 
-// What the highest water calls for, in whole metres and with any extra, or all that's aboard if
+// The chain that a cove is judged on: what the highest water calls for, or all that's aboard if
 // that's less. The boat swings on all of it, so it's rounded up here and not on the page.
-pub fn Berth.chain_out(self) -> Amount {
-  claim result % 100 == 0
-
-  min(@chain_needed(@night.highest()).ceil_div(100) + @extra_chain, @boat.chain) * 100
+pub fn Berth.least_chain(self) -> ChainOut {
+  min(@chain_needed(@night.highest()).ceil_div(100), @boat.chain) * 100
 }
 
-// The radius of the circle that the stern can sweep, which grows as the tide falls.
-pub fn Berth.swing(self, tide_height: Height) -> Int {
-  reach(@chain_out(), @site.depth + tide_height + bow_height) + @boat.length * 100
+// The radius of the circle that the stern can sweep on this chain, which grows as the tide falls.
+pub fn Berth.swing(self, chain: ChainOut, tide_height: Height) -> Int {
+  reach(chain, @site.depth + tide_height + bow_height) + @boat.length * 100
 }
 
 // Whether the tide lifts the anchor off the bottom in this hour.
-pub fn Berth.is_adrift(self, hour: Hour) -> Bool {
-  @chain_out() < @site.depth + @night.waters[hour].high + bow_height
+pub fn Berth.is_adrift(self, chain: ChainOut, hour: Hour) -> Bool {
+  chain < @site.depth + @night.waters[hour].high + bow_height
+}
+
+pub fn Berth.measure_swing(self, chain: ChainOut, hour: Hour) -> Measure {
+  low = @night.waters[hour].low
+  Measure { need: @swing(chain, low), have: @site.room(low, @depth_needed(hour)) }
+}
+
+// No amount of room is enough for a boat that nothing holds.
+pub fn Berth.swings_clear(self, chain: ChainOut, hour: Hour) -> Bool {
+  not @is_adrift(chain, hour) and @measure_swing(chain, hour).is_met()
 }
 
 pub fn Berth.waves(self, hour: Hour) -> wind.Centimetres { @judged_winds[hour].waves }
@@ -143,15 +146,13 @@ pub fn Berth.measure(self, check: Check, hour: Hour) -> Measure {
   match check {
     :depth => Measure { need: @depth_needed(hour), have: @site.depth + water.low }
     :chain => Measure { need: @chain_needed(water.high), have: @boat.chain * 100 }
-    :swing => Measure { need: @swing(water.low), have: @site.room(water.low, @depth_needed(hour)) }
+    :swing => @measure_swing(@least_chain(), hour)
     :shelter => Measure { need: padded(@waves(hour), @caution.margin), have: @caution.wave_limit }
   }
 }
 
 pub fn Berth.passes(self, check: Check, hour: Hour) -> Bool {
-  // No amount of room is enough for a boat that nothing holds.
-  if check == :swing and @is_adrift(hour) { return false }
-  @measure(check, hour).is_met()
+  if check == :swing { @swings_clear(@least_chain(), hour) } else { @measure(check, hour).is_met() }
 }
 
 // The first check that fails in this hour.
@@ -191,19 +192,6 @@ pub fn Berth.first_fault(self) -> Fault? {
   }
 
   none
-}
-
-pub spec fn Berth.is_same_but_for_chain(self, other: Berth) -> Bool {
-  identical(self, Berth { ..other, extra_chain: @extra_chain })
-}
-
-// The same berth with its chain let out to the next mark, or to its end if that comes first.
-pub fn Berth.on_next_mark(self) -> Berth {
-  require @extra_chain == 0
-  claim result.is_same_but_for_chain(self)
-  claim result.chain_out() == min(@chain_out().ceil_div(500) * 500, @boat.chain * 100)
-
-  Berth { ..self, extra_chain: (-@chain_out() / 100).floor_mod(metres_per_mark) }
 }
 
 // The most uncomfortable hour has the highest waves. Of several such hours it has the strongest

@@ -78,7 +78,7 @@ test "a wind that blows in for just one hour rules a cove out, if the boat is th
 test "a cove with too little chain isn't blamed for the swing of chain that isn't aboard" {
   var berth = snug()
   berth.boat.chain = 30
-  expect berth.chain_out() == 3000
+  expect berth.least_chain() == 3000
 }
 
 test "the worst hour has the highest waves, and then the strongest wind, and then comes first" {
@@ -106,6 +106,6 @@ test "the chain is set for the strongest possible wind, though another raises th
   // N 7 kn raises 19 cm in the last hour, and W 21 kn only 6 cm. The chain is 5 × (3.0 + 4.4 +
   // 1.0).
   expect (berth.judged_winds[15].text(), berth.waves(15)) == ("N 7 kn", 19)
-  expect (berth.strongest_possible, berth.chain_out()) == (21, 4200)
+  expect (berth.strongest_possible, berth.least_chain()) == (21, 4200)
   expect berth.worst_hour() == 14
 }

@@ -1,6 +1,7 @@
 // One cove in one hour: from above, from the side, and against each of the four checks.
 import icons { Icon }
-import ./anchoring { Berth, Check }
+import ./advice { Anchored }
+import ./anchoring { Check }
 import ./clock { Hour, hour_text }
 import ./comforts { AshoreInWords }
 import ./coves { Cove }
@@ -24,18 +25,18 @@ pub view CloseUp() {
       </strong>
     </header>
     <div class="pictures">
-      <FromAbove cove={spotlight.cove} berth={spotlight.berth} hour={spotlight.hour}/>
-      <SideView berth={spotlight.berth} hour={spotlight.hour}/>
+      <FromAbove cove={spotlight.cove} anchored={spotlight.anchored} hour={spotlight.hour}/>
+      <SideView anchored={spotlight.anchored} hour={spotlight.hour}/>
     </div>
     <dl class="checks">
       for check in Check.all {
-        is_met = spotlight.berth.passes(check, spotlight.hour)
+        is_met = spotlight.anchored.passes(check, spotlight.hour)
         <div class.out={not is_met}>
           <dt>
             <Icon name={if is_met { icons.circle_check } else { icons.circle_x }}/>
             if is_met { {wording.praise(check)} } else { {wording.headline(:unsafe(check))} }
           </dt>
-          <dd>{wording.finding(spotlight.berth, check, spotlight.hour)}</dd>
+          <dd>{wording.finding(spotlight.anchored, check, spotlight.hour)}</dd>
         </div>
       }
     </dl>
@@ -44,12 +45,12 @@ pub view CloseUp() {
 
 fn in_chart_units(centimetres: Int) -> F64 { F64(centimetres) / 100.0 / islands.metres_per_unit }
 
-view FromAbove(cove: Cove, berth: Berth, hour: Hour) {
+view FromAbove(cove: Cove, anchored: Anchored, hour: Hour) {
   live anchor = cove.anchor()
-  live circles = berth.measure(:swing, hour)
-  live has_room = berth.passes(:swing, hour)
-  live from = berth.judged_winds[hour].from
-  live span = in_chart_units(max(berth.site.shore, @circles.need)) * 1.45
+  live circles = anchored.measure(:swing, hour)
+  live has_room = anchored.passes(:swing, hour)
+  live from = anchored.berth.judged_winds[hour].from
+  live span = in_chart_units(max(anchored.berth.site.shore, @circles.need)) * 1.45
 
   <figure>
     <svg
@@ -58,14 +59,14 @@ view FromAbove(cove: Cove, berth: Berth, hour: Hour) {
       aria-label="The boat's swinging circle, from above"
     >
       <Land shading={@span / 6.0}/>
-      <Fan cove={cove} from={@from} is_rough={not berth.passes(:shelter, hour)}/>
+      <Fan cove={cove} from={@from} is_rough={not anchored.passes(:shelter, hour)}/>
       <g transform="translate({@anchor.x} {@anchor.y})">
         <circle class="room" r={in_chart_units(@circles.have)}/>
         <circle class="swing" class.out={not @has_room} r={in_chart_units(@circles.need)}/>
         <g class="lying" transform="rotate({@from.degrees()})">
           <Hull
             stern={in_chart_units(@circles.need)}
-            length={in_chart_units(berth.boat.length * 100)}
+            length={in_chart_units(anchored.berth.boat.length * 100)}
           />
         </g>
         <circle class="anchor" r={@span / 90.0}/>

@@ -1,11 +1,12 @@
 // The coves that pass, and then those that don't, in the order that they dropped out.
+import ./advice { as_anchored }
 import ./clock { hour_text }
 import ./comforts { Ashore }
 import ./coves { Cove }
 import ./crew_views { Votes }
 import ./leeway
 import ./planner
-import ./shortlist { Rejection, advice_for, as_anchored }
+import ./shortlist { Rejection }
 import ./spotlight
 import ./strip { Strip }
 import ./wording
@@ -33,7 +34,7 @@ pub view CoveList() {
 }
 
 view KeptCove(cove: Cove) {
-  live berth = as_anchored(planner.current, cove)
+  live anchored = as_anchored(planner.current, cove)
   live spare = leeway.spare_of(planner.current, cove)
 
   <li data-cove={cove} class.chosen={cove == spotlight.cove}>
@@ -42,9 +43,9 @@ view KeptCove(cove: Cove) {
       <Ashore cove={cove}/>
       <span class="distance">{wording.miles(cove.distance())}</span>
     </header>
-    <Strip berth={@berth} on.pick={show(cove, value)}/>
+    <Strip berth={@anchored.berth} on.pick={show(cove, value)}/>
     <p class="holding">
-      <span class="chain-out">{wording.let_out(advice_for(@berth))}</span>
+      <span class="chain-out">{wording.let_out(@anchored.advice)}</span>
       <span class="spare">{wording.wind_to_spare(@spare)}</span>
     </p>
     <Votes cove={cove}/>

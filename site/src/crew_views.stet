@@ -1,10 +1,10 @@
 // What each friend asks for, and how they vote.
 import icons { Icon }
+import ./advice { as_anchored }
 import ./clock { hour_text }
 import ./coves { Comfort, Cove }
 import ./crew { Seat }
 import ./planner
-import ./shortlist { advice_for, as_anchored }
 import ./wording
 
 pub view CrewSettings() {
@@ -71,10 +71,9 @@ pub view Agreement() {
     <Icon name={icons.anchor}/>
     <p data-longest="Anchor at 00:00 on 149 m of chain, and no more.">
       if planner.agreed is some(cove) {
-        berth = as_anchored(planner.current, cove)
         <strong>"Agreed: {cove.title}"</strong>
-        chain = wording.chain_advised(advice_for(berth))
-        <span>"Anchor at {hour_text(berth.night.stay.arrive)} on {chain}."</span>
+        chain = wording.chain_advised(as_anchored(planner.current, cove).advice)
+        <span>"Anchor at {hour_text(planner.current.stay.arrive)} on {chain}."</span>
       } else if planner.list.kept.is_empty() {
         <strong>"Nothing to vote on"</strong>
         <span>"No cove passes every hour."</span>

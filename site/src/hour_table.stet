@@ -19,7 +19,7 @@ table heading(check: Check) -> Str {
 }
 
 pub view HourTable() {
-  live stay = spotlight.berth.night.stay
+  live stay = spotlight.anchored.berth.night.stay
   live rows = List.filled_by(@stay.leave - @stay.arrive, i => Row { hour: @stay.arrive + i })
   live columns: List<data_table.Column> = [column("time", "Hour"), column("wind", "Wind")]
     + Check.all.map(check => column(check.name, heading(check), numeric: true))
@@ -46,20 +46,20 @@ fn column(field: Str, label: Str, numeric: Bool = false) -> data_table.Column {
 }
 
 fn limit(check: Check) -> wording.Figures {
-  wording.figures(spotlight.berth, check, spotlight.hour)
+  wording.figures(spotlight.anchored, check, spotlight.hour)
 }
 
 view Cell(hour: Hour, field: Str) {
   if Check.from_name(field) is some(check) {
-    is_met = spotlight.berth.passes(check, hour)
-    figures = wording.figures(spotlight.berth, check, hour)
+    is_met = spotlight.anchored.passes(check, hour)
+    figures = wording.figures(spotlight.anchored, check, hour)
     <span class="figure" class.out={not is_met} data-check={check}>
       if not is_met {
         <span role="img" aria-label="Fails"><Icon name={icons.x}/></span>
       }
       match check {
         :chain | :shelter => <span class="whole">{figures.need}</span>
-        :swing if spotlight.berth.is_adrift(hour) => "Adrift"
+        :swing if spotlight.anchored.is_adrift(hour) => "Adrift"
         :depth | :swing => {
           <span class="whole">"{figures.need} /"</span> " "
           <span class="whole">{figures.have}</span>
@@ -67,7 +67,7 @@ view Cell(hour: Hour, field: Str) {
       }
     </span>
   } else if field == "wind" {
-    blowing = spotlight.berth.judged_winds[hour]
+    blowing = spotlight.anchored.berth.judged_winds[hour]
     "{blowing.from.label} " <span class="whole">"{blowing.knots} kn"</span>
   } else {
     <time class.now={hour == spotlight.hour}>{hour_text(hour)}</time>

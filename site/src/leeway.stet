@@ -1,14 +1,14 @@
 // How near each verdict is to going the other way.
+import ./advice { Advice, as_anchored }
 import ./allowances { Allowances, ExtraKnots }
 import ./anchoring { Caution, Percent }
 import ./clock { Hour, Minute }
 import ./coves { Cove }
+import ./marks
 import ./plan { Plan }
 import ./promises { larger_allowances_add_no_cove, larger_margin_adds_no_cove }
 import ./rules { can_reach, floats_at, gives_scope, is_in_hour, is_in_stay }
-import ./shortlist { Advice, advice_for, as_anchored, narrow, rejection_of }
-
-fn is_listed(plan: Plan, cove: Cove) -> Bool { rejection_of(plan, cove) is none }
+import ./shortlist { is_listed, narrow }
 
 fn lists_any(plan: Plan) -> Bool {
   claim never panics
@@ -43,8 +43,8 @@ pub fn spare_of(plan: Plan, cove: Cove) -> Spare {
   claim result.knots == wind_to_spare(plan, cove)
 
   knots = wind_to_spare(plan, cove)
-  chain = advice_for(as_anchored(with_strength(plan, knots), cove))
-  is_same = chain.length == as_anchored(plan, cove).chain_out()
+  chain = as_anchored(with_strength(plan, knots), cove).advice
+  is_same = chain.let_out == as_anchored(plan, cove).advice.let_out
   Spare { knots, other_chain: if is_same { none } else { chain } }
 }
 
@@ -114,14 +114,17 @@ pub proof fn named_chain_is_given(plan: Plan, cove: Cove) {
   require narrow(plan).kept.has(cove)
 
   spec spare = spare_of(plan, cove)
-  spec before = advice_for(as_anchored(plan, cove))
-  spec after = advice_for(as_anchored(at_strength(plan, spare.knots), cove))
+  spec before = as_anchored(plan, cove).advice
+  spec after = as_anchored(at_strength(plan, spare.knots), cove).advice
   claim list_at_strength(plan, spare.knots).has(cove)
   claim if spare.other_chain is some(named) {
-    after == named and named.length != before.length
+    after == named and named.let_out != before.let_out
   } else {
     after == before
   }
+
+  marks.warning_follows_the_length(plan, cove)
+  marks.warning_follows_the_length(at_strength(plan, spare.knots), cove)
 }
 
 // A crew who trust a card in its wind to spare aren't left with too little chain, or on the shore.
@@ -130,7 +133,7 @@ pub proof fn card_can_be_trusted(plan: Plan, cove: Cove, hour: Hour, minute: Min
 
   spec spare = spare_of(plan, cove)
   spec windier = at_strength(plan, spare.knots)
-  spec chain = spare.other_chain?.length else as_anchored(plan, cove).chain_out()
+  spec chain = spare.other_chain?.let_out else as_anchored(plan, cove).advice.let_out
   spec stern = bow + plan.boat.length * 100
   claim chain <= plan.boat.chain * 100 and gives_scope(windier, cove, minute, chain)
   claim if can_reach(windier, cove, minute, chain, bow) {

@@ -23,7 +23,7 @@ test "the wind to spare is the most strength at which a plain reckoning keeps th
         none
       } else {
         Advice {
-          length: then.chain_metres * 100,
+          let_out: then.chain_metres * 100,
           too_long: then.too_long_metres.map(it => it * 100),
         }
       }

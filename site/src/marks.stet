@@ -1,16 +1,15 @@
 // Which length of chain the page gives for a cove. promises.stet proves that it's a safe one. The
 // 500 cm between marks is written out, so that a slip in the code can't reach these claims.
+import ./advice { as_anchored }
 import ./alarms { breaks_the_swing, swing_is_exact }
-import ./anchoring { Berth, Check }
-import ./clock { Hour }
 import ./coves { Cove }
 import ./plan { Plan }
-import ./shortlist { advice_for, as_anchored, narrow }
+import ./shortlist { narrow }
 
 // The crew are never told to let out less than the least chain, nor 5 m more.
 pub proof fn chain_is_near_the_least(plan: Plan, cove: Cove) {
-  spec least = plan.berth(cove).chain_out()
-  claim least <= as_anchored(plan, cove).chain_out() < least + 500
+  spec least = plan.berth(cove).least_chain()
+  claim least <= as_anchored(plan, cove).advice.let_out < least + 500
 }
 
 // A listed cove's length is the next mark, or all that's aboard if that's less. It's the least
@@ -19,49 +18,45 @@ pub proof fn chain_is_near_the_least(plan: Plan, cove: Cove) {
 pub proof fn chain_goes_to_the_mark(plan: Plan, cove: Cove) {
   require narrow(plan).kept.has(cove)
 
-  spec least = plan.berth(cove).chain_out()
+  spec least = plan.berth(cove).least_chain()
   spec longer = min(least.ceil_div(500) * 500, plan.boat.chain * 100)
   spec is_too_long = any hour in plan.stay.arrive..plan.stay.leave {
     breaks_the_swing(plan, cove, hour, longer)
   }
 
-  claim as_anchored(plan, cove).chain_out() == if is_too_long { least } else { longer }
-  claim advice_for(as_anchored(plan, cove)).too_long == if is_too_long { longer } else { none }
+  claim as_anchored(plan, cove).advice.let_out == if is_too_long { least } else { longer }
+  claim as_anchored(plan, cove).advice.too_long == if is_too_long { longer } else { none }
 
-  berth = plan.berth(cove).on_next_mark()
   prove every hour in plan.stay.arrive..plan.stay.leave {
-    berth.passes(:swing, hour) != breaks_the_swing(plan, cove, hour, longer)
+    plan.berth(cove).swings_clear(longer, hour) != breaks_the_swing(plan, cove, hour, longer)
   } by {
-    swing_is_exact(plan, cove, berth, hour)
-  }
-
-  prove every hour in plan.stay.arrive..plan.stay.leave {
-    every check: Check { check == :swing or berth.passes(check, hour) }
-  } by {
-    chain_out_bears_only_on_the_swing(berth, plan.berth(cove), check, hour)
-  }
-
-  prove berth.holds() != is_too_long
-
-  // The boat does swing clear on the least chain, so a length that's too long is another one.
-  prove every hour in plan.stay.arrive..plan.stay.leave {
-    not breaks_the_swing(plan, cove, hour, least)
+    swing_is_exact(plan, cove, longer, hour)
   }
 }
 
 // Unless they're warned, a crew have no reason to go further: they're on a mark or out of chain.
+// A rejected cove has no warning, since nobody is told to anchor there.
 pub proof fn odd_length_has_a_warning(plan: Plan, cove: Cove) {
-  spec told = advice_for(as_anchored(plan, cove))
-  claim (told.too_long is none) == (told.length % 500 == 0 or told.length == plan.boat.chain * 100)
+  spec told = as_anchored(plan, cove).advice
+  spec is_odd = told.let_out % 500 != 0 and told.let_out != plan.boat.chain * 100
+  claim (told.too_long is not none) == (is_odd and narrow(plan).kept.has(cove))
 }
 
-proof fn chain_out_bears_only_on_the_swing(berth: Berth, other: Berth, check: Check, hour: Hour) {
-  require berth.is_same_but_for_chain(other)
-  claim check == :swing or berth.passes(check, hour) == other.passes(check, hour)
+// So a listed cove's length is enough to tell what its warning is, whatever the wind.
+internal proof fn warning_follows_the_length(plan: Plan, cove: Cove) {
+  require narrow(plan).kept.has(cove)
+
+  spec told = as_anchored(plan, cove).advice
+  spec next = min(told.let_out.ceil_div(500) * 500, plan.boat.chain * 100)
+  claim told.too_long == if next > told.let_out { next } else { none }
+
+  chain_goes_to_the_mark(plan, cove)
+  odd_length_has_a_warning(plan, cove)
 }
 
 // A listed cove is never shown failing a check, and a rejected one is shown just as it was judged.
 pub proof fn shown_berth_agrees_with_the_list(plan: Plan, cove: Cove) {
   spec shown = as_anchored(plan, cove)
-  claim if narrow(plan).kept.has(cove) { shown.holds() } else { identical(shown, plan.berth(cove)) }
+  claim identical(shown.berth, plan.berth(cove))
+  claim if narrow(plan).kept.has(cove) { shown.holds() } else { shown.is_as_judged() }
 }

@@ -52,7 +52,7 @@ pub fn Plan.night(self) -> Night { Night(@stay, @tide, @forecast) }
 pub fn Plan.berth(self, cove: Cove) -> Berth {
   claim result.site == cove.site() and result.boat == @boat and result.caution == @caution
   claim result.night.stay == @stay and result.night.tide == @tide
-  claim result.night.forecast == @forecast and result.extra_chain == 0
+  claim result.night.forecast == @forecast
   claim every hour: Hour { result.waves(hour) == rules.waves_at(self, cove, hour) }
 
   berth = Berth(cove.site(), @boat, @night(), @caution)

@@ -1,7 +1,8 @@
 // What someone asleep on the boat is relying on. Each promise is about the list that the page
 // shows, is stated in terms of the plan and not of the checks, and is proved for every plan.
+import ./advice { as_anchored }
 import ./allowances { Allowances, Turn }
-import ./anchoring { Amount, Berth, Caution, Check, Percent, Site, padded, reach }
+import ./anchoring { Amount, Berth, Caution, ChainOut, Check, Percent, Site, padded, reach }
 import ./clock { Hour, Minute }
 import ./coves { Cove }
 import ./judging
@@ -11,7 +12,7 @@ import ./rules {
   is_possible, is_sheltered, gives_scope_for, knots_from, point_from, water_at, water_out_at,
   waves_at,
 }
-import ./shortlist { as_anchored, narrow }
+import ./shortlist { narrow }
 import ./tide { Height }
 import ./wind { Fetch, Speed, wave_height }
 
@@ -30,19 +31,29 @@ pub proof fn chain_is_long_enough(plan: Plan, cove: Cove, minute: Minute) {
   require narrow(plan).kept.has(cove) and is_at_anchor(plan, minute)
 
   spec berth = plan.berth(cove)
-  spec told = as_anchored(plan, cove).chain_out()
-  claim berth.chain_out() <= told <= plan.boat.chain * 100
+  spec told = as_anchored(plan, cove).advice.let_out
+  claim berth.least_chain() <= told <= plan.boat.chain * 100
   claim gives_scope(plan, cove, minute, told)
-  claim gives_scope(plan, cove, minute, berth.chain_out())
+  claim gives_scope(plan, cove, minute, berth.least_chain())
+
+  enough_chain_gives_scope(plan, cove, minute, berth.least_chain())
+  enough_chain_gives_scope(plan, cove, minute, told)
+}
+
+proof fn enough_chain_gives_scope(plan: Plan, cove: Cove, minute: Minute, chain: ChainOut) {
+  spec berth = plan.berth(cove)
+
+  require is_at_anchor(plan, minute) and berth.holds() and chain >= berth.least_chain()
+
+  claim gives_scope(plan, cove, minute, chain)
 
   prove berth.passes(:chain, berth.night.high_hour)
   prove plan.tide.height(minute) <= berth.night.waters[plan.stay.nearest(minute / 60)].high
-  prove berth.chain_out() >= berth.chain_needed(berth.night.highest())
+  prove chain >= berth.chain_needed(berth.night.highest())
   chain_covers(berth, berth.scope(), plan.tide.height(minute), berth.night.highest())
 
   // That's the scope for the strongest possible wind, so it does for every other.
-  judging.strongest_sets_the_scope(plan, cove, minute, berth.chain_out())
-  judging.strongest_sets_the_scope(plan, cove, minute, told)
+  judging.strongest_sets_the_scope(plan, cove, minute, chain)
 }
 
 // Wherever that chain lets the bow go, at any minute, the stern stays off the shore, and over water
@@ -50,16 +61,17 @@ pub proof fn chain_is_long_enough(plan: Plan, cove: Cove, minute: Minute) {
 pub proof fn boat_swings_clear(plan: Plan, cove: Cove, hour: Hour, minute: Minute, bow: Int) {
   require narrow(plan).kept.has(cove) and is_in_stay(plan, hour) and is_in_hour(hour, minute)
 
-  spec berth = as_anchored(plan, cove)
+  spec chain = as_anchored(plan, cove).advice.let_out
 
-  require can_reach(plan, cove, minute, berth.chain_out(), bow)
+  require can_reach(plan, cove, minute, chain, bow)
 
   spec stern = bow + plan.boat.length * 100
   claim stern < cove.site().shore and floats_at(plan, cove, hour, minute, stern)
 
+  berth = plan.berth(cove)
   low = berth.night.waters[hour].low
-  prove berth.passes(:swing, hour) and berth.passes(:depth, hour)
-  reach_covers(berth.chain_out(), cove.depth + low + 100, water_at(plan, cove, minute) + 100, bow)
+  prove as_anchored(plan, cove).passes(:swing, hour) and berth.passes(:depth, hour)
+  reach_covers(chain, cove.depth + low + 100, water_at(plan, cove, minute) + 100, bow)
   room_is_deep(
     berth.site,
     low,
@@ -84,7 +96,7 @@ pub proof fn keel_never_strikes(
   keel: Int,
 ) {
   require narrow(plan).kept.has(cove) and is_in_stay(plan, hour) and is_in_hour(hour, minute)
-  require can_reach(plan, cove, minute, as_anchored(plan, cove).chain_out(), bow)
+  require can_reach(plan, cove, minute, as_anchored(plan, cove).advice.let_out, bow)
   require 0 <= keel <= bow + plan.boat.length * 100
 
   spec twice_the_trough = 2 * water_out_at(plan, cove, minute, keel) - waves_at(plan, cove, hour)
@@ -117,7 +129,7 @@ pub proof fn holds_in_any_possible_wind(
   require narrow(plan).kept.has(cove) and is_in_stay(plan, hour) and is_at_anchor(plan, minute)
   require is_possible(plan, hour, source, turn) and knots <= knots_from(plan, source)
 
-  spec chain = as_anchored(plan, cove).chain_out()
+  spec chain = as_anchored(plan, cove).advice.let_out
   spec fetch = cove.site().fetches[point_from(plan, source, turn)]
   spec waves = wave_height(knots, fetch)
   spec depth = plan.boat.draft + 30 + (waves + 1) / 2
@@ -230,7 +242,6 @@ proof fn waves_grow_with_allowances(plan: Plan, larger: Allowances, cove: Cove, 
 spec fn is_easier(eased: Berth, berth: Berth) -> Bool {
   eased.site == berth.site
     and eased.boat == berth.boat
-    and eased.extra_chain == berth.extra_chain
     and eased.night.stay == berth.night.stay
     and eased.night.tide == berth.night.tide
     and eased.caution.wave_limit == berth.caution.wave_limit
@@ -265,7 +276,7 @@ proof fn easier_berth_passes(eased: Berth, berth: Berth, check: Check, hour: Hou
   chain_grows(eased, berth, water.high)
   chain_grows(eased, berth, berth.night.highest())
   padding_grows(eased.waves(hour), berth.waves(hour), smaller, larger)
-  reach_grows(eased.chain_out(), berth.chain_out(), to_bow + water.low)
+  reach_grows(eased.least_chain(), berth.least_chain(), to_bow + water.low)
   room_shrinks(berth.site, water.low, eased.depth_needed(hour), berth.depth_needed(hour))
 }
 

@@ -1,5 +1,5 @@
 // Sorts the coves into those that will do and those that won't.
-import ./anchoring { Amount, Berth, Check }
+import ./anchoring { Berth, Check, Fault }
 import ./clock { Hour }
 import ./coves { Cove }
 import ./crew { Objection }
@@ -24,6 +24,20 @@ pub spec fn Rejection.is_true(self, plan: Plan) -> Bool {
   }
 }
 
+// A berth is slow to work out, so a verdict keeps the one that it was reached on.
+pub type Verdict = listed(Berth) | unwanted(Objection) | unsafe(Berth, Fault)
+
+pub fn verdict_on(plan: Plan, cove: Cove) -> Verdict {
+  claim (result is :listed(_)) == is_acceptable(plan, cove)
+  claim if result is :listed(berth) | :unsafe(berth, _) { identical(berth, plan.berth(cove)) }
+
+  if crew.objection_to(plan.crew, cove) is some(objection) { return :unwanted(objection) }
+  berth = plan.berth(cove)
+  if berth.first_fault() is some(fault) { :unsafe(berth, fault) } else { :listed(berth) }
+}
+
+pub fn is_listed(plan: Plan, cove: Cove) -> Bool { verdict_on(plan, cove) is :listed(_) }
+
 pub fn rejection_of(plan: Plan, cove: Cove) -> Rejection? {
   claim (result is none) == is_acceptable(plan, cove)
   claim if result is some(rejection) { rejection.cove == cove and rejection.is_true(plan) }
@@ -35,39 +49,11 @@ pub fn rejection_of(plan: Plan, cove: Cove) -> Rejection? {
     }
   }
 
-  if crew.objection_to(plan.crew, cove) is some(objection) {
-    return Rejection { cove, hour: plan.stay.arrive, reason: :unwanted(objection) }
+  match verdict_on(plan, cove) {
+    :listed(_) => none
+    :unwanted(objection) => Rejection { cove, hour: plan.stay.arrive, reason: :unwanted(objection) }
+    :unsafe(_, fault) => Rejection { cove, hour: fault.hour, reason: :unsafe(fault.check) }
   }
-
-  fault = try plan.berth(cove).first_fault()
-  Rejection { cove, hour: fault.hour, reason: :unsafe(fault.check) }
-}
-
-// The boat on the chain that the page gives for this cove. A cove is judged on the least chain, so
-// one that's listed may have no room to swing on the next mark.
-pub fn as_anchored(plan: Plan, cove: Cove) -> Berth {
-  claim never panics
-  claim result.is_same_but_for_chain(plan.berth(cove))
-  claim if is_acceptable(plan, cove) { result.holds() } else { identical(result, plan.berth(cove)) }
-
-  least = plan.berth(cove)
-  is_listed = crew.objection_to(plan.crew, cove) is none and least.first_fault() is none
-  if not is_listed { return least }
-  longer = least.on_next_mark()
-  if longer.first_fault() is none { longer } else { least }
-}
-
-// The length to let out, and any longer one that the crew have to be warned off.
-pub data Advice { length: Amount, too_long: Amount? }
-
-// This is for a listed cove's `as_anchored`, which only stops short if there's no room to swing.
-pub fn advice_for(anchored: Berth) -> Advice {
-  claim never panics
-  claim result.length == anchored.chain_out()
-
-  length = anchored.chain_out()
-  longer = if anchored.extra_chain == 0 { anchored.on_next_mark().chain_out() } else { length }
-  Advice { length, too_long: if longer > length { longer } else { none } }
 }
 
 pub data Shortlist { kept: List<Cove>, rejected: List<Rejection> }

@@ -1,3 +1,4 @@
+import ./advice { as_anchored }
 import ./allowances { Allowances }
 import ./anchoring { Boat, Caution }
 import ./clock { Stay }
@@ -17,9 +18,9 @@ fn expect_plain_answer(given: Plan) {
   expect agreed(given) == plain.agreed(given)?.cove
   for kept in plain.kept {
     berth = given.berth(kept.cove)
-    expect (Int(berth.worst_hour()), Int(berth.chain_out()))
+    expect (Int(berth.worst_hour()), Int(berth.least_chain()))
       == (kept.worst_hour, kept.least_metres * 100)
-    expect as_anchored(given, kept.cove).chain_out() == kept.chain_metres * 100
+    expect as_anchored(given, kept.cove).advice.let_out == kept.chain_metres * 100
   }
 }
 
@@ -165,7 +166,7 @@ test "the swing is judged on whole metres of chain" {
 
   // High water calls for 5 × (2.6 + 3.8 + 1.0) × 1.15, or 42.55 m, on which the boat would swing
   // 47.36 m in 47.40 m of room. On 43 m it swings 47.81 m.
-  expect wording.chain_out(given.berth(:smugglers_hole)) == "43 m"
+  expect wording.chain_out(as_anchored(given, :smugglers_hole)) == "43 m"
   expect rejection_of(given, :smugglers_hole)?.reason == :unsafe(:swing)
 }
 

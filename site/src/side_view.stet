@@ -1,5 +1,6 @@
 // The boat from the side, at an hour's lowest water. Heights are to scale, but lengths aren't.
-import ./anchoring { Berth }
+import ./advice { Anchored }
+import ./anchoring
 import ./clock { Hour }
 import ./wording { metres }
 
@@ -8,15 +9,16 @@ const seabed = 280.0
 // How much of the boat shows above the highest water, in centimetres.
 const headroom = 260
 
-pub view SideView(berth: Berth, hour: Hour) {
-  live depth = berth.measure(:depth, hour).have
-  live deepest = berth.site.depth + berth.night.highest()
-  live shallowest = berth.site.depth + berth.night.lowest()
-  live scale = seabed / F64(max(@deepest, berth.depth_needed(hour)) + headroom)
+pub view SideView(anchored: Anchored, hour: Hour) {
+  live berth = anchored.berth
+  live depth = anchored.measure(:depth, hour).have
+  live deepest = @berth.site.depth + @berth.night.highest()
+  live shallowest = @berth.site.depth + @berth.night.lowest()
+  live scale = seabed / F64(max(@deepest, @berth.depth_needed(hour)) + headroom)
 
   // A boat that's aground stands on its keel, with its waterline above the water.
-  live waterline = level(max(@depth, berth.boat.draft), @scale)
-  live under_keel = @depth - berth.boat.draft
+  live waterline = level(max(@depth, @berth.boat.draft), @scale)
+  live under_keel = @depth - @berth.boat.draft
 
   <figure>
     <svg viewBox="0 0 400 320" role="img" aria-label="The boat at anchor, from the side">
@@ -26,20 +28,20 @@ pub view SideView(berth: Berth, hour: Hour) {
       <TideLine y={level(@shallowest, @scale)} text="Lowest {metres(@shallowest)}" offset={14.0}/>
       <path
         class="chain"
-        class.out={not berth.passes(:chain, hour)}
+        class.out={not anchored.passes(:chain, hour)}
         d="M48 {seabed - 3.0} Q190 {seabed} 232 {@waterline - F64(anchoring.bow_height) * @scale}"
       />
       <path class="anchor" d="M48 {seabed - 3.0} l-22 -3 m5 -9 q-11 10 3 20"/>
-      <Boat waterline={@waterline} scale={@scale} draft={F64(berth.boat.draft)}/>
-      <text class="note" class.out={not berth.passes(:chain, hour)} x="12" y="308">
-        "{wording.chain_out(berth)} of chain out"
+      <Boat waterline={@waterline} scale={@scale} draft={F64(@berth.boat.draft)}/>
+      <text class="note" class.out={not anchored.passes(:chain, hour)} x="12" y="308">
+        "{wording.chain_out(anchored)} of chain out"
       </text>
-      <text class="note end" class.out={not berth.passes(:depth, hour)} x="388" y="308">
+      <text class="note end" class.out={not anchored.passes(:depth, hour)} x="388" y="308">
         if @under_keel > 0 { "{metres(@under_keel)} under the keel" } else { "Aground" }
       </text>
     </svg>
     <figcaption>
-      "The night's wind calls for {berth.scope()} to 1 of chain, before the margin"
+      "The night's wind calls for {@berth.scope()} to 1 of chain, before the margin"
     </figcaption>
   </figure>
 }

@@ -1,9 +1,8 @@
 // The cove and the hour that are being looked at.
-import ./anchoring { Berth }
+import ./advice { Anchored, as_anchored }
 import ./clock { Hour }
 import ./coves { Cove }
 import ./planner
-import ./shortlist { as_anchored }
 
 var picked_cove: Cove? = none
 var picked_hour = 0
@@ -15,7 +14,7 @@ pub live cove: Cove = @picked_cove else planner.list.kept.first() else Cove.all[
 // The hour stays within the stay, even when that's shortened.
 pub live hour: Hour = planner.current.stay.nearest(@picked_hour)
 
-pub live berth: Berth = as_anchored(planner.current, @cove)
+pub live anchored: Anchored = as_anchored(planner.current, @cove)
 pub live blowing = planner.current.forecast[@hour]
 
 pub fn pick_cove(choice: Cove) { @picked_cove = choice }

@@ -1,12 +1,13 @@
 // Puts figures and rejections into words.
+import ./advice { Advice, Anchored, on_least_chain }
 import ./allowances
-import ./anchoring { Amount, Berth, Check, Measure }
+import ./anchoring { Berth, ChainOut, Check, Measure }
 import ./clock { Hour }
 import ./coves { Tenths }
 import ./crew
 import ./leeway { Miss, Spare }
 import ./plan { Plan }
-import ./shortlist { Advice, Reason, Rejection }
+import ./shortlist { Reason, Rejection }
 import ./wind { Fetch }
 
 fn tenths(count: Int) -> Text { "{count / 10}.{count % 10}" }
@@ -18,25 +19,27 @@ pub fn metres(centimetres: Int) -> Text {
 // The abbreviation is for nautical miles.
 pub fn miles(distance: Tenths) -> Text { "{tenths(distance)} nm" }
 
-fn whole_metres(chain: Amount) -> Text { "{chain / 100} m" }
+fn whole_metres(chain: ChainOut) -> Text { "{chain / 100} m" }
 
-// The crew are told the very length that the swing is worked out on.
-pub fn chain_out(berth: Berth) -> Text {
-  claim any told in 1..=150 { result == "{told} m" and told * 100 == berth.chain_out() }
+// The side view's note gives the very length that the swing beside it is worked out on.
+pub fn chain_out(anchored: Anchored) -> Text {
+  claim any shown in 1..=150 {
+    result == "{shown} m" and shown * 100 == anchored.advice.let_out
+  }
 
-  whole_metres(berth.chain_out())
+  whole_metres(anchored.advice.let_out)
 }
 
 pub fn chain_advised(advice: Advice) -> Text {
   claim result
     == if advice.too_long is none {
-      "{advice.length / 100} m of chain"
+      "{advice.let_out / 100} m of chain"
     } else {
-      "{advice.length / 100} m of chain, and no more"
+      "{advice.let_out / 100} m of chain, and no more"
     }
 
   no_more = if advice.too_long is none { "" } else { ", and no more" }
-  "{whole_metres(advice.length)} of chain{no_more}"
+  "{whole_metres(advice.let_out)} of chain{no_more}"
 }
 
 pub fn let_out(advice: Advice) -> Text {
@@ -67,12 +70,12 @@ fn in_tenths(measure: Measure) -> Measure {
 
 pub data Figures { need: Text, have: Text }
 
-pub fn figures(berth: Berth, check: Check, hour: Hour) -> Figures {
-  exact = berth.measure(check, hour)
+pub fn figures(anchored: Anchored, check: Check, hour: Hour) -> Figures {
+  exact = anchored.measure(check, hour)
   rough = in_tenths(exact)
   match check {
     :depth => Figures { need: metres(exact.need), have: metres(exact.have) }
-    :chain => Figures { need: "{tenths(rough.need)} m", have: "{berth.boat.chain} m" }
+    :chain => Figures { need: "{tenths(rough.need)} m", have: "{anchored.berth.boat.chain} m" }
     :swing => Figures { need: "{tenths(rough.need)} m", have: "{tenths(rough.have)} m" }
     :shelter => Figures { need: "{exact.need} cm", have: "{exact.have} cm" }
   }
@@ -129,32 +132,34 @@ pub fn explanation(given: Plan, rejection: Rejection) -> Text {
     }
     :unwanted(:lacks(seat, comfort)) =>
       "{crew.name_of(given.crew, seat)} wants {comfort.phrase} on arrival."
-    :unsafe(check) => finding(given.berth(rejection.cove), check, rejection.hour)
+    :unsafe(check) => finding(on_least_chain(given.berth(rejection.cove)), check, rejection.hour)
   }
 }
 
 // What a check finds in some hour, whether or not it passes.
-pub fn finding(berth: Berth, check: Check, hour: Hour) -> Text {
+pub fn finding(anchored: Anchored, check: Check, hour: Hour) -> Text {
   match check {
-    :depth => depth_finding(berth, hour)
-    :chain => chain_finding(berth, hour)
-    :swing => swing_finding(berth, hour)
-    :shelter => shelter_finding(berth, hour)
+    :depth => depth_finding(anchored, hour)
+    :chain => chain_finding(anchored, hour)
+    :swing => swing_finding(anchored, hour)
+    :shelter => shelter_finding(anchored, hour)
   }
 }
 
-fn depth_finding(berth: Berth, hour: Hour) -> Text {
-  Figures { need, have } = figures(berth, :depth, hour)
-  lowest = figures(berth, :depth, berth.night.low_hour).have
+fn depth_finding(anchored: Anchored, hour: Hour) -> Text {
+  berth = anchored.berth
+  Figures { need, have } = figures(anchored, :depth, hour)
+  lowest = figures(anchored, :depth, berth.night.low_hour).have
   at_lowest = if lowest == have { "" } else { ", and {lowest} at the night's lowest" }
   trough = berth.trough(hour)
   for_waves = if trough == 0 { "" } else { ", of which {trough} cm is for waves" }
   "The water is down to {have} in this hour{at_lowest}. You need {need}{for_waves}."
 }
 
-fn chain_finding(berth: Berth, hour: Hour) -> Text {
-  Figures { need, have } = figures(berth, :chain, hour)
-  most = figures(berth, :chain, berth.night.high_hour).need
+fn chain_finding(anchored: Anchored, hour: Hour) -> Text {
+  berth = anchored.berth
+  Figures { need, have } = figures(anchored, :chain, hour)
+  most = figures(anchored, :chain, berth.night.high_hour).need
   at_highest = if most == need { "" } else { ", and {most} at the night's highest water" }
   is_as_forecast = berth.strongest_possible == berth.night.strongest_forecast()
   allowed = if is_as_forecast { "" } else { ", which includes an allowance" }
@@ -162,17 +167,18 @@ fn chain_finding(berth: Berth, hour: Hour) -> Text {
   "{set_for}, this hour takes {need} of chain{at_highest}. You carry {have}."
 }
 
-fn swing_finding(berth: Berth, hour: Hour) -> Text {
-  if berth.is_adrift(hour) {
+fn swing_finding(anchored: Anchored, hour: Hour) -> Text {
+  if anchored.is_adrift(hour) {
     return "The chain can't reach the bottom at this hour's highest water, so the boat would drift."
   }
 
-  Figures { need, have } = figures(berth, :swing, hour)
+  Figures { need, have } = figures(anchored, :swing, hour)
   "The boat swings {need} from its anchor, and the shallows begin at {have}."
 }
 
-fn shelter_finding(berth: Berth, hour: Hour) -> Text {
-  Figures { need, have } = figures(berth, :shelter, hour)
+fn shelter_finding(anchored: Anchored, hour: Hour) -> Text {
+  berth = anchored.berth
+  Figures { need, have } = figures(anchored, :shelter, hour)
   judged = berth.judged_winds[hour]
   source = origin(berth, hour)
   subject = if source.is_empty() { judged.text() } else { "{judged.text()}{source}," }
