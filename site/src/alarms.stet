@@ -1,11 +1,11 @@
 // No false alarms: a cove is only turned down, or marked as failing in some hour, for a rule that
 // it really breaks in that hour. promises.stet has the other half.
-import ./anchoring { Amount, ChainOut, Check, Site, reach }
+import ./anchoring { Amount, ChainOut, Check, reach }
 import ./clock { Hour, Minute }
 import ./coves { Cove }
 import ./judging { strongest_sets_the_scope }
+import ./lemmas { reach_covers, room_grows, slope_is_exact }
 import ./plan { Plan }
-import ./promises { reach_covers }
 import ./rules { can_reach, floats_at, floats_in, gives_scope, is_in_stay, is_sheltered, water_at }
 import ./shortlist { Rejection, narrow }
 import ./tide { Height }
@@ -213,16 +213,4 @@ proof fn room_is_exact(plan: Plan, cove: Cove, hour: Hour, minute: Minute, dista
     plan.berth(cove).depth_needed(hour),
     distance,
   )
-}
-
-proof fn slope_is_exact(site: Site, height: Height, needed: Amount, distance: Int) {
-  require distance > 0
-  claim (distance <= site.room(height, needed))
-    == (distance <= site.shore
-      and min(site.depth, 2 * site.depth * (site.shore - distance) / site.shore) + height >= needed)
-}
-
-proof fn room_grows(site: Site, lower: Height, higher: Height, needed: Amount) {
-  require lower <= higher
-  claim site.room(lower, needed) <= site.room(higher, needed)
 }

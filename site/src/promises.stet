@@ -2,10 +2,14 @@
 // shows, is stated in terms of the plan and not of the checks, and is proved for every plan.
 import ./advice { as_anchored }
 import ./allowances { Allowances, Turn }
-import ./anchoring { Amount, Berth, Caution, ChainOut, Check, Percent, Site, padded, reach }
+import ./anchoring { Berth, Caution, Check, Percent }
 import ./clock { Hour, Minute }
 import ./coves { Cove }
 import ./judging
+import ./lemmas {
+  clear_swing_floats, enough_chain_gives_scope, padding_grows, reach_grows, room_shrinks,
+  waves_grow,
+}
 import ./plan { Plan }
 import ./rules {
   can_reach, covers, floats_at, floats_in, gives_scope, is_at_anchor, is_in_hour, is_in_stay,
@@ -14,7 +18,7 @@ import ./rules {
 }
 import ./shortlist { narrow }
 import ./tide { Height }
-import ./wind { Fetch, Speed, wave_height }
+import ./wind { Speed, wave_height }
 
 // In a cove on the list, the keel clears the bottom at every minute, in that hour's waves, with the
 // margin to spare.
@@ -40,22 +44,6 @@ pub proof fn chain_is_long_enough(plan: Plan, cove: Cove, minute: Minute) {
   enough_chain_gives_scope(plan, cove, minute, told)
 }
 
-proof fn enough_chain_gives_scope(plan: Plan, cove: Cove, minute: Minute, chain: ChainOut) {
-  spec berth = plan.berth(cove)
-
-  require is_at_anchor(plan, minute) and berth.holds() and chain >= berth.least_chain()
-
-  claim gives_scope(plan, cove, minute, chain)
-
-  prove berth.passes(:chain, berth.night.high_hour)
-  prove plan.tide.height(minute) <= berth.night.waters[plan.stay.nearest(minute / 60)].high
-  prove chain >= berth.chain_needed(berth.night.highest())
-  chain_covers(berth, berth.scope(), plan.tide.height(minute), berth.night.highest())
-
-  // That's the scope for the strongest possible wind, so it does for every other.
-  judging.strongest_sets_the_scope(plan, cove, minute, chain)
-}
-
 // Wherever that chain lets the bow go, at any minute, the stern stays off the shore, and over water
 // that's deep enough, with the margin to spare.
 pub proof fn boat_swings_clear(plan: Plan, cove: Cove, hour: Hour, minute: Minute, bow: Int) {
@@ -68,20 +56,8 @@ pub proof fn boat_swings_clear(plan: Plan, cove: Cove, hour: Hour, minute: Minut
   spec stern = bow + plan.boat.length * 100
   claim stern < cove.site().shore and floats_at(plan, cove, hour, minute, stern)
 
-  berth = plan.berth(cove)
-  low = berth.night.waters[hour].low
-  prove as_anchored(plan, cove).passes(:swing, hour) and berth.passes(:depth, hour)
-  reach_covers(chain, cove.depth + low + 100, water_at(plan, cove, minute) + 100, bow)
-  room_is_deep(
-    berth.site,
-    low,
-    berth.depth_needed(hour),
-    berth.site.shore - stern,
-    berth.depth_needed(hour) - plan.tide.height(minute),
-  )
-
-  prove water_out_at(plan, cove, minute, stern) >= berth.depth_needed(hour)
-  needed_depth_floats(plan, cove, hour, water_out_at(plan, cove, minute, stern))
+  prove as_anchored(plan, cove).passes(:swing, hour) and plan.berth(cove).passes(:depth, hour)
+  clear_swing_floats(plan, cove, hour, minute, chain, bow)
 }
 
 // However the boat lies, and wherever its keel is between the anchor and the stern, the bottom of a
@@ -291,53 +267,4 @@ proof fn chain_grows(eased: Berth, berth: Berth, height: Height) {
     eased.caution.margin,
     berth.caution.margin,
   )
-}
-
-proof fn waves_grow(lighter: Speed, stronger: Speed, fetch: Fetch) {
-  require lighter <= stronger
-  claim wave_height(lighter, fetch) <= wave_height(stronger, fetch)
-}
-
-proof fn needed_depth_floats(plan: Plan, cove: Cove, hour: Hour, water: Int) {
-  require water >= plan.berth(cove).depth_needed(hour)
-  claim floats_in(plan, cove, hour, water)
-}
-
-proof fn padding_grows(less: Int, more: Int, smaller: Percent, larger: Percent) {
-  require 0 <= less <= more <= 50_000 and smaller <= larger
-  claim padded(less, smaller) <= padded(more, larger)
-}
-
-proof fn chain_covers(berth: Berth, scope: wind.Scope, lower: Height, higher: Height) {
-  require scope <= berth.scope() and lower <= higher
-  claim berth.chain_needed(higher) * 100
-    >= scope * (berth.site.depth + lower + 100) * (100 + berth.caution.margin)
-}
-
-proof fn reach_grows(shorter: Amount, longer: Amount, drop: Amount) {
-  require shorter <= longer
-  claim reach(shorter, drop) <= reach(longer, drop)
-}
-
-pub proof fn reach_covers(chain: Amount, least_drop: Amount, drop: Int, distance: Int) {
-  require least_drop <= drop and distance >= 0
-  require distance * distance + drop * drop <= chain * chain
-  claim distance < reach(chain, least_drop)
-}
-
-proof fn room_shrinks(site: Site, tide_height: Height, less: Amount, more: Amount) {
-  require less <= more
-  claim site.room(tide_height, more) <= site.room(tide_height, less)
-}
-
-proof fn room_is_deep(
-  site: Site,
-  tide_height: Height,
-  needed: Amount,
-  to_shore: Int,
-  lacking: Int,
-) {
-  require needed <= site.depth + tide_height and lacking <= needed - tide_height
-  require to_shore >= site.shore - site.room(tide_height, needed)
-  claim 2 * site.depth * to_shore >= lacking * site.shore
 }
