@@ -1,5 +1,5 @@
 // The winds that a cove is judged on are the ones that README.md says, in the terms of rules.stet.
-import ./allowances { Blow, Turn }
+import ./allowances { Allowances, Blow, Turn }
 import ./clock { Hour, Minute }
 import ./coves { Cove }
 import ./plan { Plan }
@@ -89,4 +89,15 @@ pub proof fn strongest_sets_the_scope(plan: Plan, cove: Cove, minute: Minute, ch
     == gives_scope_for(plan, cove, minute, chain, strongest)
 
   chain_is_set_for_the_strongest(plan, cove)
+}
+
+// With no allowances, each hour is judged on just its forecast, and the chain on the stay's
+// strongest.
+pub proof fn no_allowances_is_the_forecast(plan: Plan, cove: Cove, hour: Hour) {
+  require plan.caution.allowances == Allowances { direction: 0, strength: 0, timing: 0 }
+
+  spec berth = plan.berth(cove)
+  claim berth.judged_winds[hour].from == plan.forecast[hour].from
+    and berth.judged_winds[hour].knots == plan.forecast[hour].knots
+  claim berth.strongest_possible == berth.night.strongest_forecast()
 }

@@ -6,7 +6,8 @@ import ./clock { Hour, Minute }
 import ./coves { Cove }
 import ./marks
 import ./plan { Plan }
-import ./promises { larger_allowances_add_no_cove, larger_margin_adds_no_cove }
+import ./promises
+import ./more_caution { larger_allowances_add_no_cove, larger_margin_adds_no_cove }
 import ./rules { can_reach, floats_at, gives_scope, is_in_hour, is_in_stay }
 import ./shortlist { is_listed, narrow }
 

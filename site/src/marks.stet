@@ -2,9 +2,20 @@
 // 500 cm between marks is written out, so that a slip in the code can't reach these claims.
 import ./advice { as_anchored }
 import ./alarms { breaks_the_swing, swing_is_exact }
+import ./clock { Minute }
 import ./coves { Cove }
+import ./lemmas
 import ./plan { Plan }
+import ./rules { gives_scope, is_at_anchor }
 import ./shortlist { narrow }
+
+// The least chain, which a listed cove was judged on, gives the scope too.
+pub proof fn least_chain_is_long_enough(plan: Plan, cove: Cove, minute: Minute) {
+  require narrow(plan).kept.has(cove) and is_at_anchor(plan, minute)
+  claim gives_scope(plan, cove, minute, plan.berth(cove).least_chain())
+
+  lemmas.enough_chain_gives_scope(plan, cove, minute, plan.berth(cove).least_chain())
+}
 
 // The crew are never told to let out less than the least chain, nor 5 m more.
 pub proof fn chain_is_near_the_least(plan: Plan, cove: Cove) {
