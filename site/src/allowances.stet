@@ -1,12 +1,13 @@
 // The winds that may really blow, if the forecast is a little out.
 import ./clock { Hour, Stay, hour_count }
-import ./wind { Centimetres, Fetches, Forecast, Point, Speed }
+import ./wind { Centimetres, Fetches, Forecast, Point, Speed, max_strength }
 
-pub const max_strength = 15
+pub const max_direction = 4
+pub const max_timing = 3
 
-pub type Points = Int where 0 <= it <= 4
+pub type Points = Int where 0 <= it <= max_direction
 pub type ExtraKnots = Int where 0 <= it <= max_strength
-pub type Hours = Int where 0 <= it <= 3
+pub type Hours = Int where 0 <= it <= max_timing
 
 // How far out the forecast may be: in points either way, in knots more, and in hours early or late.
 pub data Allowances { direction: Points = 0, strength: ExtraKnots = 0, timing: Hours = 0 }
@@ -33,7 +34,7 @@ pub fn Allowances.strongest_possible(self, forecast: Forecast, stay: Stay) -> Sp
 }
 
 // Points clockwise.
-pub type Turn = Int where -4 <= it <= 4
+pub type Turn = Int where -max_direction <= it <= max_direction
 
 // A wind that's possible, with the waves that it raises in some cove. It's the one that's forecast
 // for the hour `source`, turned by `turn`, with the strength added.

@@ -5,9 +5,18 @@ import ./night { Night }
 import ./tide { Height }
 import ./wind { Fetch, Fetches, Point, Speed }
 
-pub type Draft = Int where 30 <= it <= 400
-pub type ChainMetres = Int where 5 <= it <= 150, "The chain has to be from 5 to 150 m."
-pub type LengthMetres = Int where 5 <= it <= 20, "The length has to be from 5 to 20 m."
+pub const min_draft = 30
+pub const max_draft = 400
+pub type Draft = Int where min_draft <= it <= max_draft
+
+// A type's message can't name a constant, so these two have to be changed with their ranges.
+pub const min_chain = 5
+pub const max_chain = 150
+pub type ChainMetres = Int where min_chain <= it <= max_chain, "The chain has to be from 5 to 150 m."
+
+pub const min_length = 5
+pub const max_length = 20
+pub type LengthMetres = Int where min_length <= it <= max_length, "The length has to be from 5 to 20 m."
 
 pub data Boat { draft: Draft, chain: ChainMetres, length: LengthMetres }
 
@@ -17,8 +26,12 @@ pub const bow_height = 100
 // Even with no safety margin, the keel has to clear the bottom by this much.
 pub const least_clearance = 30
 
-pub type Percent = Int where 0 <= it <= 100
-pub type WaveLimit = Int where 10 <= it <= 100
+pub const max_margin = 100
+pub type Percent = Int where 0 <= it <= max_margin
+
+pub const min_wave_limit = 10
+pub const max_wave_limit = 100
+pub type WaveLimit = Int where min_wave_limit <= it <= max_wave_limit
 
 // How careful the crew want to be.
 pub data Caution { margin: Percent, wave_limit: WaveLimit, allowances: Allowances = Allowances {} }
@@ -44,7 +57,7 @@ pub fn Site.room(self, tide_height: Height, needed: Amount) -> Int {
 pub type Amount = Int where 0 <= it <= 100_000
 
 // A length of chain that a boat can lie to. It's in centimetres too, but is always whole metres.
-pub type ChainOut = Amount where 100 <= it <= 150 * 100 and it % 100 == 0
+pub type ChainOut = Amount where 100 <= it <= max_chain * 100 and it % 100 == 0
 
 // An amount with the safety margin added, rounded up.
 pub fn padded(amount: Int, margin: Percent) -> Amount {

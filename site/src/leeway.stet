@@ -5,6 +5,7 @@ import ./anchoring { Percent }
 import ./coves { Cove }
 import ./plan { Plan }
 import ./shortlist { is_listed, narrow }
+import ./wind
 
 internal fn lists_any(plan: Plan) -> Bool {
   claim never panics
@@ -24,7 +25,7 @@ pub fn wind_to_spare(plan: Plan, cove: Cove) -> ExtraKnots {
 
   // More wind never adds a cove, so a binary search finds where one more knot is too much.
   allowed = plan.caution.allowances.strength
-  further = (allowances.max_strength - allowed).partition_point(knots => {
+  further = (wind.max_strength - allowed).partition_point(knots => {
     is_listed(with_strength(plan, allowed + knots + 1), cove)
   })
 

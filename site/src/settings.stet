@@ -1,16 +1,19 @@
 // The fields for the boat, the safety margin, the allowances, the stay and the tide.
 import widgets/range_slider { Range }
 import ./allowances { Allowances }
-import ./anchoring { Boat, Caution, ChainMetres, LengthMetres }
+import ./anchoring { Boat, Caution, ChainMetres, LengthMetres, max_draft, min_draft }
 import ./clock { Stay, hour_text, minute_text }
 import ./planner
 import ./swipes { Track, grip }
 import ./tide { Tide }
 import ./typing { NumberField }
+import ./wind
 import ./wording { metres }
 
 type Metres = Decimal(2)
-type DraftMetres = Metres where 0.30 <= it <= 4.00, "The draft has to be from 0.3 to 4 m."
+
+type DraftMetres = Metres
+  where min_draft <= it.units <= max_draft, "The draft has to be from 0.3 to 4 m."
 
 pub view BoatSettings() {
   live boat = planner.current.boat
@@ -28,8 +31,8 @@ pub view BoatSettings() {
           label="Draft"
           unit="m"
           data-tip="How deep the keel reaches below the water"
-          min="0.3"
-          max="4"
+          min={F64(min_draft) / 100.0}
+          max={F64(max_draft) / 100.0}
           step="0.01"
           at={@draft}
           figure={edit @typed_draft}
@@ -43,8 +46,8 @@ pub view BoatSettings() {
           label="Chain"
           unit="m"
           data-tip="All the anchor chain that's aboard"
-          min="5"
-          max="150"
+          min={anchoring.min_chain}
+          max={anchoring.max_chain}
           at={@boat.chain}
           figure={edit @typed_chain}
           value={edit @typed_chain}
@@ -57,8 +60,8 @@ pub view BoatSettings() {
           label="Length"
           unit="m"
           data-tip="From bow to stern"
-          min="5"
-          max="20"
+          min={anchoring.min_length}
+          max={anchoring.max_length}
           at={@boat.length}
           figure={edit @typed_length}
           value={edit @typed_length}
@@ -78,7 +81,7 @@ pub view CautionSettings() {
       label="Safety margin"
       shown="{@caution.margin}%"
       min="0"
-      max="100"
+      max={anchoring.max_margin}
       step="5"
       at={@caution.margin}
       on.slide={planner.set_caution(Caution { ..@caution, margin: value })}
@@ -87,8 +90,8 @@ pub view CautionSettings() {
     <Slider
       label="Wave limit"
       shown="{@caution.wave_limit} cm"
-      min="10"
-      max="100"
+      min={anchoring.min_wave_limit}
+      max={anchoring.max_wave_limit}
       step="5"
       at={@caution.wave_limit}
       on.slide={planner.set_caution(Caution { ..@caution, wave_limit: value })}
@@ -106,7 +109,7 @@ view AllowanceSliders(allowed: Allowances, on.allow: Allowances) {
     label="Direction"
     shown="{allowed.direction.with_noun("point", "points")} either way"
     min="0"
-    max="4"
+    max={allowances.max_direction}
     at={allowed.direction}
     on.slide={on.allow(Allowances { ..allowed, direction: value })}
   />
@@ -114,7 +117,7 @@ view AllowanceSliders(allowed: Allowances, on.allow: Allowances) {
     label="Strength"
     shown="{allowed.strength} kn more"
     min="0"
-    max="15"
+    max={wind.max_strength}
     at={allowed.strength}
     on.slide={on.allow(Allowances { ..allowed, strength: value })}
   />
@@ -122,7 +125,7 @@ view AllowanceSliders(allowed: Allowances, on.allow: Allowances) {
     label="Timing"
     shown="{allowed.timing.with_noun("hour", "hours")} early or late"
     min="0"
-    max="3"
+    max={allowances.max_timing}
     at={allowed.timing}
     on.slide={on.allow(Allowances { ..allowed, timing: value })}
   />

@@ -111,3 +111,17 @@ test "two tabs keep each other's allowances" {
       == ["2", "5", "1", "10"]
   }
 }
+
+test "the fields, the margin and the wave limit end where README.md says" {
+  tab = open_tab("/")
+  for (control, least, most) in [
+    ("Draft", "0.3", "4"),
+    ("Chain", "5", "150"),
+    ("Length", "5", "20"),
+    ("Knots at 18:00", "0", "50"),
+    ("Safety margin", "0", "100"),
+    ("Wave limit", "10", "100"),
+  ] {
+    expect tab.attribute(control, "min") == least and tab.attribute(control, "max") == most
+  }
+}

@@ -36,8 +36,10 @@ pub fn Point.turned(self, points: Int) -> Point {
 pub const max_knots = 50
 pub type Knots = Int where 0 <= it <= max_knots, "The wind has to be from 0 to 50 knots."
 
-// With the allowance for strength, a wind may be 15 kn over any that can be forecast.
-pub type Speed = Int where 0 <= it <= max_knots + 15
+// With the largest allowance for strength, a wind may be this much over any that can be forecast.
+pub const max_strength = 15
+pub const max_speed = max_knots + max_strength
+pub type Speed = Int where 0 <= it <= max_speed
 
 pub data Wind { from: Point, knots: Knots }
 
@@ -87,7 +89,7 @@ test "waves are never under the formula in its own units" (knots: Speed, fetch: 
 }
 
 test "a stronger wind never calls for less chain" {
-  knots = each(0..max_knots + 15)
+  knots = each(0..max_speed)
   expect scope_for(knots) <= scope_for(knots + 1)
 }
 

@@ -1,6 +1,5 @@
 // Puts figures and rejections into words.
 import ./advice { Advice, Anchored, on_least_chain }
-import ./allowances
 import ./anchoring { Berth, ChainOut, Check, Measure }
 import ./clock { Hour }
 import ./coves { Tenths }
@@ -48,7 +47,7 @@ pub fn let_out(advice: Advice) -> Text {
 }
 
 pub fn wind_to_spare(spare: Spare) -> Text {
-  or_more = if spare.knots == allowances.max_strength { " or more" } else { "" }
+  or_more = if spare.knots == wind.max_strength { " or more" } else { "" }
   on_chain = spare.other_chain.map(chain => ", on {chain_advised(chain)}") else ""
   "Holds up to {spare.knots} kn{or_more} over the forecast{on_chain}"
 }
