@@ -25,51 +25,60 @@ pub view BoatSettings() {
   <section aria-labelledby="boat-title">
     <h2 id="boat-title">"The boat " <small>"in metres"</small></h2>
     <div class="fields">
-      <label>
-        "Draft"
-        <NumberField
-          label="Draft"
-          unit="m"
-          data-tip="How deep the keel reaches below the water"
-          min={F64(min_draft) / 100.0}
-          max={F64(max_draft) / 100.0}
-          step="0.01"
-          at={@draft}
-          figure={edit @typed_draft}
-          value={edit @typed_draft}
-          on.count={planner.set_boat(Boat { ..@boat, draft: value.units })}
-        />
-      </label>
-      <label>
-        "Chain"
-        <NumberField
-          label="Chain"
-          unit="m"
-          data-tip="All the anchor chain that's aboard"
-          min={anchoring.min_chain}
-          max={anchoring.max_chain}
-          at={@boat.chain}
-          figure={edit @typed_chain}
-          value={edit @typed_chain}
-          on.count={planner.set_boat(Boat { ..@boat, chain: value })}
-        />
-      </label>
-      <label>
-        "Length"
-        <NumberField
-          label="Length"
-          unit="m"
-          data-tip="From bow to stern"
-          min={anchoring.min_length}
-          max={anchoring.max_length}
-          at={@boat.length}
-          figure={edit @typed_length}
-          value={edit @typed_length}
-          on.count={planner.set_boat(Boat { ..@boat, length: value })}
-        />
-      </label>
+      <BoatField
+        label="Draft"
+        data-tip="How deep the keel reaches below the water"
+        min={F64(min_draft) / 100.0}
+        max={F64(max_draft) / 100.0}
+        step="0.01"
+        at={@draft}
+        figure={edit @typed_draft}
+        value={edit @typed_draft}
+        on.count={planner.set_boat(Boat { ..@boat, draft: value.units })}
+      />
+      <BoatField
+        label="Chain"
+        data-tip="All the anchor chain that's aboard"
+        min={anchoring.min_chain}
+        max={anchoring.max_chain}
+        at={@boat.chain}
+        figure={edit @typed_chain}
+        value={edit @typed_chain}
+        on.count={planner.set_boat(Boat { ..@boat, chain: value })}
+      />
+      <BoatField
+        label="Length"
+        data-tip="From bow to stern"
+        min={anchoring.min_length}
+        max={anchoring.max_length}
+        at={@boat.length}
+        figure={edit @typed_length}
+        value={edit @typed_length}
+        on.count={planner.set_boat(Boat { ..@boat, length: value })}
+      />
     </div>
   </section>
+}
+
+// A number field in metres, under its label.
+view BoatField<T: Equal + Copy + Owned + Shown>(
+  label: Str,
+  at: T,
+  edit figure: T,
+  on.count: T,
+  ...NumberField,
+) {
+  <label>
+    {label}
+    <NumberField
+      label={label}
+      unit="m"
+      at={at}
+      figure={edit @figure}
+      on.count={on.count(value)}
+      ...
+    />
+  </label>
 }
 
 pub view CautionSettings() {

@@ -1,11 +1,24 @@
 // The number fields, whose figures count as they're typed.
 import browser
 
-// Only the field that has the focus can hold something that isn't counted.
+// The states that a field can be in. While it's typed in, `before` is what the plan goes back to if
+// the figure is refused, so that 60 knots don't leave the 6 behind.
+type Entry<T> =
+  // Nobody is typing, and it shows the plan's figure. An edit leads to one of the other two.
+  | following
+  // It holds a good figure, which the plan has been given. Enter or leaving it ends the typing.
+  | accepted(before: T)
+  // It's empty, or holds a figure that won't do. Only leaving it ends the typing.
+  | refused(before: T)
+
+// The line under the page's title. Fields only write it, and only the one that has the focus can
+// have anything to say.
 var uncounted = ""
 
-// `at` is the field's part of the plan. Tie `figure` and `value` to one var, whose type says what's
-// refused, since a generic view can't tie a field itself.
+// `at` is the field's part of the plan, and `on.count` sets it.
+//
+// `figure` is the last good figure in the field. The caller ties `value` to that same var, since
+// Stet won't tie a field inside a generic view, and it's the var's type that says what's refused.
 pub view NumberField<T: Equal + Copy + Owned + Shown>(
   label: Str,
   unit: Str,
@@ -14,23 +27,26 @@ pub view NumberField<T: Equal + Copy + Owned + Shown>(
   on.count: T,
   ...input,
 ) {
-  var is_typing = false
-  var is_refused = false
+  var entry: Entry<T> = :following
 
-  // What the plan goes back to if the figure is refused, so that 60 knots don't leave the 6 behind.
-  var fallback = at
+  // Even a good figure isn't counted once a link or another tab has changed the plan's.
+  live is_counted = @entry is not :refused(_) and @figure == at
+  live is_typing = @entry is not :following
 
-  live wanted = if @is_refused { @fallback } else { @figure }
-  live is_counted = not @is_refused and @figure == at
+  fn take_key(is_good: Bool) {
+    before = if @entry is :accepted(earlier) | :refused(earlier) { earlier } else { at }
+    @entry = if is_good { :accepted(before) } else { :refused(before) }
+    on.count(if is_good { @figure } else { before })
+  }
 
   task follow_plan {
     restart on at, @is_typing
 
-    if not @is_typing {
-      (@figure, @fallback, @is_refused) = (at, at, false)
-    } else if at != @wanted {
-      // This came from a link or another tab, so it isn't this field's to take back.
-      @fallback = at
+    // A figure that came from a link or another tab isn't this field's to take back.
+    match @entry {
+      :following => @figure = at
+      :accepted(_) => if at != @figure { @entry = :accepted(at) }
+      :refused(_) => @entry = :refused(at)
     }
   }
 
@@ -51,15 +67,11 @@ pub view NumberField<T: Equal + Copy + Owned + Shown>(
     aria-label={label}
     aria-invalid={not @is_counted}
     ...
-    on.input={
-      @is_typing = true
-      @is_refused = not holds_a_figure(event.handle)
-      on.count(@wanted)
-    }
-    on.change={if not @is_refused { @is_typing = false }}
+    on.input={take_key(holds_a_figure(event.handle))}
+    on.change={if @entry is :accepted(_) { @entry = :following }}
     on.blur={
       // A refused figure stays in its field while the crew look at another window.
-      if document.has_focus() { @is_typing = false }
+      if document.has_focus() { @entry = :following }
     }
   />
 }
