@@ -12,11 +12,15 @@ pub type Draft = Int where min_draft <= it <= max_draft
 // A type's message can't name a constant, so these two have to be changed with their ranges.
 pub const min_chain = 5
 pub const max_chain = 150
-pub type ChainMetres = Int where min_chain <= it <= max_chain, "The chain has to be from 5 to 150 m."
+
+pub type ChainMetres = Int
+  where min_chain <= it <= max_chain, "The chain has to be from 5 to 150 m."
 
 pub const min_length = 5
 pub const max_length = 20
-pub type LengthMetres = Int where min_length <= it <= max_length, "The length has to be from 5 to 20 m."
+
+pub type LengthMetres = Int
+  where min_length <= it <= max_length, "The length has to be from 5 to 20 m."
 
 pub data Boat { draft: Draft, chain: ChainMetres, length: LengthMetres }
 
@@ -84,7 +88,8 @@ pub data Measure { need: Int, have: Int }
 
 pub fn Measure.is_met(self) -> Bool { @need <= @have }
 
-// Everything that bears on whether a boat can lie at a site.
+// Everything that bears on whether a boat can lie at a site. Its checks are made on the least
+// chain.
 pub type Berth {
   pub readonly site: Site,
   pub readonly boat: Boat,
@@ -219,6 +224,8 @@ pub fn Berth.worst_hour(self) -> Hour {
     }
   }
 
-  discomfort = List.filled_by(hour_count, hour => @waves(hour) * 100 + @judged_winds[hour].knots)
+  // A centimetre of waves outweighs the strongest wind, so the knots only settle ties.
+  weight = wind.max_speed + 1
+  discomfort = List.filled_by(hour_count, hour => @waves(hour) * weight + @judged_winds[hour].knots)
   night.peak_hour(@night.stay, discomfort)
 }

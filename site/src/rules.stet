@@ -92,7 +92,8 @@ pub spec fn waves_from(plan: Plan, cove: Cove, source: Hour, turn: Turn) -> Cent
   wind.wave_height(knots_from(plan, source), cove.site().fetches[point_from(plan, source, turn)])
 }
 
-// The highest waves that any of the hour's possible winds raises.
+// The highest waves that any of the hour's possible winds raises. The search starts from 250 cm,
+// which is the top of `Centimetres`, so no wind's waves can be above it.
 pub spec fn waves_at(plan: Plan, cove: Cove, hour: Hour) -> Int {
   highest_waves(plan, cove, hour, 250)
 }

@@ -2,23 +2,23 @@
 import ./clock { hour_count }
 
 // The point of the compass that a wind blows from.
-pub table Point | label: Str | adjective: Str {
-  n             | "N"        | "north"
-  nne           | "NNE"      | "north-northeast"
-  ne            | "NE"       | "northeast"
-  ene           | "ENE"      | "east-northeast"
-  e             | "E"        | "east"
-  ese           | "ESE"      | "east-southeast"
-  se            | "SE"       | "southeast"
-  sse           | "SSE"      | "south-southeast"
-  s             | "S"        | "south"
-  ssw           | "SSW"      | "south-southwest"
-  sw            | "SW"       | "southwest"
-  wsw           | "WSW"      | "west-southwest"
-  w             | "W"        | "west"
-  wnw           | "WNW"      | "west-northwest"
-  nw            | "NW"       | "northwest"
-  nnw           | "NNW"      | "north-northwest"
+pub table Point | label: Str {
+  n             | "N"
+  nne           | "NNE"
+  ne            | "NE"
+  ene           | "ENE"
+  e             | "E"
+  ese           | "ESE"
+  se            | "SE"
+  sse           | "SSE"
+  s             | "S"
+  ssw           | "SSW"
+  sw            | "SW"
+  wsw           | "WSW"
+  w             | "W"
+  wnw           | "WNW"
+  nw            | "NW"
+  nnw           | "NNW"
 }
 
 pub const point_count = 16
@@ -55,6 +55,7 @@ pub type Fetch = Int where 0 <= it <= open_sea
 // A cove's fetch from each point.
 pub type Fetches = List<Fetch> where it.size == point_count
 
+// The highest waves are 242 cm, from the strongest possible wind over the open sea.
 pub type Centimetres = Int where 0 <= it <= 250
 
 // The height of the waves that build up over a fetch. This is the JONSWAP formula,

@@ -87,7 +87,7 @@ pub fn origin(berth: Berth, hour: Hour) -> Text {
   ", from the forecast's {berth.night.forecast[judged.source].text()} at {clock.hour_text(judged.source)}"
 }
 
-// Enough to tell one plan from another.
+// An earlier plan's line in the menu. Two plans that differ only in other ways read alike.
 pub fn summary(given: Plan) -> Text {
   votes = given.crew.sum(friend => friend.votes.size).with_noun("vote", "votes")
   strongest = given.forecast[given.night().windy_hour]
