@@ -61,7 +61,6 @@ internal proof fn warning_follows_the_length(plan: Plan, cove: Cove) {
   spec next = min(told.let_out.ceil_div(500) * 500, plan.boat.chain * 100)
   claim told.too_long == if next > told.let_out { next } else { none }
 
-  chain_goes_to_the_mark(plan, cove)
   odd_length_has_a_warning(plan, cove)
 }
 
