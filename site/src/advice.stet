@@ -58,6 +58,9 @@ pub fn on_least_chain(take berth: Berth) -> Anchored {
 
 // These are the berth's own checks, but for the swing, which is on the chain that's let out.
 pub fn Anchored.measure(self, check: Check, hour: Hour) -> Measure {
+  // The figures that are shown agree with the tick or the cross beside them.
+  claim @passes(check, hour) == (result.is_met() and not (check == :swing and @is_adrift(hour)))
+
   if check == :swing { return @berth.measure_swing(@advice.let_out, hour) }
   @berth.measure(check, hour)
 }
