@@ -1,10 +1,45 @@
 // The page as a whole. What one view shows is tested beside that view.
 import test_tabs { BrowserTab, css, open_tab, wait }
 import ./coves
-import ./page_helpers { all_vote, chain_at_anchor, scroll_to_middle }
+import ./page_helpers {
+  all_vote, caption, card, chain_at_anchor, kept, marked, rejection_shown, scroll_to_middle,
+  type_forecast,
+}
 import ./plan
 
 with test_tabs
+
+test "the night in README.md goes as it says, from the opening plan to an agreed cove" {
+  tab = open_tab("/")
+  expect tab.texts(css(".verdict")) == ["4 of 12 coves will do from 18:00 to 08:00"]
+  tab.type("Draft", "1.9")
+  type_forecast(tab, "18 SW 12\n01 W 20\n07 NW 14")
+  expect tab.texts(css(".verdict strong")) == ["7 of 12 coves"]
+  tab.click("Play the night")
+  wait(20s)
+  expect rejection_shown(tab, :heron_creek) == [
+    "19:00",
+    "Too shallow",
+    "The water is down to 2.42 m in this hour, and 1.10 m at the night's lowest. You need 2.68 m, of which 3 cm is for waves.",
+  ]
+
+  tab.type("Direction", "2")
+  expect tab.is_visible("2 points either way") and marked(tab) == ["Monk's Bay", "North Wick"]
+  expect tab.texts(css("li:has(.if-right) .reason")) == ["Too exposed", "Too exposed"]
+  expect kept(tab)[0] == "Kettle Pool"
+  tab.click("Theo wants a pub")
+  expect rejection_shown(tab, :kettle_pool)[2] == "Theo wants a pub on arrival."
+  expect kept(tab) == ["Lantern Bay", "Port Ellery"]
+
+  expect caption(tab, :lantern_bay)
+    == "Worst at 01:00: 9 cm waves in NW 20 kn, from the forecast's W 20 kn at 01:00"
+  expect card(tab, :lantern_bay)
+    == ["Let out 40 m of chain", "Holds up to 10 kn over the forecast, on 50 m of chain"]
+  expect tab.is_visible("Not agreed yet")
+  all_vote(tab, "Lantern Bay")
+  expect tab.texts(css(".agreement p > *"))
+    == ["Agreed: Lantern Bay", "Anchor at 18:00 on 40 m of chain."]
+}
 
 test "no scene is wider than the screen, from a phone to a desktop" {
   set_time_limit(120s)

@@ -1,9 +1,8 @@
 import test_tabs { BrowserTab, css, open_tab }
 import ./anchoring { Caution, Draft }
-import ./coves { Cove }
 import ./page_helpers {
-  all_vote, caption, chain_at_anchor, enter, is_inside, kept, marked, open_allowing, pick_sample,
-  rejection_shown, type_forecast,
+  all_vote, caption, card, chain_at_anchor, enter, is_inside, kept, marked, open_allowing,
+  pick_sample, rejection_shown, type_forecast,
 }
 import ./plan { Plan }
 import ./weather
@@ -11,10 +10,6 @@ import ./weather
 with test_tabs
 
 const holds_most = "Holds up to 15 kn or more over the forecast"
-
-fn card(tab: BrowserTab, cove: Cove) -> List<Text> {
-  tab.texts(css("[data-cove={cove.name}] .holding > *"))
-}
 
 fn open_in_wind(take given: Plan, readings: Str) -> BrowserTab {
   given.forecast = weather.parse(readings)

@@ -63,6 +63,10 @@ pub fn drag_thumb(tab: BrowserTab, slider: Str, pixels: F64) {
 
 pub fn kept(tab: BrowserTab) -> List<Text> { tab.texts(css(".kept h3")) }
 
+pub fn card(tab: BrowserTab, cove: Cove) -> List<Text> {
+  tab.texts(css("[data-cove={cove.name}] .holding > *"))
+}
+
 pub fn rejection_shown(tab: BrowserTab, cove: Cove) -> List<Text> {
   tab.texts(css(".rejected [data-cove={cove.name}] :is(time, .reason, p)"))
 }
